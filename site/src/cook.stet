@@ -1,0 +1,11 @@
+pub type Cook = player | rival
+
+// One of something for each cook.
+pub data Both<T> { player: T, rival: T }
+
+pub fn Both.of(self, cook: Cook) -> edit T {
+  match cook {
+    :player => @player
+    :rival => @rival
+  }
+}

@@ -1,0 +1,31 @@
+// All that a shopper can learn about the cooks.
+import ./aroma { Aroma }
+import ./floor { cell_at, cell_count, columns }
+import ./vector { Vector }
+
+// How strong a scent is at one spot, and which way it gets stronger.
+pub data Whiff { strength: Int = 0, rise: Vector = Vector {} }
+
+// A shopper is three cells wide, and smells the cell that they're centered on and the four that
+// touch it. A wall neither draws them nor puts them off.
+pub fn sniff(aroma: Aroma, position: Vector) -> Whiff {
+  cell = cell_at(position)
+  if not aroma.floor.is_open(cell) { return Whiff {} }
+  eastward = beside(aroma, cell, 1) - beside(aroma, cell, -1)
+  southward = beside(aroma, cell, columns) - beside(aroma, cell, -columns)
+  Whiff { strength: aroma.at(cell), rise: Vector { x: F64(eastward), y: F64(southward) } }
+}
+
+fn beside(aroma: Aroma, cell: Int, offset: Int) -> Int {
+  aroma.at(if aroma.floor.is_open(cell + offset) { cell + offset } else { cell })
+}
+
+// Whether two aromas agree on the five cells under a shopper. They may differ in every other way,
+// and come from pots in different places.
+pub spec fn smell_alike_at(position: Vector, one: Aroma, other: Aroma) -> Bool {
+  every cell in 0..cell_count {
+    if (cell - cell_at(position)).abs() <= 1 or (cell - cell_at(position)).abs() == columns {
+      one.at(cell) == other.at(cell) and one.floor.is_open(cell) == other.floor.is_open(cell)
+    }
+  }
+}

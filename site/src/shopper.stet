@@ -1,0 +1,91 @@
+// How one shopper decides where to go. Nothing here knows where the stalls are.
+import math { pi }
+import ./aroma { Aroma }
+import ./cook { Both, Cook }
+import ./floor { Floor }
+import ./nose { Whiff, smell_alike_at, sniff }
+import ./vector { Vector }
+
+// The fewest specks in a cell that anyone can smell.
+pub const faintest_scent = 20_000
+
+// These are in cells, or radians, per tick.
+const strolling_pace = 0.018
+const hurrying_pace = 0.12
+const sharpest_turn = 0.12
+
+pub data Shopper {
+  position: Vector,
+  heading: F64,
+  // Whose scent they're following.
+  craving: Cook? = none,
+  // Their way of wandering repeats as this grows, so it starts differently for each of them.
+  distance_walked: F64 = 0.0,
+}
+
+// Turns toward where the stronger scent gets stronger, or wanders if there's nothing to smell.
+pub fn Shopper.decide(edit self, aromas: Both<Aroma>) {
+  claim identical(@position, old @position)
+
+  whiffs = Both { player: sniff(aromas.player, @position), rival: sniff(aromas.rival, @position) }
+  @craving = more_tempting(whiffs)
+  match @craving {
+    some(cook) => @turn_toward(whiffs.of(cook).rise)
+    none => @heading += 0.004 * (@distance_walked * 0.6).sin()
+  }
+}
+
+// Move the pots, and change the air everywhere but underfoot: a shopper decides just the same.
+pub proof fn decides_only_by_the_scent_underfoot(
+  shopper: Shopper,
+  one: Both<Aroma>,
+  other: Both<Aroma>,
+) {
+  require smell_alike_at(shopper.position, one.player, other.player)
+  require smell_alike_at(shopper.position, one.rival, other.rival)
+  claim identical(decided(shopper, one), decided(shopper, other))
+}
+
+spec fn decided(shopper: Shopper, aromas: Both<Aroma>) -> Shopper {
+  var after = shopper
+  after.decide(aromas)
+  after
+}
+
+// An exact tie tempts nobody, so that it favors neither cook.
+fn more_tempting(whiffs: Both<Whiff>) -> Cook? {
+  spec mine = whiffs.player.strength
+  spec theirs = whiffs.rival.strength
+  claim (result == :player) == (mine >= faintest_scent and mine > theirs)
+  claim (result == :rival) == (theirs >= faintest_scent and theirs > mine)
+
+  (player, rival) = (whiffs.player.strength, whiffs.rival.strength)
+  if max(player, rival) < faintest_scent or player == rival { return none }
+  if player > rival { :player } else { :rival }
+}
+
+fn Shopper.turn_toward(edit self, direction: Vector) {
+  if direction == Vector {} { return }
+  turn = (direction.angle() - @heading + pi).floor_mod(2.0 * pi) - pi
+  @heading += turn.clamp(-sharpest_turn, sharpest_turn)
+}
+
+// Takes a step. Someone who meets a wall slides along it, and turns away unless a scent holds them.
+pub fn Shopper.walk(edit self, floor: Floor) {
+  claim if floor.is_open_at(old @position) { floor.is_open_at(@position) }
+
+  pace = if @craving is none { strolling_pace } else { hurrying_pace }
+  step = Vector.at_angle(@heading) * pace
+  went_across = @move_to(Vector { ..@position, x: @position.x + step.x }, floor)
+  went_down = @move_to(Vector { ..@position, y: @position.y + step.y }, floor)
+  @distance_walked += pace
+  if @craving is not none { return }
+  if not went_across { @heading = pi - @heading }
+  if not went_down { @heading = -@heading }
+}
+
+fn Shopper.move_to(edit self, point: Vector, floor: Floor) -> Bool {
+  is_free = floor.is_open_at(point)
+  if is_free { @position = point }
+  is_free
+}

@@ -1,0 +1,55 @@
+import ./floor { cell_at, cell_count }
+import ./floors { at, divided_floor, empty_floor }
+
+// A round cloud, about ten cells in radius, that has spread from one point in still air.
+fn cloud(center: Vector, specks: Int) -> Aroma {
+  var aroma = Aroma(empty_floor(), cell_at(center))
+  aroma.simmer(specks)
+  calm = List.filled(cell_count, 0.0)
+  for _ in 0..150 {
+    aroma.drift(:eastward, calm)
+    aroma.drift(:southward, calm)
+  }
+
+  aroma
+}
+
+const west = at(35.5, 22.5)
+const east = at(45.5, 28.5)
+
+fn after_walking(start: Vector, aromas: Both<Aroma>) -> Shopper {
+  // They start out facing neither cloud.
+  var shopper = Shopper { position: start, heading: (east - west).angle() + pi / 2.0 }
+  for _ in 0..120 {
+    shopper.decide(aromas)
+    shopper.walk(aromas.player.floor)
+  }
+
+  shopper
+}
+
+test "a shopper between two clouds walks to the middle of the stronger" {
+  (mine, theirs, cook, end) = each((3, 2, Cook.player, west), (2, 3, Cook.rival, east))
+  aromas = Both {
+    player: cloud(west, mine * 100_000_000),
+    rival: cloud(east, theirs * 100_000_000),
+  }
+
+  shopper = after_walking(at(40.5, 25.5), aromas)
+  expect shopper.craving == cook
+  expect shopper.position.distance_to(end) < 2.5
+}
+
+test "a shopper right beside a pot that they can't smell strolls as if it weren't there" {
+  aromas = Both { player: cloud(west, faintest_scent - 1), rival: cloud(east, 0) }
+  shopper = after_walking(at(36.5, 23.5), aromas)
+  expect shopper.craving is none
+  expect shopper == after_walking(at(36.5, 23.5), Both { ..aromas, player: cloud(east, 0) })
+}
+
+test "a stroller turns back from a wall" {
+  floor = divided_floor()
+  var shopper = Shopper { position: at(29.5, 20.0), heading: 0.0 }
+  for _ in 0..200 { shopper.walk(floor) }
+  expect shopper.position.x < 28.0
+}
