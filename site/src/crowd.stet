@@ -1,0 +1,73 @@
+// Everyone who has come to the market, and what they've bought.
+import ./aroma { Aroma }
+import ./cook { Both, Cook }
+import ./floor { Floor }
+import ./shopper { Shopper }
+import ./vector { Vector }
+
+// A cook can hand a plate to someone this many cells from the pot.
+pub const serving_reach = 4.0
+
+pub data Plate { cook: Cook, sold_at_tick: Int }
+
+// There's room here for just one plate, and a sale is recorded nowhere else.
+pub data Visitor { shopper: Shopper, arrived_at_tick: Int, plate: Plate? = none }
+
+pub fn Visitor.bought_from(self, cook: Cook) -> Bool { @plate?.cook == cook }
+
+pub type Crowd { pub readonly visitors: List<Visitor> }
+
+pub fn Crowd.new() -> Crowd { Crowd { visitors: [] } }
+
+pub fn Crowd.plates_sold(self, cook: Cook) -> Int {
+  @visitors.count(visitor => visitor.bought_from(cook))
+}
+
+// How many hungry people are on the trail of a cook's scent.
+pub fn Crowd.followers(self, cook: Cook) -> Int {
+  @visitors.count(visitor => visitor.shopper.craving == cook)
+}
+
+// Nobody has gone missing, and whoever had a plate still has that very one.
+pub spec fn Crowd.keeps_the_plates_of(self, earlier: Crowd) -> Bool {
+  @visitors.size >= earlier.visitors.size and every i in 0..earlier.visitors.size {
+    earlier.visitors[i].plate is none or @visitors[i].plate == earlier.visitors[i].plate
+  }
+}
+
+pub proof fn sales_never_exceed_the_crowd(crowd: Crowd) {
+  claim crowd.plates_sold(:player) + crowd.plates_sold(:rival) <= crowd.visitors.size
+}
+
+pub fn Crowd.admit(edit self, shopper: Shopper, tick: Int) {
+  claim @visitors.size == old @visitors.size + 1
+  claim @keeps_the_plates_of(old self)
+
+  @visitors.push(Visitor { shopper, arrived_at_tick: tick })
+}
+
+// Everyone takes a step. Those who have eaten pay no more attention to the air.
+pub fn Crowd.walk(edit self, aromas: Both<Aroma>, floor: Floor) {
+  claim @visitors.size == old @visitors.size
+  claim every i in 0..@visitors.size { @visitors[i].plate == (old @visitors)[i].plate }
+
+  for edit visitor in @visitors {
+    if visitor.plate is none { visitor.shopper.decide(aromas) }
+    visitor.shopper.walk(floor)
+  }
+}
+
+// Sells a plate to each hungry person whom this cook's scent has led to the pot.
+pub fn Crowd.serve(edit self, cook: Cook, pot: Vector, tick: Int) {
+  claim @visitors.size == old @visitors.size
+  claim @keeps_the_plates_of(old self)
+
+  for edit visitor in @visitors {
+    if visitor.plate is not none or visitor.shopper.craving != cook { continue }
+    from_pot = visitor.shopper.position - pot
+    if from_pot.length() > serving_reach { continue }
+    visitor.plate = Plate { cook, sold_at_tick: tick }
+    visitor.shopper.craving = none
+    visitor.shopper.heading = from_pot.angle()
+  }
+}
