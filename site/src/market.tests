@@ -1,0 +1,36 @@
+import math { tau }
+import ./crowd { serving_reach }
+
+fn as_the_rival_sees_it(tile: Tile) -> Tile {
+  match tile {
+    :pot(:player) => :pot(:rival)
+    :pot(:rival) => :pot(:player)
+    else => tile
+  }
+}
+
+test "every plan is the same from both ends" {
+  market = each(Market.all)
+  expect market.plan.lines().map(line => line.size) == List.filled(tiles_down, tiles_across)
+  for row in 0..tiles_down {
+    for column in 0..tiles_across {
+      opposite = market.tile(tiles_across - 1 - column, tiles_down - 1 - row)
+      expect market.tile(column, row) == as_the_rival_sees_it(opposite)
+    }
+  }
+}
+
+test "every market has two gates, and a pot at each end" {
+  market = each(Market.all)
+  expect market.places_of(:gate).size == 2 and market.places_of(:pot(:player)).size == 1
+  expect market.pot(:player).x < 15.0 and market.pot(:rival).x > 72.0
+}
+
+test "no cook can hand a plate through a wall" {
+  market = each(Market.all)
+  floor = market.floor()
+  for step in 0..32 {
+    angle = tau * F64(step) / 32.0
+    expect floor.clearance(market.pot(:player), angle, serving_reach) == serving_reach
+  }
+}
