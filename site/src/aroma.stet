@@ -4,7 +4,7 @@ import ./floor { Cell, Floor, cell_count, columns }
 
 // Each tick, one speck in this many fades away. Older aroma is therefore fainter, which is what
 // lets a nose follow it back to the pot.
-const lifetime_ticks = 260
+const lifetime_ticks = 65
 
 pub type Aroma { pub readonly floor: Floor, pub readonly pot: Cell, specks: List<Int> }
   claim @specks.size == cell_count
@@ -45,9 +45,13 @@ pub fn Aroma.new(floor: Floor, pot: Cell) -> Aroma {
 
 pub fn Aroma.at(self, cell: Cell) -> Int { @specks[cell] }
 
-// The pot is the only place where aroma appears.
-pub fn Aroma.simmer(edit self, amount: Size) {
-  if @floor.is_open(@pot) { @specks[@pot] += amount }
+// Tops up the pot's cell and the four beside it to `strength`. Aroma appears nowhere else. Since it
+// can't pile up there, no puff that's fanned away smells better than the pot does.
+pub fn Aroma.simmer(edit self, strength: Size) {
+  if not @floor.is_open(@pot) { return }
+  for cell in [@pot, @pot - 1, @pot + 1, @pot - columns, @pot + columns] {
+    if @floor.is_open(cell) { @specks[cell] = max(@specks[cell], strength) }
+  }
 }
 
 pub fn Aroma.fade(edit self) {
@@ -94,7 +98,7 @@ pub fn Aroma.drift(edit self, axis: Axis, speeds: [F64]) {
 }
 
 // Even in still air, this share of the difference between two cells evens out each tick.
-const diffusion = 0.03
+const diffusion = 0.015
 
 // How many specks would cross into `cell` from the one before it. This is an upwind flow with van
 // Leer's correction, without which a swirl would blur away before it had curled.

@@ -2,9 +2,10 @@ import random
 import ./floor { cell_at, cell_center }
 import ./floors { at, divided_floor, empty_floor, floor_with_doorway }
 
+// A million specks, in five cells.
 fn puff(floor: Floor) -> Aroma {
   var aroma = Aroma(floor, cell_at(at(20.5, 25.5)))
-  aroma.simmer(1_000_000)
+  aroma.simmer(200_000)
   aroma
 }
 
@@ -39,13 +40,13 @@ test "a puff goes through a doorway, and stops at a wall" {
 
 test "in still air a puff spreads evenly" {
   aroma = blown(puff(empty_floor()), :eastward, 0.0, 1)
-  expect [-1, 0, 1].map(offset => aroma.at(aroma.pot + offset)) == [30_000, 940_000, 30_000]
+  expect aroma.specks[aroma.pot - 2..aroma.pot + 3] == [3000, 197_000, 200_000, 197_000, 3000]
 }
 
-test "a puff loses half its strength in three seconds" {
+test "a puff loses half its strength in 45 ticks" {
   var aroma = puff(empty_floor())
-  for _ in 0..180 { aroma.fade() }
-  expect 490_000 < aroma.at(aroma.pot) < 510_000
+  for _ in 0..45 { aroma.fade() }
+  expect 490_000 < aroma.specks.sum() < 510_000
 }
 
 test "not even an impossible gale gets a speck through a wall" {

@@ -11,8 +11,8 @@ pub const faintest_scent = 20_000
 
 // These are in cells, or radians, per tick.
 const strolling_pace = 0.018
-const hurrying_pace = 0.12
-const sharpest_turn = 0.12
+const hurrying_pace = 0.15
+const sharpest_turn = 0.16
 
 pub data Shopper {
   position: Vector,

@@ -6,7 +6,7 @@ fn cloud(center: Vector, specks: Int) -> Aroma {
   var aroma = Aroma(empty_floor(), cell_at(center))
   aroma.simmer(specks)
   calm = List.filled(cell_count, 0.0)
-  for _ in 0..150 {
+  for _ in 0..300 {
     aroma.drift(:eastward, calm)
     aroma.drift(:southward, calm)
   }

@@ -4,10 +4,10 @@ import ./floor { Floor, cell_at, cell_center, cell_count, columns, rows }
 import ./vector { Vector }
 
 // The share of its speed that the air keeps from one tick to the next.
-const persistence = 0.996
+const persistence = 0.992
 
 // How much of the spin that the grid blurs away is put back.
-const swirliness = 0.035
+const swirliness = 0.03
 
 const pressure_rounds = 14
 const over_relaxation = 1.8

@@ -27,7 +27,7 @@ test "air doesn't pile up anywhere" {
 }
 
 test "a jet blows through a doorway, but the air behind a wall stays quite still" {
-  expect blowing(floor_with_doorway(), [from_the_west]).at(at(38.0, 25.5)).x > 0.4
+  expect blowing(floor_with_doorway(), [from_the_west]).at(at(38.0, 25.5)).x > 0.35
   expect blowing(divided_floor(), [from_the_west]).at(at(34.0, 25.5)) == at(0.0, 0.0)
 }
 

@@ -1,0 +1,46 @@
+import ./fan { reach, sweep_ticks }
+import ./floor { cell_count }
+import ./floors { at, divided_floor, empty_floor }
+import ./shopper { faintest_scent }
+
+const pots = Both { player: at(10.5, 25.5), rival: at(76.5, 25.5) }
+
+fn after_a_turn(floor: Floor, sweeps: [(Cook, Sweep)]) -> Air {
+  var air = Air(floor, pots)
+  for _ in 0..sweep_ticks {
+    for (cook, sweep) in sweeps { air.fan(cook, sweep) }
+    air.advance()
+  }
+
+  air
+}
+
+// Every place where the player's jollof can be smelled.
+fn scented(air: Air) -> List<Vector> {
+  List
+    .filled_by(cell_count, cell => cell)
+    .filter(cell => air.aromas.player.at(cell) >= faintest_scent)
+    .map(cell_center)
+}
+
+fn furthest(air: Air) -> F64 {
+  scented(air).map(place => place.distance_to(pots.player)).max() else 0.0
+}
+
+test "the aroma goes about as far as the aim says" {
+  sweep = Sweep { angle: 0.1, power: each(20, 60, 100) }
+  expect furthest(after_a_turn(empty_floor(), [(:player, sweep)])).is_near(reach(sweep.power), 4.0)
+}
+
+test "the rival's gust holds back the player's" {
+  mine = (Cook.player, Sweep { angle: 0.0, power: 80 })
+  theirs = (Cook.rival, Sweep { angle: 3.1, power: 100 })
+  unopposed = after_a_turn(empty_floor(), [mine])
+  opposed = after_a_turn(empty_floor(), [mine, theirs])
+  expect scented(unopposed).has(at(48.5, 25.5)) and not scented(opposed).has(at(48.5, 25.5))
+}
+
+test "the hardest sweep takes the aroma up to a wall, and no further" {
+  air = after_a_turn(divided_floor(), [(:player, Sweep { angle: 0.0, power: 100 })])
+  expect scented(air).map(place => place.x).max() == 29.5
+}
