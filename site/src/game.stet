@@ -1,0 +1,87 @@
+// One market day. The world stands still between turns, and during one both cooks fan at once.
+import random { Rng }
+import ./air { Air }
+import ./arrivals { early_shoppers, late_shopper }
+import ./cook { Both, Cook }
+import ./crowd { Crowd }
+import ./fan { Sweep, sweep_ticks }
+import ./floor { Floor }
+import ./market { Market }
+
+pub const turns_in_a_day = 8
+
+pub type Phase = aiming | fanning(Both<Sweep>) | closed
+
+pub type Game {
+  pub readonly market: Market,
+  pub readonly seed: Int,
+  pub readonly floor: Floor,
+  pub readonly air: Air,
+  pub readonly crowd: Crowd,
+  pub readonly phase: Phase = :aiming,
+  pub readonly ticks: Int = 0,
+  rng: Rng,
+}
+  claim 0 <= @ticks <= turns_in_a_day * sweep_ticks
+  claim (@phase is :closed) == (@ticks == turns_in_a_day * sweep_ticks)
+  claim if @phase is :aiming { @ticks % sweep_ticks == 0 }
+
+pub fn Game.new(market: Market, seed: Int) -> Game {
+  var rng = random.new(seed), crowd = Crowd()
+  for shopper in early_shoppers(market, edit rng) { crowd.admit(shopper, -sweep_ticks) }
+  floor = market.floor()
+  air = Air(floor, Both { player: market.pot(:player), rival: market.pot(:rival) })
+  Game { market, seed, floor, air, crowd, rng }
+}
+
+pub fn Game.turns_taken(self) -> Int { @ticks / sweep_ticks }
+
+// Does nothing unless the cooks are aiming.
+pub fn Game.start_turn(edit self, sweeps: Both<Sweep>) {
+  claim if old @phase is :aiming {
+    identical(self, Game { ..old self, phase: :fanning(sweeps) })
+  } else {
+    identical(self, old self)
+  }
+
+  if @phase is :aiming { @phase = :fanning(sweeps) }
+}
+
+// Plays one tick of a turn.
+pub fn Game.advance(edit self) {
+  claim @crowd.keeps_the_plates_of(old @crowd)
+  claim if old @phase is :fanning(_) { @ticks == old @ticks + 1 } else { identical(self, old self) }
+
+  :fanning(sweeps) = @phase else return
+  for cook in Cook.all { @air.fan(cook, sweeps.of(cook)) }
+  @air.advance()
+
+  arrival = late_shopper(@market, @turns_taken(), @ticks % sweep_ticks, edit @rng)
+  if arrival is some(shopper) { @crowd.admit(shopper, @ticks) }
+  @crowd.walk(@air.aromas, @floor)
+  @crowd.serve(:player, @air.pot(:player), @ticks)
+  @crowd.serve(:rival, @air.pot(:rival), @ticks)
+
+  @ticks += 1
+  if @ticks % sweep_ticks == 0 {
+    @phase = if @ticks == turns_in_a_day * sweep_ticks { :closed } else { :aiming }
+  }
+}
+
+// Whoever has sold more plates, or none if they're level. At closing, that's the winner.
+pub fn Game.leader(self) -> Cook? {
+  claim (result == :player) == (@crowd.plates_sold(:player) > @crowd.plates_sold(:rival))
+  claim (result == :rival) == (@crowd.plates_sold(:rival) > @crowd.plates_sold(:player))
+
+  if @lead() > 0 { :player } else if @lead() < 0 { :rival } else { none }
+}
+
+// How many plates the player is ahead by.
+pub fn Game.lead(self) -> Int { @crowd.plates_sold(:player) - @crowd.plates_sold(:rival) }
+
+// Turns count from 0.
+pub fn Game.plates_sold_on_turn(self, cook: Cook, turn: Int) -> Int {
+  @crowd.visitors.count(visitor => {
+    visitor.plate is some(plate) and plate.cook == cook and plate.sold_at_tick / sweep_ticks == turn
+  })
+}

@@ -1,0 +1,38 @@
+import math { pi }
+import ./arrivals { crowd_size }
+import ./floor { columns, rows }
+import ./floors { at }
+
+pub fn play_turn(edit game: Game, player: Sweep, rival: Sweep) {
+  game.start_turn(Both { player, rival })
+  for _ in 0..sweep_ticks { game.advance() }
+}
+
+const at_the_back_wall = Sweep { angle: 0.0, power: 20 }
+
+test "the early shoppers stand on open ground, in pairs that favor neither cook" (
+  seed: Int,
+  market: Market,
+) {
+  game = Game(market, seed)
+  places = game.crowd.visitors.map(visitor => visitor.shopper.position)
+  expect places.size == 36 and places.all(place => game.floor.is_open_at(place))
+  for pair in places.chunks(2) {
+    expect (pair[0] + pair[1]).distance_to(at(F64(columns), F64(rows))) < 1e-9
+  }
+}
+
+test "a cook who fans into the market all day beats one who fans at a wall" {
+  var game = Game(:makola, 1)
+  for turn in 0..turns_in_a_day {
+    expect game.phase == :aiming and game.turns_taken() == turn
+    sold_before = game.crowd.plates_sold(:player)
+    angle = if turn < 4 { -0.3 } else { 0.3 }
+    play_turn(edit game, Sweep { angle, power: 90 }, at_the_back_wall)
+    expect game.plates_sold_on_turn(:player, turn) == game.crowd.plates_sold(:player) - sold_before
+  }
+
+  expect game.phase == :closed and game.leader() == :player and game.lead() >= 10
+  expect game.crowd.visitors.size == crowd_size == 60
+  expect game.crowd.visitors.all(visitor => game.floor.is_open_at(visitor.shopper.position))
+}
