@@ -1,5 +1,9 @@
 pub type Cook = player | rival
 
+pub fn Cook.opponent(self) -> Cook {
+  if self == :player { :rival } else { :player }
+}
+
 // One of something for each cook.
 pub data Both<T> { player: T, rival: T }
 

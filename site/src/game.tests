@@ -1,4 +1,3 @@
-import math { pi }
 import ./arrivals { crowd_size }
 import ./floor { columns, rows }
 import ./floors { at }

@@ -1,0 +1,62 @@
+// How a rival chooses a sweep. They see only what the player does, and choose before the player
+// aims.
+import random
+import ./cook { Cook }
+import ./fan { Power, Sweep, power_to_reach, reach }
+import ./game { Game }
+import ./market { Market }
+import ./shopper { Shopper }
+import ./vector { Vector }
+
+// `wobble` is the most that their aim is off by, in radians.
+pub data Habits { softest: Power, hardest: Power, wobble: F64 }
+
+pub table habits_at(market: Market) -> Habits {
+  :makola  => Habits { softest: 20, hardest: 55, wobble: 0.4 }
+  :balogun => Habits { softest: 100, hardest: 100, wobble: 0.5 }
+  :albert  => Habits { softest: 40, hardest: 90, wobble: 0.15 }
+  :sandaga => Habits { softest: 50, hardest: 100, wobble: 0.03 }
+}
+
+pub fn next_sweep(game: Game) -> Sweep { choose_sweep(game, :rival, habits_at(game.market)) }
+
+// Tries aiming at each hungry shopper in sight, and picks the sweep that would tempt the most.
+pub fn choose_sweep(game: Game, cook: Cook, habits: Habits) -> Sweep {
+  pot = game.air.pot(cook)
+  in_sight = hungry_in_sight(game, pot)
+  best = in_sight
+    .map(shopper => sweep_toward(shopper.position - pot, habits))
+    .max_by(sweep => in_sight.sum(shopper => appeal(sweep, cook, pot, shopper)))
+  sweep = best else sweep_toward(game.air.pot(cook.opponent()) - pot, habits)
+
+  var rng = random.stream(game.seed, game.turns_taken() + 1)
+  Sweep { ..sweep, angle: sweep.angle + habits.wobble * (2.0 * rng.float() - 1.0) }
+}
+
+fn hungry_in_sight(game: Game, pot: Vector) -> List<Shopper> {
+  hungry =
+    game.crowd.visitors.filter(visitor => visitor.plate is none).map(visitor => visitor.shopper)
+  hungry.filter(shopper => {
+    offset = shopper.position - pot
+    game.floor.clearance(pot, offset.angle(), offset.length()) == offset.length()
+  })
+}
+
+// A sweep has to go some way past a shopper, to reach them while there's still time to walk back.
+const overshoot = 12.0
+
+fn sweep_toward(offset: Vector, habits: Habits) -> Sweep {
+  power = power_to_reach(offset.length() + overshoot)
+  Sweep { angle: offset.angle(), power: min(max(power, habits.softest), habits.hardest) }
+}
+
+const trail_half_width = 7.0
+
+// Someone who's near is worth more, and so is someone who's on the way and would lose the trail.
+fn appeal(sweep: Sweep, cook: Cook, pot: Vector, shopper: Shopper) -> Int {
+  offset = shopper.position - pot
+  along = offset.length() * (offset.angle() - sweep.angle).cos()
+  aside = offset.length() * (offset.angle() - sweep.angle).sin().abs()
+  if not (0.0 < along < reach(sweep.power)) or aside > trail_half_width { return 0 }
+  1 + (if along < 33.0 { 2 } else { 0 }) + (if shopper.craving == cook { 1 } else { 0 })
+}
