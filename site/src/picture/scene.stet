@@ -1,0 +1,27 @@
+// Puts the whole picture together.
+import browser
+import ../rules/game { Game }
+import ../rules/market { Market }
+import ./camera { Camera }
+import ./pen { Pen, pen_for }
+import ./scenery { draw_ground, draw_obstacles }
+
+// A canvas that's set up for one market at one size, with what never moves painted in advance.
+pub type Scene { pen: Pen, market: Market, ground: HTMLCanvasElement, obstacles: HTMLCanvasElement }
+
+pub fn scene_for(canvas: HTMLCanvasElement, camera: Camera, market: Market) -> Scene? {
+  if min(camera.width, camera.height) < 1.0 { return none }
+  (ground, obstacles) = (document.create_element("canvas"), document.create_element("canvas"))
+  draw_ground(try pen_for(ground, camera), market)
+  draw_obstacles(try pen_for(obstacles, camera), market)
+  Scene { pen: try pen_for(canvas, camera), market, ground, obstacles }
+}
+
+pub fn Scene.suits(self, camera: Camera, market: Market) -> Bool {
+  @pen.camera == camera and @market == market
+}
+
+pub fn Scene.draw(self) {
+  @pen.paste(@ground)
+  @pen.paste(@obstacles)
+}
