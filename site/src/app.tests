@@ -24,3 +24,11 @@ test "the market is drawn to fit a desktop or a phone" {
   expect not tab.overflows_horizontally(css("html"))
   expect color_of(tab, at(20.0, 2.7)).r > 110 and color_of(tab, at(20.0, 3.6)).r < 90
 }
+
+test "each pot has its cook's color" {
+  tab = open_tab("/")
+  wait(100ms)
+  (mine, theirs) = (color_of(tab, at(10.5, 27.27)), color_of(tab, at(76.5, 27.27)))
+  expect mine.r > 200 and mine.b < 100
+  expect theirs.r < 100 and theirs.b > 200
+}

@@ -16,13 +16,13 @@ pub view Board() {
 fn keep_drawing(canvas: HTMLCanvasElement) {
   var scene: Scene? = none
   loop {
-    _ = await Window.next_frame()
+    now = await Window.next_frame()
     (camera, market) = (camera_for(canvas), play.game.market)
     if not (scene is some(ready) and ready.suits(camera, market)) {
       scene = scene_for(canvas, camera, market)
     }
 
-    if scene is some(ready) { ready.draw() }
+    if scene is some(ready) { ready.draw(play.game, now / 1000.0) }
   }
 }
 

@@ -88,3 +88,15 @@ pub fn Pen.glow(self, center: Vector, radius: F64, rgb: Str, opacity: F64) {
   @context.fill_style = light
   @context.fill_rect(center.x - radius, center.y - radius, 2.0 * radius, 2.0 * radius)
 }
+
+// Writes centered on the origin. Browsers set very small fonts badly, so this shrinks a large one.
+pub fn Pen.write(self, words: Str, height: F64, color: Str) {
+  @context.save()
+  @context.scale(height / 32.0, height / 32.0)
+  @context.font = "bold 32px Arial, sans-serif"
+  @context.text_align = :center
+  @context.text_baseline = :middle
+  @context.fill_style = color
+  @context.fill_text(words, 0, 2)
+  @context.restore()
+}

@@ -2,6 +2,9 @@
 import browser
 import ../rules/game { Game }
 import ../rules/market { Market }
+import ../rules/cook { Cook }
+import ./kitchens { draw_kitchen }
+import ./people { draw_crowd }
 import ./camera { Camera }
 import ./pen { Pen, pen_for }
 import ./scenery { draw_ground, draw_obstacles }
@@ -21,7 +24,9 @@ pub fn Scene.suits(self, camera: Camera, market: Market) -> Bool {
   @pen.camera == camera and @market == market
 }
 
-pub fn Scene.draw(self) {
+pub fn Scene.draw(self, game: Game, seconds: F64) {
   @pen.paste(@ground)
   @pen.paste(@obstacles)
+  for cook in Cook.all { draw_kitchen(@pen, game, cook, seconds) }
+  draw_crowd(@pen, game, seconds)
 }
