@@ -36,6 +36,8 @@ main {
   height: min(100cqh, 100cqw / (var(--shape)));
   border-radius: 10px;
   box-shadow: 0 10px 40px #0009;
+  cursor: crosshair;
+  touch-action: none;
 }
 
 @media (orientation: portrait) {

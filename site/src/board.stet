@@ -3,14 +3,46 @@ import browser
 import ./picture/camera { Camera }
 import ./picture/scene { Scene, scene_for }
 import ./play
+import ./rules/vector { Vector }
 
+// A mouse aims by pointing and fans with a click. A finger hides what it's aiming at, so it only
+// aims, and the Fan button does the rest.
 pub view Board() {
+  // A press that began during the last turn mustn't spend this one.
+  var is_pressed = false
+
+  fn point(event: PointerEvent) {
+    if not event.touch {
+      play.hover_at(place_of(event))
+    } else if @is_pressed {
+      play.aim_at(place_of(event))
+    }
+  }
+
+  fn release(event: PointerEvent) {
+    is_inside = 0.0 <= event.x <= event.width and 0.0 <= event.y <= event.height
+    if @is_pressed and is_inside and not event.touch { play.fan() }
+    @is_pressed = false
+  }
+
   <canvas
     id="market"
     role="img"
     aria-label="{play.game.market.title} Market, from above"
+    on.pointerdown={
+      @is_pressed = event.button == 0 and play.is_aiming
+      point(event)
+    }
+    on.pointermove={point(event)}
+    on.pointerup={release(event)}
+    on.pointercancel={@is_pressed = false}
+    on.pointerleave={play.hover_at(none)}
     on.mount={await keep_drawing(element)}
   ></canvas>
+}
+
+fn place_of(event: PointerEvent) -> Vector {
+  Camera { width: event.width, height: event.height }.place_at(Vector { x: event.x, y: event.y })
 }
 
 fn keep_drawing(canvas: HTMLCanvasElement) {
@@ -22,7 +54,7 @@ fn keep_drawing(canvas: HTMLCanvasElement) {
       scene = scene_for(canvas, camera, market)
     }
 
-    if scene is some(ready) { ready.draw(play.game, now / 1000.0) }
+    if scene is some(ready) { ready.draw(play.game, play.sweeps, now / 1000.0) }
   }
 }
 

@@ -1,7 +1,70 @@
-// The game that's being played.
+// The game that's being played, and the player's aim.
+import ./rules/cook { Both }
+import ./rules/fan { Sweep, least_power, power_to_reach }
 import ./rules/game { Game }
 import ./rules/market { Market }
+import ./rules/rival
+import ./rules/vector { Vector }
+
+const opening_aim = Sweep { angle: 0.0, power: 50 }
 
 pub var game = new_game(:makola)
 
+// A mouse over the market takes over the aim, and when it leaves, the aim goes back to what it was.
+var held_aim = opening_aim
+var mouse: Vector? = none
+
+pub live aim = if @mouse is some(place) { sweep_toward(place) } else { @held_aim }
+pub live is_aiming = @game.phase is :aiming
+
+// What each cook is fanning, or is about to.
+pub live sweeps = match @game.phase {
+  :fanning(both) => both
+  else => Both { player: @aim, rival: rival.next_sweep(@game) }
+}
+
 fn new_game(market: Market) -> Game { Game(market, Random.below(1_000_000_000)) }
+
+fn sweep_toward(place: Vector) -> Sweep {
+  offset = place - @game.air.pot(:player)
+  Sweep { angle: offset.angle(), power: power_to_reach(offset.length()) }
+}
+
+pub fn hover_at(place: Vector?) { @mouse = place }
+
+pub fn aim_at(place: Vector) {
+  @held_aim = sweep_toward(place)
+  @mouse = none
+}
+
+pub fn nudge_aim(degrees: F64, power: Int) {
+  if not @is_aiming { return }
+  angle = Vector.at_angle(@aim.angle + degrees.to_radians()).angle()
+  @held_aim = Sweep { angle, power: (@aim.power + power).clamp(least_power, 100) }
+  @mouse = none
+}
+
+pub fn fan() {
+  if not @is_aiming { return }
+  @held_aim = @aim
+  @game.start_turn(@sweeps)
+}
+
+const ticks_per_second = 72.0
+
+task play_out_turn {
+  run while @game.phase is :fanning(_)
+
+  var last_frame = await Window.next_frame(), ticks_due = 0.0
+  loop {
+    now = await Window.next_frame()
+
+    // A hidden tab gets no frames, and a slow device gets few, so a long gap counts as a short one.
+    ticks_due += min(now - last_frame, 100.0) / 1000.0 * ticks_per_second
+    last_frame = now
+    while ticks_due >= 1.0 {
+      @game.advance()
+      ticks_due -= 1.0
+    }
+  }
+}

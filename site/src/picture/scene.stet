@@ -2,7 +2,9 @@
 import browser
 import ../rules/game { Game }
 import ../rules/market { Market }
-import ../rules/cook { Cook }
+import ../rules/cook { Both, Cook }
+import ../rules/fan { Sweep }
+import ./aims { draw_aim, draw_fan }
 import ./kitchens { draw_kitchen }
 import ./people { draw_crowd }
 import ./camera { Camera }
@@ -24,9 +26,16 @@ pub fn Scene.suits(self, camera: Camera, market: Market) -> Bool {
   @pen.camera == camera and @market == market
 }
 
-pub fn Scene.draw(self, game: Game, seconds: F64) {
+pub fn Scene.draw(self, game: Game, sweeps: Both<Sweep>, seconds: F64) {
   @pen.paste(@ground)
   @pen.paste(@obstacles)
-  for cook in Cook.all { draw_kitchen(@pen, game, cook, seconds) }
+  for cook in Cook.all {
+    draw_kitchen(@pen, game, cook, seconds)
+    if game.phase is not :closed { draw_fan(@pen, game, cook, sweeps.of(cook), seconds) }
+  }
+
   draw_crowd(@pen, game, seconds)
+  if game.phase is :aiming {
+    for cook in Cook.all { draw_aim(@pen, game, cook, sweeps.of(cook), seconds) }
+  }
 }

@@ -1,0 +1,70 @@
+import test_tabs { css, wait }
+import ./rules/floors { at }
+import ./steps { color_of, finish_turn, open_game, pixel_of, point_at }
+
+with test_tabs
+
+test "the market is drawn to fit a desktop or a phone" {
+  tab = open_game()
+  (width, height) = each((1280, 800), (390, 800))
+  tab.resize(width, height)
+  wait(200ms)
+  expect not tab.overflows_horizontally(css("html"))
+  expect color_of(tab, at(20.0, 2.7)).r > 110 and color_of(tab, at(20.0, 3.6)).r < 90
+}
+
+test "each pot has its cook's color" {
+  tab = open_game()
+  (mine, theirs) = (color_of(tab, at(10.5, 27.27)), color_of(tab, at(76.5, 27.27)))
+  expect mine.r > 200 and mine.b < 100
+  expect theirs.r < 100 and theirs.b > 200
+}
+
+// This is 24 cells east of the player's pot and 18 north, which makes 30 in all.
+const target = at(34.5, 7.5)
+
+test "a mouse aims by pointing, and the arrow ends where it points" {
+  tab = open_game()
+  point_at(tab, target)
+  wait(200ms)
+  expect tab.texts(css(".aim")) == ["Strength 45 37° left"]
+  tip = color_of(tab, target + at(-0.8, 0.6))
+  expect (tip.r, tip.g, tip.b) == (0xff, 0x9a, 0x2e)
+
+  tab.hover("Fan")
+  expect tab.texts(css(".aim")) == ["Strength 50 straight ahead"]
+}
+
+test "a click fans, and a press that's held over from one turn doesn't spend the next" {
+  tab = open_game()
+  point_at(tab, target)
+  tab.pointer_down()
+  tab.pointer_up()
+  expect tab.is_disabled("Fan")
+  tab.pointer_down()
+  finish_turn()
+  tab.pointer_up()
+  expect tab.is_enabled("Fan")
+}
+
+test "a right click doesn't fan, and nor does letting go outside the market" {
+  tab = open_game()
+  tab.right_click(css("#market"))
+  point_at(tab, target)
+  tab.pointer_down()
+  point_at(tab, at(30.0, -2.0))
+  tab.pointer_up()
+  expect tab.is_enabled("Fan")
+}
+
+test "on a phone a finger aims, and the button fans" {
+  tab = open_game()
+  tab.resize(390, 800)
+  pixel = pixel_of(tab, target)
+  tab.finger_down(css("#market"), 200.0, 200.0)
+  tab.finger_move(css("#market"), pixel.x, pixel.y)
+  tab.finger_up()
+  expect tab.texts(css(".aim")) == ["Strength 45 37° left"] and tab.is_enabled("Fan")
+  tab.tap("Fan")
+  expect tab.is_disabled("Fan")
+}

@@ -1,0 +1,26 @@
+// The keyboard's shortcuts.
+import widgets/shortcuts { Command, Listener }
+import ./play
+
+pub type Shortcut = left | right | harder | softer | fan
+
+pub const commands: List<Command<Shortcut>> = [
+  Command { id: :left, label: "Aim left", keys: "left" },
+  Command { id: :right, label: "Aim right", keys: "right" },
+  Command { id: :harder, label: "Harder", keys: "up" },
+  Command { id: :softer, label: "Softer", keys: "down" },
+  Command { id: :fan, label: "Sweep the fan", keys: "f" },
+]
+
+var listener = Listener()
+
+pub fn press(event: KeyEvent) {
+  shortcut = @listener.press(event, commands) else return
+  match shortcut {
+    :left => play.nudge_aim(-3.0, 0)
+    :right => play.nudge_aim(3.0, 0)
+    :harder => play.nudge_aim(0.0, 5)
+    :softer => play.nudge_aim(0.0, -5)
+    :fan => play.fan()
+  }
+}

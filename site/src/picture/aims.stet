@@ -1,0 +1,53 @@
+// Where each cook is aiming, and the fan that they do it with.
+import browser
+import ../rules/cook { Cook }
+import ../rules/fan { Sweep, reach }
+import ../rules/game { Game }
+import ../rules/vector { Vector }
+import ./colors { color_of, ink }
+import ./pen { Pen }
+
+// An arrow as long as the sweep would reach in the open. It's dim beyond the first thing in its
+// way.
+pub fn draw_aim(pen: Pen, game: Game, cook: Cook, sweep: Sweep, seconds: F64) {
+  (pot, length, color) = (game.air.pot(cook), reach(sweep.power), color_of(cook))
+  clear = game.floor.clearance(pot, sweep.angle, length)
+  pen.at(pot, sweep.angle, () => {
+    var distance = 4.0 + (seconds * 2.0).floor_mod(1.6)
+    while distance < length - 1.8 {
+      pen.faded(if distance < clear { 1.0 } else { 0.4 }, () => {
+        pen.disc(distance, 0.0, 0.46, ink)
+        pen.disc(distance, 0.0, 0.32, color)
+      })
+
+      distance += 1.6
+    }
+
+    pen.trace([(length, 0.0), (length - 2.4, 1.3), (length - 1.8, 0.0), (length - 2.4, -1.3)])
+    pen.context.close_path()
+    pen.stroke(0.3, ink)
+    pen.fill(color)
+  })
+}
+
+// A woven fan, held at the side of the pot that it blows toward. It flaps while the turn plays out.
+pub fn draw_fan(pen: Pen, game: Game, cook: Cook, sweep: Sweep, seconds: F64) {
+  flap = if game.phase is :fanning(_) {
+    (seconds * (8.0 + F64(sweep.power) / 7.0)).sin()
+  } else {
+    0.0
+  }
+
+  grip = game.air.pot(cook) + Vector.at_angle(sweep.angle) * 1.7
+  pen.at(grip, sweep.angle + 0.4 * flap, () => {
+    for rib in 0..7 {
+      pen.trace([(0.0, 0.0)])
+      pen.context.arc(0, 0, 2.5, -0.84 + 0.24 * F64(rib), -0.6 + 0.24 * F64(rib))
+      pen.context.close_path()
+      pen.stroke(0.14, ink)
+      pen.fill(if rib % 2 == 0 { "#f0d9a0" } else { color_of(cook) })
+    }
+
+    pen.disc(0.0, 0.0, 0.3, ink)
+  })
+}

@@ -1,0 +1,30 @@
+// What the page's tests have in common.
+import test_tabs { BrowserTab, TestColor, css, open_tab, wait }
+import ./picture/camera { Camera }
+import ./rules/vector { Vector }
+
+// Ten frames a second are the fewest at which the game keeps its pace.
+pub fn open_game() -> BrowserTab {
+  tab = open_tab("/")
+  tab.set_frame_rate(10)
+  wait(200ms)
+  tab
+}
+
+pub fn finish_turn() { wait(5400ms) }
+
+pub fn pixel_of(tab: BrowserTab, place: Vector) -> Vector {
+  box = tab.bounding_box(css("#market"))
+  camera = Camera { width: box.width, height: box.height }
+  camera.on_screen(place) * camera.pixels_per_cell()
+}
+
+pub fn color_of(tab: BrowserTab, place: Vector) -> TestColor {
+  pixel = pixel_of(tab, place)
+  tab.color_at(css("#market"), pixel.x, pixel.y)
+}
+
+pub fn point_at(tab: BrowserTab, place: Vector) {
+  pixel = pixel_of(tab, place)
+  tab.point_at(css("#market"), pixel.x, pixel.y)
+}
