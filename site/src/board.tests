@@ -68,3 +68,15 @@ test "on a phone a finger aims, and the button fans" {
   tab.tap("Fan")
   expect tab.is_disabled("Fan")
 }
+
+test "each cook's aroma is drawn in their color, where they fanned it" {
+  tab = open_game()
+  (north, south, by_the_rival) = (at(10.5, 17.0), at(10.5, 44.0), at(69.0, 22.0))
+  before = [north, south, by_the_rival].map(place => color_of(tab, place))
+  point_at(tab, at(10.5, 4.0))
+  tab.press("f")
+  finish_turn()
+  expect color_of(tab, north).r > before[0].r + 80 and color_of(tab, north).b < before[0].b + 40
+  expect color_of(tab, south) == before[1]
+  expect color_of(tab, by_the_rival).b > before[2].b + 80
+}

@@ -3,9 +3,11 @@ import test_tabs { BrowserTab, TestColor, css, open_tab, wait }
 import ./picture/camera { Camera }
 import ./rules/vector { Vector }
 
-// Ten frames a second are the fewest at which the game keeps its pace.
+// A small window is quicker to paint, and ten frames a second are the fewest at which the game
+// keeps its pace.
 pub fn open_game() -> BrowserTab {
   tab = open_tab("/")
+  tab.resize(900, 640)
   tab.set_frame_rate(10)
   wait(200ms)
   tab

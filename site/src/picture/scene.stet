@@ -5,6 +5,7 @@ import ../rules/market { Market }
 import ../rules/cook { Both, Cook }
 import ../rules/fan { Sweep }
 import ./aims { draw_aim, draw_fan }
+import ./clouds { draw_clouds }
 import ./kitchens { draw_kitchen }
 import ./people { draw_crowd }
 import ./camera { Camera }
@@ -28,6 +29,7 @@ pub fn Scene.suits(self, camera: Camera, market: Market) -> Bool {
 
 pub fn Scene.draw(self, game: Game, sweeps: Both<Sweep>, seconds: F64) {
   @pen.paste(@ground)
+  draw_clouds(@pen, game.air, seconds)
   @pen.paste(@obstacles)
   for cook in Cook.all {
     draw_kitchen(@pen, game, cook, seconds)
