@@ -5,6 +5,9 @@
 :root {
   --night: #190f20;
   --cream: #fdf0d8;
+  --dim: #c4aeb4;
+  --orange: #ff9a2e;
+  --teal: #3fd6e0;
   --font-heading: "Cooper Black", Rockwell, Georgia, "DejaVu Serif", serif;
   --radius: 12px;
 }
@@ -22,6 +25,21 @@ main {
   background: none;
   color: var(--cream);
 }
+
+main > header, main > footer { width: min(100%, 70rem); margin-inline: auto }
+
+main > header {
+  display: grid;
+  grid-template-columns: 1fr minmax(0, 32rem) 1fr;
+  gap: 0.3rem 1.5rem;
+  align-items: center;
+}
+
+h1 { margin: 0; font-size: 1rem; line-height: 1.05; white-space: nowrap }
+h1 em { display: block; color: var(--orange); font-size: 2.1rem; font-style: normal }
+
+.player { --cook: var(--orange) }
+.rival { --cook: var(--teal) }
 
 /* The canvas is as large as fits, in the shape of the market's 29 by 17 tiles. */
 .stage {
@@ -42,4 +60,16 @@ main {
 
 @media (orientation: portrait) {
   .stage { --shape: 17 / 29 }
+}
+
+@media (max-width: 44rem) and (orientation: portrait) {
+  main { gap: 0.5rem; padding: 0.4rem 0.6rem 0.6rem }
+  main > header { grid-template-columns: 1fr auto; row-gap: 0 }
+  main > header > section { grid-area: 2 / 1 / 3 / 3 }
+  h1, h1 em { display: inline; font-size: 1.15rem }
+}
+
+@media (max-height: 30rem) {
+  main { gap: 0.3rem; padding-block: 0.25rem }
+  h1 em { font-size: 1.4rem }
 }

@@ -1,13 +1,56 @@
-import test_tabs { css }
+import test_tabs { BrowserTab, css }
+import ./rules/cook { Cook }
+import ./rules/fan { Sweep }
+import ./rules/game { Game, play_turn }
+import ./rules/rival { next_sweep }
 import ./steps { finish_turn, open_game }
 
 with test_tabs
 
 test "the keys aim and fan, and do nothing while a turn plays out" {
+  set_time_limit(3m)
   tab = open_game()
   for key in ["right", "right", "right", "left", "up", "up", "down", "f"] { tab.press(key) }
   expect tab.texts(css(".aim")) == ["Strength 55 6° right"] and tab.is_disabled("Fan")
   for key in ["right", "up", "f"] { tab.press(key) }
   finish_turn()
   expect tab.texts(css(".aim")) == ["Strength 55 6° right"] and tab.is_enabled("Fan")
+}
+
+// The whole bar stands for 60 people.
+fn people_in_bar(tab: BrowserTab, part: Str) -> Int? {
+  style = try tab.attribute(css(part), "style")
+  (percent, _) = (try style.strip_prefix("width: ")).cut('%')
+  (0.6 * (try percent.to_float())).round().to_int()
+}
+
+test "the scoreboard and the clock agree with the same game played by the rules alone" {
+  set_time_limit(3m)
+  tab = open_game()
+  expect tab.texts(css(".score")) == ["0 You 0 on the scent", "0 Auntie Efua 0 on the scent"]
+  expect tab.texts(css(".clock")) == ["Sweep 1 of 8 5:00 pm, closes at 9"]
+
+  var game = Game(:makola, 1)
+  for _ in 0..2 {
+    before = Cook.all.map(cook => game.crowd.plates_sold(cook))
+    play_turn(edit game, Sweep { angle: 0.0, power: 50 }, next_sweep(game))
+    tab.click("Fan")
+    finish_turn()
+
+    sold = Cook.all.map(cook => game.crowd.plates_sold(cook))
+    following = Cook.all.map(cook => game.crowd.followers(cook))
+    expect tab.texts(css(".score")) == [
+      "{sold[0]} You {following[0]} on the scent",
+      "{sold[1]} Auntie Efua {following[1]} on the scent",
+    ]
+    expect tab.texts(css(".commentary")) == [
+      "On that sweep you sold {sold[0] - before[0]}, and Auntie Efua sold {sold[1] - before[1]}.",
+    ]
+    for i, cook in Cook.all {
+      expect people_in_bar(tab, ".{cook.name} .sold") == sold[i]
+      expect people_in_bar(tab, ".{cook.name} .following") == following[i]
+    }
+  }
+
+  expect tab.texts(css(".clock")) == ["Sweep 3 of 8 6:00 pm, closes at 9"]
 }

@@ -46,15 +46,16 @@ fn place_of(event: PointerEvent) -> Vector {
 }
 
 fn keep_drawing(canvas: HTMLCanvasElement) {
-  var scene: Scene? = none
+  var scene: Scene? = none, paused_at = 0.0
   loop {
-    now = await Window.next_frame()
+    now = (await Window.next_frame()) / 1000.0
+    if play.game.phase is :fanning(_) { paused_at = now }
     (camera, market) = (camera_for(canvas), play.game.market)
     if not (scene is some(ready) and ready.suits(camera, market)) {
       scene = scene_for(canvas, camera, market)
     }
 
-    if scene is some(ready) { ready.draw(play.game, play.sweeps, now / 1000.0) }
+    if scene is some(ready) { ready.draw(play.game, play.sweeps, now, now - paused_at) }
   }
 }
 

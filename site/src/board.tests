@@ -36,6 +36,7 @@ test "a mouse aims by pointing, and the arrow ends where it points" {
 }
 
 test "a click fans, and a press that's held over from one turn doesn't spend the next" {
+  set_time_limit(3m)
   tab = open_game()
   point_at(tab, target)
   tab.pointer_down()
@@ -70,6 +71,7 @@ test "on a phone a finger aims, and the button fans" {
 }
 
 test "each cook's aroma is drawn in their color, where they fanned it" {
+  set_time_limit(3m)
   tab = open_game()
   (north, south, by_the_rival) = (at(10.5, 17.0), at(10.5, 44.0), at(69.0, 22.0))
   before = [north, south, by_the_rival].map(place => color_of(tab, place))

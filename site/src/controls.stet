@@ -1,23 +1,22 @@
 // The bar below the market, from which the player fans.
 import icons { Icon }
 import ./play
+import ./words
 
 pub view Controls() {
-  <footer class="controls">
+  <footer>
+    <div class="clock">
+      <div><b>{words.turn_title(play.game.turns_taken())}</b></div>
+      <small>"{words.time_of_day(play.game.ticks)}, closes at 9"</small>
+    </div>
+    <p class="commentary" role="status">{words.commentary(play.game)}</p>
     <div class="aim">
-      <div>"Strength " <b>"{play.sweeps.player.power}"</b></div>
-      <small>{bearing(play.sweeps.player.angle)}</small>
+      <div><b>"Strength {play.sweeps.player.power}"</b></div>
+      <small>{words.bearing(play.sweeps.player.angle)}</small>
     </div>
     <button class="primary fan" aria-disabled={not play.is_aiming} on.click={play.fan()}>
       <Icon name={icons.wind}/>
       "Fan"
     </button>
   </footer>
-}
-
-// The player's cook faces east, into the market.
-fn bearing(angle: F64) -> Text {
-  degrees = angle.to_degrees().round().to_int_clamped()
-  if degrees == 0 { return "straight ahead" }
-  if degrees < 0 { "{-degrees}° left" } else { "{degrees}° right" }
 }

@@ -1,4 +1,5 @@
 // The game that's being played, and the player's aim.
+import router
 import ./rules/cook { Both }
 import ./rules/fan { Sweep, least_power, power_to_reach }
 import ./rules/game { Game }
@@ -8,7 +9,7 @@ import ./rules/vector { Vector }
 
 const opening_aim = Sweep { angle: 0.0, power: 50 }
 
-pub var game = new_game(:makola)
+pub var game = game_in_address()
 
 // A mouse over the market takes over the aim, and when it leaves, the aim goes back to what it was.
 var held_aim = opening_aim
@@ -23,7 +24,13 @@ pub live sweeps = match @game.phase {
   else => Both { player: @aim, rival: rival.next_sweep(@game) }
 }
 
-fn new_game(market: Market) -> Game { Game(market, Random.below(1_000_000_000)) }
+// An address such as "?market=balogun&crowd=7" always opens the same game.
+fn game_in_address() -> Game {
+  market = Market.from_name(router.query("market") else "") else :makola
+  Game(market, router.query("crowd")?.to_int() else random_seed())
+}
+
+fn random_seed() -> Int { Random.below(1_000_000) }
 
 fn sweep_toward(place: Vector) -> Sweep {
   offset = place - @game.air.pot(:player)

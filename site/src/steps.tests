@@ -5,8 +5,8 @@ import ./rules/vector { Vector }
 
 // A small window is quicker to paint, and ten frames a second are the fewest at which the game
 // keeps its pace.
-pub fn open_game() -> BrowserTab {
-  tab = open_tab("/")
+pub fn open_game(address: Str = "/?crowd=1") -> BrowserTab {
+  tab = open_tab(address)
   tab.resize(900, 640)
   tab.set_frame_rate(10)
   wait(200ms)

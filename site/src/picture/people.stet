@@ -6,6 +6,7 @@ import ../rules/game { Game }
 import ../rules/vector { Vector }
 import ./colors { color_of, cream, ink }
 import ./pen { Pen }
+import ./plates { draw_plate, sale_progress }
 
 pub type Headwear = bare | headwrap | cap | basin | chefs_hat
 pub data Outfit { skin: Str, cloth: Str, trim: Str, headwear: Headwear }
@@ -30,14 +31,18 @@ fn wardrobe(size: Size) -> List<Outfit> {
 }
 
 // Those lower on the screen are drawn in front.
-pub fn draw_crowd(pen: Pen, game: Game, seconds: F64) {
+pub fn draw_crowd(pen: Pen, game: Game, seconds: F64, seconds_paused: F64) {
   visitors = game.crowd.visitors
   numbers = List.filled_by(visitors.size, number => number)
   for number in numbers.sorted_by(i => pen.camera.on_screen(visitors[i].shopper.position).y) {
     visitor = visitors[number]
-    pen.faded(F64(game.ticks - visitor.arrived_at_tick) / 25.0, () => {
+    arriving = F64(game.ticks - visitor.arrived_at_tick) / 25.0
+    leaving = visitor.plate.map(plate => sale_progress(plate, game, seconds_paused)) else 0.0
+    if leaving == 1.0 { continue }
+    pen.faded(min(arriving, 3.0 * (1.0 - leaving)), () => {
       pen.upright_at(visitor.shopper.position, () => {
         draw_visitor(pen, visitor, outfits[number % outfits.size], seconds + F64(number))
+        if visitor.plate is some(plate) { draw_plate(pen, plate, leaving) }
       })
     })
   }

@@ -27,7 +27,8 @@ pub fn Scene.suits(self, camera: Camera, market: Market) -> Bool {
   @pen.camera == camera and @market == market
 }
 
-pub fn Scene.draw(self, game: Game, sweeps: Both<Sweep>, seconds: F64) {
+// `seconds` drives the decorations, and `seconds_paused` is the time since the last turn ended.
+pub fn Scene.draw(self, game: Game, sweeps: Both<Sweep>, seconds: F64, seconds_paused: F64) {
   @pen.paste(@ground)
   draw_clouds(@pen, game.air, seconds)
   @pen.paste(@obstacles)
@@ -36,7 +37,7 @@ pub fn Scene.draw(self, game: Game, sweeps: Both<Sweep>, seconds: F64) {
     if game.phase is not :closed { draw_fan(@pen, game, cook, sweeps.of(cook), seconds) }
   }
 
-  draw_crowd(@pen, game, seconds)
+  draw_crowd(@pen, game, seconds, seconds_paused)
   if game.phase is :aiming {
     for cook in Cook.all { draw_aim(@pen, game, cook, sweeps.of(cook), seconds) }
   }

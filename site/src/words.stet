@@ -1,0 +1,35 @@
+// What the page says about a game.
+import ./rules/fan { sweep_ticks }
+import ./rules/game { Game, turns_in_a_day }
+
+// The market opens at five in the evening, and each turn takes half an hour.
+pub fn time_of_day(ticks: Int) -> Text {
+  minutes = 5 * 60 + ticks * 30 / sweep_ticks
+  "{minutes / 60}:{(minutes % 60).zero_pad(2)} pm"
+}
+
+pub fn turn_title(turns_taken: Int) -> Text {
+  match turns_in_a_day - turns_taken {
+    0 => "Closed"
+    1 => "Last sweep!"
+    else => "Sweep {turns_taken + 1} of {turns_in_a_day}"
+  }
+}
+
+// The player's cook faces east, into the market.
+pub fn bearing(angle: F64) -> Text {
+  degrees = angle.to_degrees().round().to_int_clamped()
+  if degrees == 0 { return "straight ahead" }
+  if degrees < 0 { "{-degrees}° left" } else { "{degrees}° right" }
+}
+
+pub fn commentary(game: Game) -> Text {
+  if game.phase is :fanning(_) { return "Noses up…" }
+  if game.turns_taken() == 0 {
+    return "Aim at hungry shoppers, and fan your aroma their way."
+  }
+
+  turn = game.turns_taken() - 1
+  (mine, theirs) = (game.plates_sold_on_turn(:player, turn), game.plates_sold_on_turn(:rival, turn))
+  "On that sweep you sold {mine}, and {game.market.rival} sold {theirs}."
+}

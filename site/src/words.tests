@@ -1,0 +1,3 @@
+expect [0, 60, 360, 2880].map(time_of_day) == ["5:00 pm", "5:05 pm", "5:30 pm", "9:00 pm"]
+expect [0, 6, 7, 8].map(turn_title) == ["Sweep 1 of 8", "Sweep 7 of 8", "Last sweep!", "Closed"]
+expect [-0.001, -0.5, 3.0].map(bearing) == ["straight ahead", "29° left", "172° right"]
