@@ -12,6 +12,21 @@ small { color: var(--dim) }
 .clock, .aim { flex: none; white-space: nowrap }
 .commentary { flex: 1; margin: 0 }
 
+.energy { flex: 0 1 7rem; white-space: nowrap }
+.energy-bar {
+  display: flex;
+  height: 0.55rem;
+  margin-block: 0.35rem 0.2rem;
+  overflow: hidden;
+  border-radius: 1rem;
+  background: #ffffff1c;
+}
+.kept { background: #7cb86a }
+.spent { background: var(--orange) }
+
+.pepper { flex: none }
+.pepper[aria-pressed="true"] { border-color: #ff7a66; background: #c42a1c; color: #fff }
+
 button { min-height: 2.9rem; font-weight: 700 }
 .fan { min-width: 8rem; font-size: 1.15rem }
 
@@ -23,6 +38,9 @@ button { min-height: 2.9rem; font-weight: 700 }
 @media (max-width: 44rem) and (orientation: portrait) {
   footer { flex-wrap: wrap }
   .commentary { flex-basis: calc(100% - 8.5rem); height: 2.4em; align-content: center; text-align: right }
-  .aim { flex: 1 }
-  .fan { min-width: 5.5rem }
+  .aim { width: 5.4rem }
+  .energy { flex: 1 }
+  button { padding-inline: 0.6rem }
+  .pepper :global(svg) { display: none }
+  .fan { min-width: 5rem }
 }

@@ -1,6 +1,7 @@
 // The bar below the market, from which the player fans.
 import icons { Icon }
 import ./play
+import ./rules/reserves { full_energy }
 import ./words
 
 pub view Controls() {
@@ -9,14 +10,38 @@ pub view Controls() {
       <div><b>{words.turn_title(play.game.turns_taken())}</b></div>
       <small>"{words.time_of_day(play.game.ticks)}, closes at 9"</small>
     </div>
-    <p class="commentary" role="status">{words.commentary(play.game)}</p>
+    <p class="commentary" role="status">{words.commentary(play.game, play.sweeps.rival)}</p>
     <div class="aim">
       <div><b>"Strength {play.sweeps.player.power}"</b></div>
       <small>{words.bearing(play.sweeps.player.angle)}</small>
     </div>
+    <Energy/>
+    <button
+      class="pepper"
+      aria-pressed={play.sweeps.player.has_pepper}
+      aria-disabled={not play.can_add_pepper}
+      on.click={play.toggle_pepper()}
+    >
+      <Icon name={icons.flame}/>
+      "Pepper ×{play.game.reserves.player.peppers}"
+    </button>
     <button class="primary fan" aria-disabled={not play.is_aiming} on.click={play.fan()}>
       <Icon name={icons.wind}/>
       "Fan"
     </button>
   </footer>
+}
+
+// The bright end of the bar is what this sweep will use up.
+view Energy() {
+  live energy = play.game.reserves.player.energy
+  live cost = play.sweeps.player.power
+
+  <div class="energy">
+    <b>"Energy {@energy}"</b>
+    <div class="energy-bar" aria-hidden="true">
+      <i class="kept" style.width="{100 * (@energy - @cost) / full_energy}%"></i>
+      <i class="spent" style.width="{100 * @cost / full_energy}%"></i>
+    </div>
+  </div>
 }

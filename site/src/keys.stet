@@ -2,13 +2,14 @@
 import widgets/shortcuts { Command, Listener }
 import ./play
 
-pub type Shortcut = left | right | harder | softer | fan
+pub type Shortcut = left | right | harder | softer | pepper | fan
 
 pub const commands: List<Command<Shortcut>> = [
   Command { id: :left, label: "Aim left", keys: "left" },
   Command { id: :right, label: "Aim right", keys: "right" },
   Command { id: :harder, label: "Harder", keys: "up" },
   Command { id: :softer, label: "Softer", keys: "down" },
+  Command { id: :pepper, label: "Add a pepper", keys: "p" },
   Command { id: :fan, label: "Sweep the fan", keys: "f" },
 ]
 
@@ -21,6 +22,7 @@ pub fn press(event: KeyEvent) {
     :right => play.nudge_aim(3.0, 0)
     :harder => play.nudge_aim(0.0, 5)
     :softer => play.nudge_aim(0.0, -5)
+    :pepper => play.toggle_pepper()
     :fan => play.fan()
   }
 }

@@ -14,8 +14,10 @@ pub var game = game_in_address()
 // A mouse over the market takes over the aim, and when it leaves, the aim goes back to what it was.
 var held_aim = opening_aim
 var mouse: Vector? = none
+var wants_pepper = false
 
-pub live aim = if @mouse is some(place) { sweep_toward(place) } else { @held_aim }
+live pointed = if @mouse is some(place) { sweep_toward(place) } else { @held_aim }
+live aim = @game.reserves.player.limit(Sweep { ..@pointed, has_pepper: @wants_pepper })
 pub live is_aiming = @game.phase is :aiming
 
 // What each cook is fanning, or is about to.
@@ -51,10 +53,17 @@ pub fn nudge_aim(degrees: F64, power: Int) {
   @mouse = none
 }
 
+pub live can_add_pepper = @is_aiming and @game.reserves.player.peppers > 0
+
+pub fn toggle_pepper() {
+  if @can_add_pepper { @wants_pepper = not @wants_pepper }
+}
+
 pub fn fan() {
   if not @is_aiming { return }
   @held_aim = @aim
   @game.start_turn(@sweeps)
+  @wants_pepper = false
 }
 
 const ticks_per_second = 72.0

@@ -1,5 +1,5 @@
 // What the page says about a game.
-import ./rules/fan { sweep_ticks }
+import ./rules/fan { Sweep, sweep_ticks }
 import ./rules/game { Game, turns_in_a_day }
 
 // The market opens at five in the evening, and each turn takes half an hour.
@@ -23,11 +23,14 @@ pub fn bearing(angle: F64) -> Text {
   if degrees < 0 { "{-degrees}° left" } else { "{degrees}° right" }
 }
 
-pub fn commentary(game: Game) -> Text {
+pub fn commentary(game: Game, rivals_sweep: Sweep) -> Text {
   if game.phase is :fanning(_) { return "Noses up…" }
-  if game.turns_taken() == 0 {
-    return "Aim at hungry shoppers, and fan your aroma their way."
-  }
+  warning = if rivals_sweep.has_pepper { " Your rival has a pepper ready!" } else { "" }
+  last_turn(game) + warning
+}
+
+fn last_turn(game: Game) -> Text {
+  if game.turns_taken() == 0 { return "Aim at hungry shoppers, and fan." }
 
   turn = game.turns_taken() - 1
   (mine, theirs) = (game.plates_sold_on_turn(:player, turn), game.plates_sold_on_turn(:rival, turn))

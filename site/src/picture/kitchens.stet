@@ -8,11 +8,12 @@ import ./colors { color_of, cream, ink }
 import ./pen { Pen }
 import ./people { Outfit, draw_figure }
 
-pub fn draw_kitchen(pen: Pen, game: Game, cook: Cook, seconds: F64) {
+pub fn draw_kitchen(pen: Pen, game: Game, cook: Cook, has_pepper: Bool, seconds: F64) {
   pot = game.air.pot(cook)
   behind = Vector { x: if cook == :player { -1.0 } else { 1.0 } }
   pen.glow(pot, 4.6 + 0.25 * (seconds * 9.0).sin(), "255 140 50", 0.5)
   pen.upright_at(pot, () => draw_pot(pen, color_of(cook), seconds))
+  if has_pepper { pen.upright_at(pot, () => draw_pepper(pen, seconds)) }
 
   outfit = Outfit { skin: "#9a613c", cloth: color_of(cook), trim: cream, headwear: :chefs_hat }
   facing = Vector.at_angle(behind.angle() + pen.camera.rotation()) * -1.0
@@ -47,6 +48,21 @@ fn draw_pot(pen: Pen, color: Str, seconds: F64) {
     center = Vector { x: 0.6 * (tau * rise + 2.0 * F64(puff)).sin(), y: -3.2 * rise }
     pen.glow(center, 1.0 + rise, "255 245 230", 1.6 * rise * (1.0 - rise))
   }
+}
+
+// A Scotch bonnet, bobbing over the pot.
+fn draw_pepper(pen: Pen, seconds: F64) {
+  pen.at(Vector { y: -3.8 + 0.3 * (seconds * 5.0).sin() }, 0.25, () => {
+    pen.glow(Vector {}, 3.4, "255 50 30", 0.7)
+    for x in [-0.55, 0.55, 0.0] {
+      pen.oval(x, 0.0, 0.72, 1.12 - 0.3 * x.abs(), "#6d0f0a")
+      pen.oval(x, 0.0, 0.6, 1.0 - 0.3 * x.abs(), "#f0301c")
+    }
+
+    pen.oval(-0.2, -0.35, 0.13, 0.3, "#ffc9b8")
+    pen.trace([(0.0, -0.95), (0.1, -1.45), (0.5, -1.7)])
+    pen.stroke(0.32, "#55ab4a")
+  })
 }
 
 fn draw_sign(pen: Pen, name: Str, color: Str) {

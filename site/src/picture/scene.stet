@@ -33,7 +33,7 @@ pub fn Scene.draw(self, game: Game, sweeps: Both<Sweep>, seconds: F64, seconds_p
   draw_clouds(@pen, game.air, seconds)
   @pen.paste(@obstacles)
   for cook in Cook.all {
-    draw_kitchen(@pen, game, cook, seconds)
+    draw_kitchen(@pen, game, cook, sweeps.of(cook).has_pepper, seconds)
     if game.phase is not :closed { draw_fan(@pen, game, cook, sweeps.of(cook), seconds) }
   }
 

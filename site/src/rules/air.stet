@@ -6,7 +6,10 @@ import ./floor { Floor, cell_at, cell_center }
 import ./vector { Vector }
 import ./wind { Wind }
 
-pub const pot_strength = 3_000_000
+const pot_strength = 3_000_000
+
+// A Scotch bonnet makes the pot smell this many times as strong, for one sweep.
+pub const pepper_boost = 5
 
 pub type Air { pub readonly wind: Wind, pub readonly aromas: Both<Aroma> }
 
@@ -18,7 +21,10 @@ pub fn Air.new(floor: Floor, pots: Both<Vector>) -> Air {
 
 pub fn Air.pot(self, cook: Cook) -> Vector { cell_center(@aromas.of(cook).pot) }
 
-pub fn Air.fan(edit self, cook: Cook, sweep: Sweep) { sweep.blow(edit @wind, @pot(cook)) }
+pub fn Air.fan(edit self, cook: Cook, sweep: Sweep) {
+  sweep.blow(edit @wind, @pot(cook))
+  if sweep.has_pepper { @aromas.of(cook).simmer(pepper_boost * pot_strength) }
+}
 
 pub fn Air.advance(edit self) {
   @wind.advance()

@@ -44,3 +44,12 @@ test "the hardest sweep takes the aroma up to a wall, and no further" {
   air = after_a_turn(divided_floor(), [(:player, Sweep { angle: 0.0, power: 100 })])
   expect scented(air).map(place => place.x).max() == 29.5
 }
+
+test "a pepper makes the same trail five times as strong" {
+  plain = Sweep { angle: 0.0, power: 50 }
+  strengths = [plain, Sweep { ..plain, has_pepper: true }].map(sweep => {
+    after_a_turn(empty_floor(), [(:player, sweep)]).aromas.player.at(cell_at(at(25.0, 25.5)))
+  })
+
+  expect (F64(strengths[1]) / F64(strengths[0])).is_near(5.0, 0.05)
+}

@@ -9,7 +9,7 @@ pub const least_power = 20
 pub type Power = Int where least_power <= it <= 100
 
 // `angle` is in radians, clockwise from east.
-pub data Sweep { angle: F64, power: Power }
+pub data Sweep { angle: F64, power: Power, has_pepper: Bool = false }
 
 // In cells per tick. Aroma can't drift faster than 1.
 const top_speed = 0.75

@@ -7,6 +7,7 @@ import ./crowd { Crowd }
 import ./fan { Sweep, sweep_ticks }
 import ./floor { Floor }
 import ./market { Market }
+import ./reserves { Reserves }
 
 pub const turns_in_a_day = 8
 
@@ -18,6 +19,7 @@ pub type Game {
   pub readonly floor: Floor,
   pub readonly air: Air,
   pub readonly crowd: Crowd,
+  pub readonly reserves: Both<Reserves>,
   pub readonly phase: Phase = :aiming,
   pub readonly ticks: Int = 0,
   rng: Rng,
@@ -31,7 +33,15 @@ pub fn Game.new(market: Market, seed: Int) -> Game {
   for shopper in early_shoppers(market, edit rng) { crowd.admit(shopper, -sweep_ticks) }
   floor = market.floor()
   air = Air(floor, Both { player: market.pot(:player), rival: market.pot(:rival) })
-  Game { market, seed, floor, air, crowd, rng }
+  Game {
+    market,
+    seed,
+    floor,
+    air,
+    crowd,
+    reserves: Both { player: Reserves(), rival: Reserves() },
+    rng,
+  }
 }
 
 pub fn Game.turns_taken(self) -> Int { @ticks / sweep_ticks }
@@ -53,7 +63,7 @@ pub fn Game.advance(edit self) {
   claim if old @phase is :fanning(_) { @ticks == old @ticks + 1 } else { identical(self, old self) }
 
   :fanning(sweeps) = @phase else return
-  for cook in Cook.all { @air.fan(cook, sweeps.of(cook)) }
+  for cook in Cook.all { @air.fan(cook, @reserves.of(cook).limit(sweeps.of(cook))) }
   @air.advance()
 
   arrival = late_shopper(@market, @turns_taken(), @ticks % sweep_ticks, edit @rng)
@@ -64,6 +74,8 @@ pub fn Game.advance(edit self) {
 
   @ticks += 1
   if @ticks % sweep_ticks == 0 {
+    @reserves.player.pay_for(sweeps.player)
+    @reserves.rival.pay_for(sweeps.rival)
     @phase = if @ticks == turns_in_a_day * sweep_ticks { :closed } else { :aiming }
   }
 }

@@ -35,3 +35,13 @@ test "a cook who fans into the market all day beats one who fans at a wall" {
   expect game.crowd.visitors.size == crowd_size == 60
   expect game.crowd.visitors.all(visitor => game.floor.is_open_at(visitor.shopper.position))
 }
+
+test "asking for more than a cook has left gains nothing" {
+  greedy = Sweep { angle: 0.2, power: 100, has_pepper: true }
+  var game = Game(:makola, 1)
+  for _ in 0..2 { play_turn(edit game, greedy, at_the_back_wall) }
+  var honest = copy game
+  play_turn(edit game, greedy, at_the_back_wall)
+  play_turn(edit honest, Sweep { angle: 0.2, power: 60 }, at_the_back_wall)
+  expect game.air.aromas == honest.air.aromas
+}

@@ -9,13 +9,13 @@ import ./shopper { Shopper }
 import ./vector { Vector }
 
 // `wobble` is the most that their aim is off by, in radians.
-pub data Habits { softest: Power, hardest: Power, wobble: F64 }
+pub data Habits { softest: Power, hardest: Power, wobble: F64, pepper_turns: List<Int> = [] }
 
 pub table habits_at(market: Market) -> Habits {
-  :makola  => Habits { softest: 20, hardest: 55, wobble: 0.4 }
-  :balogun => Habits { softest: 100, hardest: 100, wobble: 0.5 }
-  :albert  => Habits { softest: 40, hardest: 90, wobble: 0.15 }
-  :sandaga => Habits { softest: 50, hardest: 100, wobble: 0.03 }
+  :makola  => Habits { softest: 20, hardest: 55, wobble: 0.4, pepper_turns: [6] }
+  :balogun => Habits { softest: 100, hardest: 100, wobble: 0.5, pepper_turns: [0, 7] }
+  :albert  => Habits { softest: 40, hardest: 90, wobble: 0.15, pepper_turns: [2, 5] }
+  :sandaga => Habits { softest: 50, hardest: 100, wobble: 0.03, pepper_turns: [1, 4] }
 }
 
 pub fn next_sweep(game: Game) -> Sweep { choose_sweep(game, :rival, habits_at(game.market)) }
@@ -30,7 +30,9 @@ pub fn choose_sweep(game: Game, cook: Cook, habits: Habits) -> Sweep {
   sweep = best else sweep_toward(game.air.pot(cook.opponent()) - pot, habits)
 
   var rng = random.stream(game.seed, game.turns_taken() + 1)
-  Sweep { ..sweep, angle: sweep.angle + habits.wobble * (2.0 * rng.float() - 1.0) }
+  angle = sweep.angle + habits.wobble * (2.0 * rng.float() - 1.0)
+  has_pepper = habits.pepper_turns.has(game.turns_taken())
+  game.reserves.of(cook).limit(Sweep { ..sweep, angle, has_pepper })
 }
 
 fn hungry_in_sight(game: Game, pot: Vector) -> List<Shopper> {

@@ -1,0 +1,34 @@
+import test_tabs { css }
+import ./rules/floors { at }
+import ./steps { finish_turn, open_game, point_at }
+
+with test_tabs
+
+test "hard sweeps use up the energy, and each pepper has to be asked for" {
+  set_time_limit(3m)
+  tab = open_game()
+  for _ in 0..12 { tab.press("up") }
+  for (energy, pepper) in [("Energy 150", "Pepper ×2"), ("Energy 105", "Pepper ×1")] {
+    expect tab.texts(css(".energy")) == [energy] and tab.is_visible("Strength 100")
+    expect tab.attribute(pepper, "aria-pressed") == "false"
+    tab.click(pepper)
+    expect tab.attribute(pepper, "aria-pressed") == "true"
+    tab.click("Fan")
+    tab.press("p")
+    finish_turn()
+  }
+
+  point_at(tab, at(80.0, 25.5))
+  tab.press("p")
+  expect tab.texts(css(".energy")) == ["Energy 60"] and tab.is_visible("Strength 60")
+  expect tab.attribute(css(".spent"), "style") == "width: 40%;"
+  expect tab.is_disabled("Pepper ×0") and tab.attribute("Pepper ×0", "aria-pressed") == "false"
+}
+
+test "a pepper can be put back, and the player is warned of the rival's" {
+  tab = open_game("/?market=balogun")
+  tab.press("p")
+  tab.click("Pepper ×2")
+  expect tab.attribute("Pepper ×2", "aria-pressed") == "false"
+  expect tab.has_text(css(".commentary"), "Your rival has a pepper ready!")
+}
