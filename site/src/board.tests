@@ -1,5 +1,8 @@
 import test_tabs { css, wait }
 import ./rules/floors { at }
+import ./rules/game { Game }
+import ./rules/rival { next_sweep }
+import ./rules/vector { Vector }
 import ./steps { color_of, finish_turn, open_game, pixel_of, point_at }
 
 with test_tabs
@@ -73,7 +76,8 @@ test "on a phone a finger aims, and the button fans" {
 test "each cook's aroma is drawn in their color, where they fanned it" {
   set_time_limit(3m)
   tab = open_game()
-  (north, south, by_the_rival) = (at(10.5, 17.0), at(10.5, 44.0), at(69.0, 22.0))
+  (north, south) = (at(10.5, 17.0), at(10.5, 44.0))
+  by_the_rival = at(76.5, 25.5) + Vector.at_angle(next_sweep(Game(:makola, 1)).angle + 0.12) * 8.0
   before = [north, south, by_the_rival].map(place => color_of(tab, place))
   point_at(tab, at(10.5, 4.0))
   tab.press("f")

@@ -45,6 +45,9 @@ fn Edge.next(self, aroma: Aroma, level: Int) -> Edge {
 fn Edge.crossing(self, aroma: Aroma, level: Int) -> Vector {
   neighbor = @cell + sides[@side]
   (inside, outside) = (F64(aroma.at(@cell)), F64(aroma.at(neighbor)))
-  share = if outside == 0.0 { 0.6 } else { (inside / F64(level)).ln() / (inside / outside).ln() }
+
+  // Half a speck less keeps a cell that's exactly at the level inside the line, and not on it.
+  line = F64(level) - 0.5
+  share = if outside == 0.0 { 0.6 } else { (inside / line).ln() / (inside / outside).ln() }
   cell_center(@cell) + (cell_center(neighbor) - cell_center(@cell)) * share
 }

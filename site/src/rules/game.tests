@@ -15,7 +15,7 @@ test "the early shoppers stand on open ground, in pairs that favor neither cook"
 ) {
   game = Game(market, seed)
   places = game.crowd.visitors.map(visitor => visitor.shopper.position)
-  expect places.size == 36 and places.all(place => game.floor.is_open_at(place))
+  expect places.size == 30 and places.all(place => game.floor.is_open_at(place))
   for pair in places.chunks(2) {
     expect (pair[0] + pair[1]).distance_to(at(F64(columns), F64(rows))) < 1e-9
   }

@@ -6,15 +6,15 @@ pub const makola = """
   #sss.....................sss#
   #...........................#
   #........sss................#
-  #..................ss.......#
-  #..................ss.......#
+  #.................ss........#
+  #.................ss........#
   #...........................#
   #k.........................k#
-  #k.P..........T..........R.k#
+  #k.P.......T.....T.......R.k#
   #k.........................k#
   #...........................#
-  #.......ss..................#
-  #.......ss..................#
+  #........ss.................#
+  #........ss.................#
   #................sss........#
   #...........................#
   #sss.....................sss#
@@ -26,15 +26,15 @@ pub const balogun = """
   #ss.......................ss#
   #...........................#
   #...........................#
+  #.........sss...sss.........#
   #...........................#
-  #........ssss...ssss........#
-  #........ssss...ssss........#
-  #k.........................k#
-  #k.P.....................R.k#
-  #k.........................k#
-  #........ssss...ssss........#
-  #........ssss...ssss........#
   #...........................#
+  #k.........................k#
+  #k.P.....ssss...ssss.....R.k#
+  #k.........................k#
+  #...........................#
+  #...........................#
+  #.........sss...sss.........#
   #...........................#
   #...........................#
   #ss.......................ss#
@@ -67,13 +67,13 @@ pub const sandaga = """
   #...........................#
   #...........................#
   #.........###...###.........#
-  #.........#s.....s#.........#
-  #.........#.......#.........#
-  #k.........................k#
-  #k.P.....................R.k#
-  #k.........................k#
-  #.........#.......#.........#
-  #.........#s.....s#.........#
+  #................s#.........#
+  #................s#.........#
+  #k................#........k#
+  #k.P......#.......#......R.k#
+  #k........#................k#
+  #.........#s................#
+  #.........#s................#
   #.........###...###.........#
   #...........................#
   #...........................#

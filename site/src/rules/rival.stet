@@ -52,13 +52,15 @@ fn sweep_toward(offset: Vector, habits: Habits) -> Sweep {
   Sweep { angle: offset.angle(), power: min(max(power, habits.softest), habits.hardest) }
 }
 
-const trail_half_width = 7.0
+const trail_half_width = 8.0
+const contested_from = 22.0
 
-// Someone who's near is worth more, and so is someone who's on the way and would lose the trail.
+// Someone near the pot can wait, unless they're already on the way and would lose the trail.
+// Someone further off has to be won before the other cook wins them.
 fn appeal(sweep: Sweep, cook: Cook, pot: Vector, shopper: Shopper) -> Int {
   offset = shopper.position - pot
   along = offset.length() * (offset.angle() - sweep.angle).cos()
   aside = offset.length() * (offset.angle() - sweep.angle).sin().abs()
   if not (0.0 < along < reach(sweep.power)) or aside > trail_half_width { return 0 }
-  1 + (if along < 33.0 { 2 } else { 0 }) + (if shopper.craving == cook { 1 } else { 0 })
+  if along > contested_from { 3 } else if shopper.craving == cook { 2 } else { 1 }
 }

@@ -17,5 +17,5 @@ test "a sweep appeals only to shoppers who are in its path" {
     appeal(sweep, :rival, Vector {}, Shopper { position: Vector { x, y }, heading: 0.0 })
   })
 
-  expect appeals == [3, 1, 0, 0, 0]
+  expect appeals == [1, 3, 0, 0, 0]
 }

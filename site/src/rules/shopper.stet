@@ -17,6 +17,8 @@ const sharpest_turn = 0.16
 pub data Shopper {
   position: Vector,
   heading: F64,
+  // Some hurry faster than others, which strings a group out along a trail.
+  haste: F64 = 1.0,
   // Whose scent they're following.
   craving: Cook? = none,
   // Their way of wandering repeats as this grows, so it starts differently for each of them.
@@ -74,7 +76,7 @@ fn Shopper.turn_toward(edit self, direction: Vector) {
 pub fn Shopper.walk(edit self, floor: Floor) {
   claim if floor.is_open_at(old @position) { floor.is_open_at(@position) }
 
-  pace = if @craving is none { strolling_pace } else { hurrying_pace }
+  pace = if @craving is none { strolling_pace } else { hurrying_pace * @haste }
   step = Vector.at_angle(@heading) * pace
   went_across = @move_to(Vector { ..@position, x: @position.x + step.x }, floor)
   went_down = @move_to(Vector { ..@position, y: @position.y + step.y }, floor)
