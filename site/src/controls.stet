@@ -4,7 +4,7 @@ import ./play
 import ./rules/reserves { full_energy }
 import ./words
 
-pub view Controls() {
+pub view Controls(on.show_result) {
   <footer>
     <div class="clock">
       <div><b>{words.turn_title(play.game.turns_taken())}</b></div>
@@ -25,10 +25,14 @@ pub view Controls() {
       <Icon name={icons.flame}/>
       "Pepper ×{play.game.reserves.player.peppers}"
     </button>
-    <button class="primary fan" aria-disabled={not play.is_aiming} on.click={play.fan()}>
-      <Icon name={icons.wind}/>
-      "Fan"
-    </button>
+    if play.game.phase is :closed {
+      <button class="primary fan" on.click={on.show_result()}>"Result"</button>
+    } else {
+      <button class="primary fan" aria-disabled={not play.is_aiming} on.click={play.fan()}>
+        <Icon name={icons.wind}/>
+        "Fan"
+      </button>
+    }
   </footer>
 }
 

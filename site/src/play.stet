@@ -1,5 +1,7 @@
 // The game that's being played, and the player's aim.
 import router
+import storage
+import ./rules/records { Records }
 import ./rules/cook { Both }
 import ./rules/fan { Sweep, least_power, power_to_reach }
 import ./rules/game { Game }
@@ -10,6 +12,7 @@ import ./rules/vector { Vector }
 const opening_aim = Sweep { angle: 0.0, power: 50 }
 
 pub var game = game_in_address()
+pub live records = storage.slot("records", Records())
 
 // A mouse over the market takes over the aim, and when it leaves, the aim goes back to what it was.
 var held_aim = opening_aim
@@ -33,6 +36,12 @@ fn game_in_address() -> Game {
 }
 
 fn random_seed() -> Int { Random.below(1_000_000) }
+
+pub fn start(market: Market) {
+  @game = Game(market, random_seed())
+  @held_aim = opening_aim
+  @wants_pepper = false
+}
 
 fn sweep_toward(place: Vector) -> Sweep {
   offset = place - @game.air.pot(:player)
@@ -83,4 +92,11 @@ task play_out_turn {
       ticks_due -= 1.0
     }
   }
+}
+
+task record_result {
+  run while @game.phase is :closed
+
+  (market, lead) = (@game.market, @game.lead())
+  @records.change(it => it.note(market, lead))
 }

@@ -1,4 +1,7 @@
 // What the page says about a game.
+import ./rules/cook { Cook }
+import ./rules/market { Market }
+import ./rules/records { star_leads }
 import ./rules/fan { Sweep, sweep_ticks }
 import ./rules/game { Game, turns_in_a_day }
 
@@ -35,4 +38,31 @@ fn last_turn(game: Game) -> Text {
   turn = game.turns_taken() - 1
   (mine, theirs) = (game.plates_sold_on_turn(:player, turn), game.plates_sold_on_turn(:rival, turn))
   "On that sweep you sold {mine}, and {game.market.rival} sold {theirs}."
+}
+
+pub fn verdict(winner: Cook?, market: Market) -> Text {
+  match winner {
+    some(:player) => "Your jollof wins!"
+    some(:rival) => "{market.rival} wins"
+    none => "It's a draw"
+  }
+}
+
+// What the rival says at closing time.
+pub table parting_words(market: Market, winner: Cook?) -> Str {
+  _        | none          => "Level? Then we settle this tomorrow."
+  :makola  | some(:player) => "Ei! Who taught you to fan like that?"
+  :makola  | some(:rival)  => "Come and eat, my dear. You tried."
+  :balogun | some(:player) => "It was the breeze, abeg. My rice is still better."
+  :balogun | some(:rival)  => "Party jollof never loses. Tell Accra."
+  :albert  | some(:player) => "Well played. Now, is there a plate left for me?"
+  :albert  | some(:rival)  => "One pot, one doorway, and a little patience."
+  :sandaga | some(:player) => "We invented this dish, and you have done it proud."
+  :sandaga | some(:rival)  => "There is no shame in losing to the original."
+}
+
+pub fn next_star(lead: Int) -> Text {
+  if lead <= 0 { return "A win earns a star." }
+  needed = star_leads.first_where(enough => enough > lead) else return "You earned every star."
+  "Win by {needed} for another star."
 }

@@ -1,0 +1,64 @@
+// The result, which is shown when the market closes.
+import widgets/dialog { Dialog }
+import ./play
+import ./rules/arrivals { crowd_size }
+import ./rules/cook { Cook }
+import ./rules/game { turns_in_a_day }
+import ./rules/market { Market }
+import ./stars { Stars }
+import ./words
+
+pub view Closing(on.close) {
+  live mine = play.game.crowd.plates_sold(:player)
+  live theirs = play.game.crowd.plates_sold(:rival)
+
+  <Dialog class="closing" aria-label="The market has closed" on.close={on.close()}>
+    <div class="prize"><Stars lead={play.game.lead()}/></div>
+    <h2>{words.verdict(play.game.leader(), play.game.market)}</h2>
+    <p class="tally"><b class="player">"{@mine}"</b> " to " <b class="rival">"{@theirs}"</b></p>
+    <p class="remark">"“{words.parting_words(play.game.market, play.game.leader())}”"</p>
+    <Takings/>
+    <p class="footnote">
+      "{crowd_size - @mine - @theirs} of {crowd_size} went home hungry. "
+      {words.next_star(play.game.lead())}
+    </p>
+    <WhatNext/>
+  </Dialog>
+}
+
+// Each sweep's sales, as a pair of bars.
+view Takings() {
+  live turns = List.filled_by(turns_in_a_day, turn => {
+    Cook.all.map(cook => play.game.plates_sold_on_turn(cook, turn))
+  })
+
+  live tallest = max(@turns.flat_map(sales => sales).max() else 0, 1)
+
+  <figure>
+    <ol class="takings">
+      for turn, sales in @turns key turn {
+        <li>
+          for i, cook in Cook.all key cook {
+            <div class="bar {cook.name}">
+              "{sales[i]}"
+              <i style.height="{48 * sales[i] / @tallest}px"></i>
+            </div>
+          }
+        </li>
+      }
+    </ol>
+    <figcaption>"Plates sold on each sweep, yours first"</figcaption>
+  </figure>
+}
+
+view WhatNext() {
+  live market = play.game.market
+  live onward = if play.game.leader() == :player { Market.all.get(Int(@market) + 1) } else { none }
+
+  <div class="choices">
+    <button class.primary={@onward is none} on.click={play.start(@market)}>"Play again"</button>
+    if @onward is some(next) {
+      <button class="primary" autofocus on.click={play.start(next)}>"On to {next.city}"</button>
+    }
+  </div>
+}

@@ -1,0 +1,40 @@
+import test_tabs { css, role, wait }
+import ./rules/fan { Sweep }
+import ./rules/game { Game, play_turn }
+import ./rules/rival { next_sweep }
+import ./steps { finish_turn, open_game }
+
+with test_tabs
+
+test "a whole day ends with the result, which is saved, and leads on to the next market" {
+  set_time_limit(10m)
+  tab = open_game()
+  var game = Game(:makola, 1), takings = List<Text>()
+  for turn in 0..8 {
+    expect not tab.is_visible(role(:dialog))
+    tab.press("f")
+    finish_turn()
+    play_turn(edit game, Sweep { angle: 0.0, power: 50 }, next_sweep(game))
+    takings.push(Cook.all.map(cook => "{game.plates_sold_on_turn(cook, turn)}").join(" "))
+  }
+
+  wait(1s)
+  (mine, theirs) = (game.crowd.plates_sold(:player), game.crowd.plates_sold(:rival))
+  expect mine > theirs and tab.is_visible("Your jollof wins!")
+  expect tab.texts(css(".tally")) == ["{mine} to {theirs}"]
+  expect tab.texts(css(".takings li")) == takings
+  expect tab.texts(css(".footnote"))[0].starts_with("{60 - mine - theirs} of 60 went home hungry.")
+  expect tab.stored(:local, "records") == "\{\"best_leads\":\{\"makola\":{mine - theirs}}}"
+
+  // Nobody can fan after closing, and the result can be brought back.
+  tab.press("escape")
+  tab.press("f")
+  wait(500ms)
+  expect tab.texts(css(".clock")) == ["Closed 9:00 pm, closes at 9"]
+  tab.click("Result")
+
+  tab.click("On to Lagos")
+  expect not tab.is_visible(role(:dialog))
+  expect tab.texts(css(".score")) == ["0 You 0 on the scent", "0 Chef Tunde 0 on the scent"]
+  expect tab.is_visible("Sweep 1 of 8") and tab.is_enabled("Fan")
+}
