@@ -38,6 +38,8 @@ main > header {
 h1 { margin: 0; font-size: 1rem; line-height: 1.05; white-space: nowrap }
 h1 em { display: block; color: var(--orange); font-size: 2.1rem; font-style: normal }
 
+.toolbar { display: flex; justify-content: end }
+
 dialog { border: 1px solid #ffffff24; background: #26152c; color: var(--cream) }
 dialog::backdrop { background: #0d0612a0 }
 

@@ -1,3 +1,6 @@
+import icons { Icon }
+import ./help { Help }
+import ./markets { Markets }
 import ./board { Board }
 import ./controls { Controls }
 import ./closing { Closing }
@@ -5,7 +8,7 @@ import ./play
 import ./keys
 import ./scoreboard { Scoreboard }
 
-type Overlay = | result
+type Overlay = result | markets | help
 
 var overlay: Overlay? = none
 
@@ -26,9 +29,27 @@ view Page() {
     <header>
       <h1>"Follow the " <em>"Jollof"</em></h1>
       <Scoreboard/>
+      <Toolbar/>
     </header>
     <div class="stage"><Board/></div>
     <Controls on.show_result={@overlay = :result}/>
-    if @overlay == :result { <Closing on.close={@overlay = none}/> }
+    if @overlay is some(overlay) {
+      match overlay {
+        :result => <Closing on.close={@overlay = none}/>
+        :markets => <Markets on.close={@overlay = none}/>
+        :help => <Help on.close={@overlay = none}/>
+      }
+    }
   </main>
+}
+
+view Toolbar() {
+  <div class="toolbar">
+    <button class="ghost" on.click={@overlay = :markets}>
+      <Icon name={icons.store}/>"Markets"
+    </button>
+    <button class="ghost icon" aria-label="How to play" on.click={@overlay = :help}>
+      <Icon name={icons.circle_question_mark}/>
+    </button>
+  </div>
 }

@@ -54,3 +54,11 @@ test "the scoreboard and the clock agree with the same game played by the rules 
 
   expect tab.texts(css(".clock")) == ["Sweep 3 of 8 6:00 pm, closes at 9"]
 }
+
+test "the keys don't play while the help is open" {
+  tab = open_game()
+  tab.click("How to play")
+  expect tab.has_text(css("dialog"), "You have 8 sweeps")
+  for key in ["up", "f", "escape"] { tab.press(key) }
+  expect tab.is_visible("Strength 50") and tab.is_enabled("Fan")
+}

@@ -22,6 +22,7 @@ var wants_pepper = false
 live pointed = if @mouse is some(place) { sweep_toward(place) } else { @held_aim }
 live aim = @game.reserves.player.limit(Sweep { ..@pointed, has_pepper: @wants_pepper })
 pub live is_aiming = @game.phase is :aiming
+pub live is_under_way = @game.phase is :fanning(_) or (@is_aiming and @game.ticks > 0)
 
 // What each cook is fanning, or is about to.
 pub live sweeps = match @game.phase {

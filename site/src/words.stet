@@ -66,3 +66,10 @@ pub fn next_star(lead: Int) -> Text {
   needed = star_leads.first_where(enough => enough > lead) else return "You earned every star."
   "Win by {needed} for another star."
 }
+
+pub table introduction(market: Market) -> Str {
+  :makola => "An open square. Auntie Efua fans gently, and chats while she aims."
+  :balogun => "Long alleys of stalls. Chef Tunde fans flat out, until his arm tires."
+  :albert => "One wall with two doorways. Uncle Lamin seldom misses."
+  :sandaga => "A hall in the way of everything. Tata Coumba's aim is true."
+}

@@ -6,6 +6,8 @@ import ../rules/cook { Both, Cook }
 import ../rules/fan { Sweep }
 import ./aims { draw_aim, draw_fan }
 import ./clouds { draw_clouds }
+import ../rules/floor { columns, rows }
+import ./colors { color_of }
 import ./kitchens { draw_kitchen }
 import ./people { draw_crowd }
 import ./camera { Camera }
@@ -41,4 +43,12 @@ pub fn Scene.draw(self, game: Game, sweeps: Both<Sweep>, seconds: F64, seconds_p
   if game.phase is :aiming {
     for cook in Cook.all { draw_aim(@pen, game, cook, sweeps.of(cook), seconds) }
   }
+}
+
+// A small picture of an empty market, with a dot for each pot.
+pub fn draw_thumbnail(canvas: HTMLCanvasElement, market: Market) {
+  pen = pen_for(canvas, Camera { width: F64(5 * columns), height: F64(5 * rows) }) else return
+  draw_ground(pen, market)
+  draw_obstacles(pen, market)
+  for cook in Cook.all { pen.disc(market.pot(cook).x, market.pot(cook).y, 2.4, color_of(cook)) }
 }
