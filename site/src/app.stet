@@ -5,6 +5,7 @@ import ./board { Board }
 import ./controls { Controls }
 import ./closing { Closing }
 import ./play
+import ./welcome { Welcome }
 import ./keys
 import ./scoreboard { Scoreboard }
 
@@ -32,7 +33,7 @@ view Page() {
       <Toolbar/>
     </header>
     <div class="stage"><Board/></div>
-    <Controls on.show_result={@overlay = :result}/>
+    if play.is_demo { <Welcome/> } else { <Controls on.show_result={@overlay = :result}/> }
     if @overlay is some(overlay) {
       match overlay {
         :result => <Closing on.close={@overlay = none}/>

@@ -28,7 +28,7 @@ pub view Controls(on.show_result) {
     if play.game.phase is :closed {
       <button class="primary fan" on.click={on.show_result()}>"Result"</button>
     } else {
-      <button class="primary fan" aria-disabled={not play.is_aiming} on.click={play.fan()}>
+      <button class="primary fan" autofocus aria-disabled={not play.is_aiming} on.click={play.fan()}>
         <Icon name={icons.wind}/>
         "Fan"
       </button>

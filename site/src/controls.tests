@@ -26,7 +26,7 @@ test "hard sweeps use up the energy, and each pepper has to be asked for" {
 }
 
 test "a pepper can be put back, and the player is warned of the rival's" {
-  tab = open_game("/?market=balogun")
+  tab = open_game("/?market=balogun&crowd=1")
   tab.press("p")
   tab.click("Pepper ×2")
   expect tab.attribute("Pepper ×2", "aria-pressed") == "false"

@@ -4,7 +4,7 @@ import storage
 import ./rules/records { Records }
 import ./rules/cook { Both }
 import ./rules/fan { Sweep, least_power, power_to_reach }
-import ./rules/game { Game }
+import ./rules/game { Game, turns_in_a_day }
 import ./rules/market { Market }
 import ./rules/rival
 import ./rules/vector { Vector }
@@ -12,6 +12,10 @@ import ./rules/vector { Vector }
 const opening_aim = Sweep { angle: 0.0, power: 50 }
 
 pub var game = game_in_address()
+
+// A new visitor first sees the game play itself. A link to a particular crowd skips that.
+pub var is_demo = router.query("crowd") is none
+
 pub live records = storage.slot("records", Records())
 
 // A mouse over the market takes over the aim, and when it leaves, the aim goes back to what it was.
@@ -21,13 +25,14 @@ var wants_pepper = false
 
 live pointed = if @mouse is some(place) { sweep_toward(place) } else { @held_aim }
 live aim = @game.reserves.player.limit(Sweep { ..@pointed, has_pepper: @wants_pepper })
-pub live is_aiming = @game.phase is :aiming
-pub live is_under_way = @game.phase is :fanning(_) or (@is_aiming and @game.ticks > 0)
+pub live is_aiming = @game.phase is :aiming and not @is_demo
+pub live is_fanning = @game.phase is :fanning(_) and not @is_demo
+pub live is_under_way = @is_fanning or (@is_aiming and @game.ticks > 0)
 
 // What each cook is fanning, or is about to.
 pub live sweeps = match @game.phase {
   :fanning(both) => both
-  else => Both { player: @aim, rival: rival.next_sweep(@game) }
+  else => Both { player: if @is_demo { demo_sweep() } else { @aim }, rival: rival.next_sweep(@game) }
 }
 
 // An address such as "?market=balogun&crowd=7" always opens the same game.
@@ -40,6 +45,7 @@ fn random_seed() -> Int { Random.below(1_000_000) }
 
 pub fn start(market: Market) {
   @game = Game(market, random_seed())
+  @is_demo = false
   @held_aim = opening_aim
   @wants_pepper = false
 }
@@ -100,4 +106,21 @@ task record_result {
 
   (market, lead) = (@game.market, @game.lead())
   @records.change(it => it.note(market, lead))
+}
+
+fn demo_sweep() -> Sweep {
+  rival.choose_sweep(@game, :player, rival.Habits { softest: 70, hardest: 80, wobble: 0.1 })
+}
+
+// The demo starts over before its last turn, so it never has a result to show or to save.
+task play_demo {
+  run while @is_demo
+
+  if Window.matches_media("(prefers-reduced-motion: reduce)") { return }
+  loop {
+    if @game.turns_taken() == turns_in_a_day - 1 { @game = Game(@game.market, random_seed()) }
+    @game.start_turn(@sweeps)
+    await until @game.phase is :aiming
+    await sleep(900ms)
+  }
 }

@@ -1,0 +1,13 @@
+footer { display: flex; flex-wrap: wrap; gap: 0.5rem 2rem; align-items: center; justify-content: center }
+p { flex: 0 1 42rem; margin: 0; line-height: 1.35 }
+b { color: var(--orange) }
+button { min-height: 2.9rem; padding-inline: 2rem; font-size: 1.15rem; font-weight: 700 }
+
+@media (orientation: landscape) {
+  footer { flex-wrap: nowrap }
+  button { flex: none }
+}
+
+@media (max-width: 56rem) {
+  p { font-size: 0.85rem; text-align: center }
+}
