@@ -55,12 +55,32 @@ dialog::backdrop { background: #0d0612a0 }
 }
 
 #market {
+  grid-area: 1 / 1;
   width: min(100cqw, 100cqh * var(--shape));
   height: min(100cqh, 100cqw / (var(--shape)));
   border-radius: 10px;
   box-shadow: 0 10px 40px #0009;
   cursor: crosshair;
   touch-action: none;
+}
+
+.hint {
+  grid-area: 1 / 1;
+  align-self: end;
+  margin: 0 0 0.2rem;
+  padding: 0.25rem 1rem;
+  border-radius: 2rem;
+  background: var(--cream);
+  color: var(--night);
+  font-weight: 700;
+  pointer-events: none;
+}
+
+.for-touch { display: none }
+
+@media (pointer: coarse) {
+  .for-mouse { display: none }
+  .for-touch { display: inline }
 }
 
 @media (orientation: portrait) {

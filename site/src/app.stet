@@ -32,7 +32,10 @@ view Page() {
       <Scoreboard/>
       <Toolbar/>
     </header>
-    <div class="stage"><Board/></div>
+    <div class="stage">
+      <Board/>
+      if play.is_aiming and not play.is_under_way { <FirstHint/> }
+    </div>
     if play.is_demo { <Welcome/> } else { <Controls on.show_result={@overlay = :result}/> }
     if @overlay is some(overlay) {
       match overlay {
@@ -53,4 +56,11 @@ view Toolbar() {
       <Icon name={icons.circle_question_mark}/>
     </button>
   </div>
+}
+
+view FirstHint() {
+  <p class="hint">
+    <span class="for-mouse">"Point at some hungry shoppers, and click to fan."</span>
+    <span class="for-touch">"Drag to aim at shoppers, then tap Fan."</span>
+  </p>
 }

@@ -28,7 +28,7 @@ test "the scoreboard and the clock agree with the same game played by the rules 
   set_time_limit(3m)
   tab = open_game()
   expect tab.texts(css(".score")) == ["0 You 0 on the scent", "0 Auntie Efua 0 on the scent"]
-  expect tab.texts(css(".clock")) == ["Sweep 1 of 8 5:00 pm, closes at 9"]
+  expect tab.texts(css(".clock")) == ["Sweep 1 of 8 5:00 pm in Accra"]
 
   var game = Game(:makola, 1)
   for _ in 0..2 {
@@ -52,7 +52,7 @@ test "the scoreboard and the clock agree with the same game played by the rules 
     }
   }
 
-  expect tab.texts(css(".clock")) == ["Sweep 3 of 8 6:00 pm, closes at 9"]
+  expect tab.texts(css(".clock")) == ["Sweep 3 of 8 6:00 pm in Accra"]
 }
 
 test "the keys don't play while the help is open" {

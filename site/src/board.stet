@@ -47,6 +47,7 @@ fn place_of(event: PointerEvent) -> Vector {
 
 fn keep_drawing(canvas: HTMLCanvasElement) {
   var scene: Scene? = none, paused_at = 0.0
+  is_calm = Window.matches_media("(prefers-reduced-motion: reduce)")
   loop {
     now = (await Window.next_frame()) / 1000.0
     if play.game.phase is :fanning(_) { paused_at = now }
@@ -55,7 +56,9 @@ fn keep_drawing(canvas: HTMLCanvasElement) {
       scene = scene_for(canvas, camera, market)
     }
 
-    if scene is some(ready) { ready.draw(play.game, play.sweeps, now, now - paused_at) }
+    if scene is some(ready) {
+      ready.draw(play.game, play.sweeps, if is_calm { 0.0 } else { now }, now - paused_at)
+    }
   }
 }
 

@@ -41,10 +41,11 @@ test "a mouse aims by pointing, and the arrow ends where it points" {
 test "a click fans, and a press that's held over from one turn doesn't spend the next" {
   set_time_limit(3m)
   tab = open_game()
+  expect tab.is_visible("Point at some hungry shoppers, and click to fan.")
   point_at(tab, target)
   tab.pointer_down()
   tab.pointer_up()
-  expect tab.is_disabled("Fan")
+  expect tab.is_disabled("Fan") and not tab.is_visible(css(".hint"))
   tab.pointer_down()
   finish_turn()
   tab.pointer_up()
@@ -82,7 +83,11 @@ test "each cook's aroma is drawn in their color, where they fanned it" {
   point_at(tab, at(10.5, 4.0))
   tab.press("f")
   finish_turn()
+
+  // The arrow would cover the trail.
+  point_at(tab, at(30.0, 25.5))
+  wait(200ms)
   expect color_of(tab, north).r > before[0].r + 80 and color_of(tab, north).b < before[0].b + 40
-  expect color_of(tab, south) == before[1]
+  expect color_of(tab, south).r < before[1].r and color_of(tab, south).b <= before[1].b
   expect color_of(tab, by_the_rival).b > before[2].b + 80
 }

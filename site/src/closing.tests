@@ -30,7 +30,7 @@ test "a whole day ends with the result, which is saved, and leads on to the next
   tab.press("escape")
   tab.press("f")
   wait(500ms)
-  expect tab.texts(css(".clock")) == ["Closed 9:00 pm, closes at 9"]
+  expect tab.texts(css(".clock")) == ["Closed 9:00 pm in Accra"]
   tab.click("Result")
 
   tab.click("On to Lagos")

@@ -8,7 +8,7 @@ pub view Controls(on.show_result) {
   <footer>
     <div class="clock">
       <div><b>{words.turn_title(play.game.turns_taken())}</b></div>
-      <small>"{words.time_of_day(play.game.ticks)}, closes at 9"</small>
+      <small>"{words.time_of_day(play.game.ticks)} in {play.game.market.city}"</small>
     </div>
     <p class="commentary" role="status">{words.commentary(play.game, play.sweeps.rival)}</p>
     <div class="aim">
@@ -28,7 +28,12 @@ pub view Controls(on.show_result) {
     if play.game.phase is :closed {
       <button class="primary fan" on.click={on.show_result()}>"Result"</button>
     } else {
-      <button class="primary fan" autofocus aria-disabled={not play.is_aiming} on.click={play.fan()}>
+      <button
+        class="primary fan"
+        autofocus
+        aria-disabled={not play.is_aiming}
+        on.click={play.fan()}
+      >
         <Icon name={icons.wind}/>
         "Fan"
       </button>

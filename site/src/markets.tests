@@ -21,7 +21,7 @@ test "choosing a market in the middle of a turn starts afresh there" {
   tab.click(css(".sandaga"))
   finish_turn()
   expect not tab.is_visible(role(:dialog)) and tab.is_visible("Tata Coumba")
-  expect tab.texts(css(".clock")) == ["Sweep 1 of 8 5:00 pm, closes at 9"]
+  expect tab.texts(css(".clock")) == ["Sweep 1 of 8 5:00 pm in Dakar"]
   expect tab.is_visible("Strength 50") and tab.attribute("Pepper ×2", "aria-pressed") == "false"
 }
 

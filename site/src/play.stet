@@ -32,7 +32,10 @@ pub live is_under_way = @is_fanning or (@is_aiming and @game.ticks > 0)
 // What each cook is fanning, or is about to.
 pub live sweeps = match @game.phase {
   :fanning(both) => both
-  else => Both { player: if @is_demo { demo_sweep() } else { @aim }, rival: rival.next_sweep(@game) }
+  else => Both {
+    player: if @is_demo { demo_sweep() } else { @aim },
+    rival: rival.next_sweep(@game),
+  }
 }
 
 // An address such as "?market=balogun&crowd=7" always opens the same game.

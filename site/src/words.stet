@@ -33,7 +33,7 @@ pub fn commentary(game: Game, rivals_sweep: Sweep) -> Text {
 }
 
 fn last_turn(game: Game) -> Text {
-  if game.turns_taken() == 0 { return "Aim at hungry shoppers, and fan." }
+  if game.turns_taken() == 0 { return "The market closes at nine." }
 
   turn = game.turns_taken() - 1
   (mine, theirs) = (game.plates_sold_on_turn(:player, turn), game.plates_sold_on_turn(:rival, turn))
@@ -68,8 +68,8 @@ pub fn next_star(lead: Int) -> Text {
 }
 
 pub table introduction(market: Market) -> Str {
-  :makola => "An open square. Auntie Efua fans gently, and chats while she aims."
+  :makola  => "An open square. Auntie Efua fans gently, and chats while she aims."
   :balogun => "Long alleys of stalls. Chef Tunde fans flat out, until his arm tires."
-  :albert => "One wall with two doorways. Uncle Lamin seldom misses."
+  :albert  => "One wall with two doorways. Uncle Lamin seldom misses."
   :sandaga => "A hall in the way of everything. Tata Coumba's aim is true."
 }

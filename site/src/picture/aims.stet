@@ -2,32 +2,44 @@
 import browser
 import ../rules/cook { Cook }
 import ../rules/fan { Sweep, reach }
+import ../rules/floor { columns, rows }
 import ../rules/game { Game }
 import ../rules/vector { Vector }
 import ./colors { color_of, ink }
 import ./pen { Pen }
 
-// An arrow as long as the sweep would reach in the open. It's dim beyond the first thing in its
-// way.
+// An arrow as long as the sweep would reach in the open. Its dots are dim beyond the first thing in
+// its way, and have a dark track so that they show over the cook's own aroma.
 pub fn draw_aim(pen: Pen, game: Game, cook: Cook, sweep: Sweep, seconds: F64) {
-  (pot, length, color) = (game.air.pot(cook), reach(sweep.power), color_of(cook))
+  (pot, color) = (game.air.pot(cook), color_of(cook))
+  length = length_in_view(pot, sweep)
   clear = game.floor.clearance(pot, sweep.angle, length)
   pen.at(pot, sweep.angle, () => {
-    var distance = 4.0 + (seconds * 2.0).floor_mod(1.6)
+    pen.trace([(4.8, 0.0), (length - 2.0, 0.0)])
+    pen.faded(0.6, () => pen.stroke(1.05, ink))
+    var distance = 4.8 + (seconds * 2.0).floor_mod(1.4)
     while distance < length - 1.8 {
-      pen.faded(if distance < clear { 1.0 } else { 0.4 }, () => {
-        pen.disc(distance, 0.0, 0.46, ink)
-        pen.disc(distance, 0.0, 0.32, color)
-      })
-
-      distance += 1.6
+      pen.faded(if distance < clear { 1.0 } else { 0.4 }, () => pen.disc(distance, 0.0, 0.3, color))
+      distance += 1.4
     }
 
-    pen.trace([(length, 0.0), (length - 2.4, 1.3), (length - 1.8, 0.0), (length - 2.4, -1.3)])
+    pen.trace([(length, 0.0), (length - 2.6, 1.5), (length - 2.0, 0.0), (length - 2.6, -1.5)])
     pen.context.close_path()
-    pen.stroke(0.3, ink)
+    pen.stroke(0.5, ink)
     pen.fill(color)
   })
+}
+
+// An arrow that would run off the canvas is cut short, so that its head still shows.
+fn length_in_view(pot: Vector, sweep: Sweep) -> F64 {
+  var length = reach(sweep.power)
+  while length > 0.0 {
+    tip = pot + Vector.at_angle(sweep.angle) * length
+    if 0.0 < tip.x < F64(columns) and 0.0 < tip.y < F64(rows) { break }
+    length -= 0.5
+  }
+
+  length
 }
 
 // A woven fan, held at the side of the pot that it blows toward. It flaps while the turn plays out.

@@ -15,7 +15,9 @@ const ring_colors: List<Both<Text>> = [
   Both { player: "#ff800c", rival: "#08b8d8" },
   Both { player: "#ffa318", rival: "#28d4dc" },
   Both { player: "#ffc83c", rival: "#6cf0e0" },
-  Both { player: "#fff0a0", rival: "#ccfff4" },
+  Both { player: "#fff0a0", rival: "#b0fcec" },
+  Both { player: "#fff6c8", rival: "#d8fff6" },
+  Both { player: "#ffffff", rival: "#ffffff" },
 ]
 
 // The outermost ring is the faintest scent that a shopper notices, and each is twice the last. The
@@ -25,7 +27,7 @@ pub fn draw_clouds(pen: Pen, air: Air, seconds: F64) {
     for cook in Cook.all {
       pen.context.begin_path()
       for points in outlines(air.aromas.of(cook), faintest_scent << ring) { add_loop(pen, points) }
-      pen.faded(0.36, () => pen.fill(colors.of(cook)))
+      pen.faded(0.3, () => pen.fill(colors.of(cook)))
     }
   }
 

@@ -13,7 +13,9 @@ pub fn draw_kitchen(pen: Pen, game: Game, cook: Cook, has_pepper: Bool, seconds:
   behind = Vector { x: if cook == :player { -1.0 } else { 1.0 } }
   pen.glow(pot, 4.6 + 0.25 * (seconds * 9.0).sin(), "255 140 50", 0.5)
   pen.upright_at(pot, () => draw_pot(pen, color_of(cook), seconds))
-  if has_pepper { pen.upright_at(pot, () => draw_pepper(pen, seconds)) }
+  if has_pepper {
+    pen.upright_at(pot - Vector { y: 4.0 }, () => draw_pepper(pen, seconds))
+  }
 
   outfit = Outfit { skin: "#9a613c", cloth: color_of(cook), trim: cream, headwear: :chefs_hat }
   facing = Vector.at_angle(behind.angle() + pen.camera.rotation()) * -1.0
@@ -50,9 +52,9 @@ fn draw_pot(pen: Pen, color: Str, seconds: F64) {
   }
 }
 
-// A Scotch bonnet, bobbing over the pot.
+// A Scotch bonnet, bobbing beside the pot.
 fn draw_pepper(pen: Pen, seconds: F64) {
-  pen.at(Vector { y: -3.8 + 0.3 * (seconds * 5.0).sin() }, 0.25, () => {
+  pen.at(Vector { y: 0.3 * (seconds * 5.0).sin() }, 0.25, () => {
     pen.glow(Vector {}, 3.4, "255 50 30", 0.7)
     for x in [-0.55, 0.55, 0.0] {
       pen.oval(x, 0.0, 0.72, 1.12 - 0.3 * x.abs(), "#6d0f0a")

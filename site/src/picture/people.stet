@@ -105,6 +105,7 @@ fn draw_heart(pen: Pen, y: F64, color: Str) {
   pen.trace([(0.0, y + 0.55)])
   pen.context.bezier_curve_to(-1.15, y - 0.25, -0.4, y - 0.95, 0.0, y - 0.3)
   pen.context.bezier_curve_to(0.4, y - 0.95, 1.15, y - 0.25, 0.0, y + 0.55)
-  pen.stroke(0.28, ink)
+  pen.stroke(0.46, ink)
+  pen.stroke(0.22, cream)
   pen.fill(color)
 }

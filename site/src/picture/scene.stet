@@ -1,9 +1,9 @@
 // Puts the whole picture together.
 import browser
-import ../rules/game { Game }
+import ../rules/game { Game, turns_in_a_day }
 import ../rules/market { Market }
 import ../rules/cook { Both, Cook }
-import ../rules/fan { Sweep }
+import ../rules/fan { Sweep, sweep_ticks }
 import ./aims { draw_aim, draw_fan }
 import ./clouds { draw_clouds }
 import ../rules/floor { columns, rows }
@@ -32,6 +32,7 @@ pub fn Scene.suits(self, camera: Camera, market: Market) -> Bool {
 // `seconds` drives the decorations, and `seconds_paused` is the time since the last turn ended.
 pub fn Scene.draw(self, game: Game, sweeps: Both<Sweep>, seconds: F64, seconds_paused: F64) {
   @pen.paste(@ground)
+  draw_dusk(@pen, game)
   draw_clouds(@pen, game.air, seconds)
   @pen.paste(@obstacles)
   for cook in Cook.all {
@@ -39,10 +40,17 @@ pub fn Scene.draw(self, game: Game, sweeps: Both<Sweep>, seconds: F64, seconds_p
     if game.phase is not :closed { draw_fan(@pen, game, cook, sweeps.of(cook), seconds) }
   }
 
-  draw_crowd(@pen, game, seconds, seconds_paused)
   if game.phase is :aiming {
     for cook in Cook.all { draw_aim(@pen, game, cook, sweeps.of(cook), seconds) }
   }
+
+  draw_crowd(@pen, game, seconds, seconds_paused)
+}
+
+// Night falls as closing time comes nearer.
+fn draw_dusk(pen: Pen, game: Game) {
+  evening_gone = F64(game.ticks) / F64(turns_in_a_day * sweep_ticks)
+  pen.faded(0.6 * evening_gone, () => pen.box(0.0, 0.0, F64(columns), F64(rows), "#140c2c"))
 }
 
 // A small picture of an empty market, with a dot for each pot.
@@ -50,5 +58,7 @@ pub fn draw_thumbnail(canvas: HTMLCanvasElement, market: Market) {
   pen = pen_for(canvas, Camera { width: F64(5 * columns), height: F64(5 * rows) }) else return
   draw_ground(pen, market)
   draw_obstacles(pen, market)
-  for cook in Cook.all { pen.disc(market.pot(cook).x, market.pot(cook).y, 2.4, color_of(cook)) }
+  for cook in Cook.all {
+    pen.disc(market.pot(cook).x, market.pot(cook).y, 2.4, color_of(cook))
+  }
 }

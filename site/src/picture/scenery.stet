@@ -43,15 +43,10 @@ pub fn draw_obstacles(pen: Pen, market: Market) {
   draw_shadows(pen, market)
   for row in 0..tiles_down {
     for column in 0..tiles_across {
-      runs_north_to_south =
-        market.tile(column - 1, row) != :wall or market.tile(column + 1, row) != :wall
-      is_upright = runs_north_to_south
-        and 0 < row < tiles_down - 1
-        and (market.tile(column, row - 1) == :wall or market.tile(column, row + 1) == :wall)
       pen.at(tile_center(column, row), 0.0, () => {
         match market.tile(column, row) {
           :ground | :pot(_) => return
-          :wall => pen.at(Vector {}, if is_upright { tau / 4.0 } else { 0.0 }, () => draw_wall(pen))
+          :wall => pen.at(Vector {}, wall_angle(market, column, row), () => draw_wall(pen))
           :gate => draw_gate(pen)
           :stall => draw_stall(pen, (column + row) % 2 == 0, edit rng)
           :tree => draw_palm(pen)
@@ -79,6 +74,14 @@ fn draw_shadows(pen: Pen, market: Market) {
   pen.context.shadow_offset_y = 0.3 * pen.camera.pixels_per_cell()
   pen.fill("#2a1620")
   pen.context.restore()
+}
+
+// A wall's pattern runs from north to south unless there's more wall to its east or west.
+fn wall_angle(market: Market, column: Int, row: Int) -> F64 {
+  joins_on = [column - 1, column + 1].any(
+    next => 0 <= next < tiles_across and market.tile(next, row) == :wall
+  )
+  if joins_on { 0.0 } else { tau / 4.0 }
 }
 
 // A mud wall with a painted zigzag.
