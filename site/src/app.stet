@@ -1,4 +1,5 @@
 import icons { Icon }
+import widgets/tooltips { Tooltips }
 import ./help { Help }
 import ./markets { Markets }
 import ./board { Board }
@@ -6,6 +7,7 @@ import ./controls { Controls }
 import ./closing { Closing }
 import ./play
 import ./welcome { Welcome }
+import ./sound
 import ./keys
 import ./scoreboard { Scoreboard }
 
@@ -44,15 +46,26 @@ view Page() {
         :help => <Help on.close={@overlay = none}/>
       }
     }
+    <Tooltips/>
   </main>
 }
 
 view Toolbar() {
+  live sound_label = if sound.is_on { "Turn sound off" } else { "Turn sound on" }
+
   <div class="toolbar">
     <button class="ghost" on.click={@overlay = :markets}>
       <Icon name={icons.store}/>"Markets"
     </button>
-    <button class="ghost icon" aria-label="How to play" on.click={@overlay = :help}>
+    <button class="ghost icon" aria-label={@sound_label} data-tip="Sound" on.click={sound.toggle()}>
+      <Icon name={if sound.is_on { icons.volume_2 } else { icons.volume_x }}/>
+    </button>
+    <button
+      class="ghost icon"
+      aria-label="How to play"
+      data-tip="How to play"
+      on.click={@overlay = :help}
+    >
       <Icon name={icons.circle_question_mark}/>
     </button>
   </div>

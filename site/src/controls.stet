@@ -1,7 +1,8 @@
 // The bar below the market, from which the player fans.
 import icons { Icon }
 import ./play
-import ./rules/reserves { full_energy }
+import ./rules/air { pepper_boost }
+import ./rules/reserves { energy_per_turn, full_energy }
 import ./words
 
 pub view Controls(on.show_result) {
@@ -18,6 +19,8 @@ pub view Controls(on.show_result) {
     <Energy/>
     <button
       class="pepper"
+      data-tip="Makes this sweep smell {pepper_boost} times as strong"
+      data-tip-keys="P"
       aria-pressed={play.sweeps.player.has_pepper}
       aria-disabled={not play.can_add_pepper}
       on.click={play.toggle_pepper()}
@@ -46,7 +49,10 @@ view Energy() {
   live energy = play.game.reserves.player.energy
   live cost = play.sweeps.player.power
 
-  <div class="energy">
+  <div
+    class="energy"
+    data-tip="A sweep costs its strength, and then you get {energy_per_turn} back"
+  >
     <b>"Energy {@energy}"</b>
     <div class="energy-bar" aria-hidden="true">
       <i class="kept" style.width="{100 * (@energy - @cost) / full_energy}%"></i>
