@@ -1,4 +1,5 @@
 import icons { Icon }
+import widgets/toasts { ToastList }
 import widgets/tooltips { Tooltips }
 import ./help { Help }
 import ./markets { Markets }
@@ -46,6 +47,7 @@ view Page() {
         :help => <Help on.close={@overlay = none}/>
       }
     }
+    <ToastList/>
     <Tooltips/>
   </main>
 }

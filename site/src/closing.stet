@@ -1,5 +1,7 @@
 // The result, which is shown when the market closes.
+import browser
 import widgets/dialog { Dialog }
+import widgets/toasts
 import ./play
 import ./rules/arrivals { crowd_size }
 import ./rules/cook { Cook }
@@ -23,6 +25,9 @@ pub view Closing(on.close) {
       {words.next_star(play.game.lead())}
     </p>
     <WhatNext/>
+    <p>
+      <button class="link" on.click={copy_challenge()}>"Challenge a friend to this crowd"</button>
+    </p>
   </Dialog>
 }
 
@@ -61,4 +66,15 @@ view WhatNext() {
       <button class="primary" autofocus on.click={play.start(next)}>"On to {next.city}"</button>
     }
   </div>
+}
+
+action copy_challenge() {
+  skip if running
+
+  link = window.location.origin + window.location.pathname + play.query_for_this_game()
+  if await Clipboard.write(link) {
+    toasts.show("Link copied.", kind: :success)
+  } else {
+    toasts.show("Send them this link: {link}", duration: 0s)
+  }
 }

@@ -33,6 +33,9 @@ test "a whole day ends with the result, which is saved, and leads on to the next
   expect tab.texts(css(".clock")) == ["Closed 9:00 pm in Accra"]
   tab.click("Result")
 
+  tab.click("Challenge a friend to this crowd")
+  expect tab.copied()?.ends_with("/?market=makola&crowd=1") == true
+
   tab.click("On to Lagos")
   expect not tab.is_visible(role(:dialog))
   expect tab.texts(css(".score")) == ["0 You 0 on the scent", "0 Chef Tunde 0 on the scent"]

@@ -44,6 +44,8 @@ fn game_in_address() -> Game {
   Game(market, router.query("crowd")?.to_int() else random_seed())
 }
 
+pub fn query_for_this_game() -> Text { "?market={@game.market.name}&crowd={@game.seed}" }
+
 fn random_seed() -> Int { Random.below(1_000_000) }
 
 pub fn start(market: Market) {
