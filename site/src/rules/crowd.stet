@@ -62,6 +62,12 @@ pub fn Crowd.serve(edit self, cook: Cook, pot: Vector, tick: Int) {
   claim @visitors.size == old @visitors.size
   claim @keeps_the_plates_of(old self)
 
+  // Nobody is sold a plate that they weren't following the scent of.
+  claim every i, before in old @visitors {
+    @visitors[i].plate == before.plate
+      or (before.shopper.craving == cook and @visitors[i].bought_from(cook))
+  }
+
   for edit visitor in @visitors {
     if visitor.plate is not none or visitor.shopper.craving != cook { continue }
     from_pot = visitor.shopper.position - pot

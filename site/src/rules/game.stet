@@ -24,6 +24,9 @@ pub type Game {
   pub readonly ticks: Int = 0,
   rng: Rng,
 }
+  // The walls that hold the aromas are this market's own, and the ones that shoppers walk round.
+  claim identical(@floor, @market.floor())
+  claim identical(@air.aromas.player.floor, @floor) and identical(@air.aromas.rival.floor, @floor)
   claim 0 <= @ticks <= turns_in_a_day * sweep_ticks
   claim (@phase is :closed) == (@ticks == turns_in_a_day * sweep_ticks)
   claim if @phase is :aiming { @ticks % sweep_ticks == 0 }

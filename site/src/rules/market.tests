@@ -34,3 +34,14 @@ test "no cook can hand a plate through a wall" {
     expect floor.clearance(market.pot(:player), angle, serving_reach) == serving_reach
   }
 }
+
+test "only bare ground and the pots are open to the air" {
+  market = each(Market.all)
+  floor = market.floor()
+  lines = market.plan.lines()
+  for y in 0..51 {
+    for x in 0..87 {
+      expect floor.is_open(y * 87 + x) == (lines[y / 3][x / 3] is '.' | 'P' | 'R')
+    }
+  }
+}
