@@ -62,3 +62,8 @@ test "the keys don't play while the help is open" {
   for key in ["up", "f", "escape"] { tab.press(key) }
   expect tab.is_visible("Strength 50") and tab.is_enabled("Fan")
 }
+
+test "random clicks and keys break nothing" {
+  set_time_limit(5m)
+  open_game().run_random_steps(40)
+}

@@ -1,6 +1,8 @@
 import test_tabs { css, wait }
 import ./rules/floors { at }
-import ./rules/game { Game }
+import ./rules/cook { Cook }
+import ./rules/fan { Sweep, reach }
+import ./rules/game { Game, play_turn }
 import ./rules/rival { next_sweep }
 import ./rules/vector { Vector }
 import ./steps { color_of, finish_turn, open_game, pixel_of, point_at }
@@ -90,4 +92,33 @@ test "each cook's aroma is drawn in their color, where they fanned it" {
   expect color_of(tab, north).r > before[0].r + 80 and color_of(tab, north).b < before[0].b + 40
   expect color_of(tab, south).r < before[1].r and color_of(tab, south).b <= before[1].b
   expect color_of(tab, by_the_rival).b > before[2].b + 80
+}
+
+test "a heart in the right cook's color is drawn over each shopper who's on a scent" {
+  set_time_limit(3m)
+  tab = open_game()
+  var game = Game(:makola, 1)
+  play_turn(edit game, Sweep { angle: 0.0, power: 50 }, next_sweep(game))
+  tab.press("f")
+  finish_turn()
+
+  // Someone in a huddle may be hidden behind a neighbor.
+  shoppers = game.crowd.visitors.map(visitor => visitor.shopper)
+  in_view = shoppers.filter(one => {
+    shoppers.count(other => other.position.distance_to(one.position) < 4.0) == 1
+  })
+
+  expect Cook.all.all(cook => in_view.any(shopper => shopper.craving == cook))
+  for shopper in in_view {
+    cook = shopper.craving else continue
+    heart = color_of(tab, shopper.position + at(0.0, -3.55))
+    expect (heart.r, heart.b) == (if cook == :player { (0xff, 0x2e) } else { (0x3f, 0xe0) })
+  }
+}
+
+test "the rival's arrow shows the sweep that they're about to make" {
+  tab = open_game()
+  sweep = next_sweep(Game(:makola, 1))
+  head = color_of(tab, at(76.5, 25.5) + Vector.at_angle(sweep.angle) * (reach(sweep.power) - 1.2))
+  expect (head.r, head.g, head.b) == (0x3f, 0xd6, 0xe0)
 }
