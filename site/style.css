@@ -1,6 +1,6 @@
 @import "stet/look";
 
-@palette { color: #f58a1f; gray: warm }
+@palette { color: #f58a1f; gray: cool }
 
 :root {
   --night: #190f20;
@@ -89,9 +89,11 @@ dialog::backdrop { background: #0d0612a0 }
 
 @media (max-width: 44rem) and (orientation: portrait) {
   main { gap: 0.5rem; padding: 0.4rem 0.6rem 0.6rem }
-  main > header { grid-template-columns: 1fr auto; row-gap: 0 }
+  main > header { grid-template-columns: 1fr auto; gap: 0 }
   main > header > section { grid-area: 2 / 1 / 3 / 3 }
-  h1, h1 em { display: inline; font-size: 1.15rem }
+  h1, h1 em { display: inline; font-size: min(1.15rem, 4.6vw) }
+  .toolbar button:not(.icon) svg { display: none }
+  .hint { padding-block: 0.1rem; font-size: 0.8rem }
 }
 
 @media (max-height: 30rem) {

@@ -17,6 +17,16 @@ test "the keys aim and fan, and do nothing while a turn plays out" {
   expect tab.texts(css(".aim")) == ["Strength 55 6° right"] and tab.is_enabled("Fan")
 }
 
+test "a key that's held down fans only once" {
+  set_time_limit(3m)
+  tab = open_game()
+  key = each("f", "enter")
+  tab.key_down(key)
+  finish_turn()
+  tab.key_repeat(key)
+  expect tab.is_visible("Sweep 2 of 8") and tab.is_enabled("Fan")
+}
+
 // The whole bar stands for 60 people.
 fn people_in_bar(tab: BrowserTab, part: Str) -> Int? {
   style = try tab.attribute(css(part), "style")
@@ -43,9 +53,8 @@ test "the scoreboard and the clock agree with the same game played by the rules 
       "{sold[0]} You {following[0]} on the scent",
       "{sold[1]} Auntie Efua {following[1]} on the scent",
     ]
-    expect tab.texts(css(".commentary")) == [
-      "On that sweep you sold {sold[0] - before[0]}, and Auntie Efua sold {sold[1] - before[1]}.",
-    ]
+    expect tab.texts(css(".commentary"))
+      == ["You just sold {sold[0] - before[0]}, to your rival's {sold[1] - before[1]}."]
     for i, cook in Cook.all {
       expect people_in_bar(tab, ".{cook.name} .sold") == sold[i]
       expect people_in_bar(tab, ".{cook.name} .following") == following[i]

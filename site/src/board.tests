@@ -11,10 +11,12 @@ with test_tabs
 
 test "the market is drawn to fit a desktop or a phone" {
   tab = open_game()
-  (width, height) = each((1280, 800), (390, 800))
+  (width, height) = each((1280, 800), (390, 800), (320, 600), (700, 360))
   tab.resize(width, height)
   wait(200ms)
   expect not tab.overflows_horizontally(css("html"))
+  fan = tab.bounding_box("Fan")
+  expect fan.y == tab.bounding_box("Pepper ×2").y and fan.y + fan.height <= F64(height)
   expect color_of(tab, at(20.0, 2.7)).r > 110 and color_of(tab, at(20.0, 3.6)).r < 90
 }
 

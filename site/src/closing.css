@@ -17,7 +17,7 @@ p, figure { margin: 0.6rem 0 0 }
 }
 
 .takings li { display: flex; gap: 2px; align-items: end; margin: 0 }
-.bar { width: 0.95rem; color: var(--cook); font-size: 0.75rem }
+.bar { width: min(0.95rem, 3.3vw); color: var(--cook); font-size: 0.75rem }
 .bar i { display: block; border-radius: 3px 3px 0 0; background: var(--cook) }
 
 .choices { display: flex; flex-wrap: wrap; gap: 0.5rem; justify-content: center; margin-top: 1rem }

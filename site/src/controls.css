@@ -31,16 +31,20 @@ button { min-height: 2.9rem; font-weight: 700 }
 .fan { min-width: 8rem; font-size: 1.15rem }
 
 @media (max-width: 56rem) {
-  footer { gap: 0.35rem 0.6rem; font-size: 0.85rem }
-  .clock { width: 7.5rem }
+  footer { gap: 0.35rem 0.5rem; font-size: 0.8rem }
+  .clock { width: 6.6rem }
+  .aim { width: 5.2rem }
+  .energy { flex-basis: 5rem }
+  button { padding-inline: 0.6rem }
+  .fan { min-width: 4.8rem }
 }
 
 @media (max-width: 44rem) and (orientation: portrait) {
-  footer { flex-wrap: wrap }
-  .commentary { flex-basis: calc(100% - 8.5rem); height: 2.4em; align-content: center; text-align: right }
-  .aim { width: 5.4rem }
-  .energy { flex: 1 }
-  button { padding-inline: 0.6rem }
-  .pepper :global(svg) { display: none }
-  .fan { min-width: 5rem }
+  footer { display: grid; grid-template-columns: 4.8rem 1fr auto auto; column-gap: 0.4rem }
+  small { font-size: 0.72rem }
+  button { padding-inline: 0.45rem }
+  .fan { min-width: 18vw }
+  .clock { grid-area: 1 / 1 }
+  .commentary { grid-area: 1 / 2 / 2 / 5; margin-left: 1rem; text-align: right }
+  button :global(svg) { display: none }
 }

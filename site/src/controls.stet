@@ -35,6 +35,7 @@ pub view Controls(on.show_result) {
         class="primary fan"
         autofocus
         aria-disabled={not play.is_aiming}
+        on.keydown.enter={if event.repeat { event.prevent_default() }}
         on.click={play.fan()}
       >
         <Icon name={icons.wind}/>

@@ -30,5 +30,5 @@ test "a pepper can be put back, and the player is warned of the rival's" {
   tab.press("p")
   tab.click("Pepper ×2")
   expect tab.attribute("Pepper ×2", "aria-pressed") == "false"
-  expect tab.has_text(css(".commentary"), "Your rival has a pepper ready!")
+  expect tab.has_text(css(".commentary"), "Mind their pepper!")
 }

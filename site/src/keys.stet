@@ -22,6 +22,9 @@ pub fn press(event: KeyEvent) {
     :right => play.nudge_aim(3.0, 0)
     :harder => play.nudge_aim(0.0, 5)
     :softer => play.nudge_aim(0.0, -5)
+
+    // A key that's held down mustn't spend one turn after another.
+    :pepper | :fan if event.repeat => return
     :pepper => play.toggle_pepper()
     :fan => play.fan()
   }

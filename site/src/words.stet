@@ -28,16 +28,16 @@ pub fn bearing(angle: F64) -> Text {
 
 pub fn commentary(game: Game, rivals_sweep: Sweep) -> Text {
   if game.phase is :fanning(_) { return "Noses up…" }
-  warning = if rivals_sweep.has_pepper { " Your rival has a pepper ready!" } else { "" }
+  warning = if rivals_sweep.has_pepper { " Mind their pepper!" } else { "" }
   last_turn(game) + warning
 }
 
 fn last_turn(game: Game) -> Text {
-  if game.turns_taken() == 0 { return "The market closes at nine." }
+  if game.turns_taken() == 0 { return "The market closes at 9 pm." }
 
   turn = game.turns_taken() - 1
   (mine, theirs) = (game.plates_sold_on_turn(:player, turn), game.plates_sold_on_turn(:rival, turn))
-  "On that sweep you sold {mine}, and {game.market.rival} sold {theirs}."
+  "You just sold {mine}, to your rival's {theirs}."
 }
 
 pub fn verdict(winner: Cook?, market: Market) -> Text {
