@@ -41,3 +41,22 @@ test "a whole day ends with the result, which is saved, and leads on to the next
   expect tab.texts(css(".score")) == ["0 You 0 on the scent", "0 Chef Tunde 0 on the scent"]
   expect tab.is_visible("Sweep 1 of 8") and tab.is_enabled("Fan")
 }
+
+test "a loss earns nothing, keeps an earlier win, and offers another try" {
+  set_time_limit(10m)
+  tab = open_game("/?market=balogun&crowd=1")
+  earlier_win = `{"best_leads":{"balogun":3}}`
+  tab.store(:local, "records", earlier_win)
+  for _ in 0..6 { tab.press("down") }
+  for _ in 0..8 {
+    tab.press("f")
+    finish_turn()
+  }
+
+  wait(1s)
+  expect tab.is_visible("Chef Tunde wins") and tab.is_visible(role(:img, "0 of 3 stars"))
+  expect tab.texts(css(".choices button")) == ["Play again"]
+  expect tab.stored(:local, "records") == earlier_win
+  tab.click("Play again")
+  expect tab.texts(css(".clock")) == ["Sweep 1 of 8 5:00 pm in Lagos"]
+}

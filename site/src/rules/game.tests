@@ -22,6 +22,7 @@ test "the early shoppers stand on open ground, in pairs that favor neither cook"
 }
 
 test "a cook who fans into the market all day beats one who fans at a wall" {
+  set_time_limit(2m)
   var game = Game(:makola, 1)
   for turn in 0..turns_in_a_day {
     expect game.phase == :aiming and game.turns_taken() == turn
@@ -44,4 +45,14 @@ test "asking for more than a cook has left gains nothing" {
   play_turn(edit game, greedy, at_the_back_wall)
   play_turn(edit honest, Sweep { angle: 0.2, power: 60 }, at_the_back_wall)
   expect game.air.aromas == honest.air.aromas
+}
+
+test "the wind stays sane when both cooks fan flat out at each other" {
+  set_time_limit(2m)
+  var game = Game(each(Market.all), 2)
+  for _ in 0..2 {
+    play_turn(edit game, Sweep { angle: 0.0, power: 100 }, Sweep { angle: 3.14, power: 100 })
+    wind = game.air.wind
+    expect (wind.eastward + wind.southward).all(speed => speed.abs() < 2.0)
+  }
 }

@@ -1,3 +1,5 @@
+import ./game { play_turn }
+
 test "a rival fans into the market, as hard as their habits allow" (seed: Int, market: Market) {
   sweep = next_sweep(Game(market, seed))
   expect habits_at(market).softest <= sweep.power <= habits_at(market).hardest
@@ -18,4 +20,14 @@ test "a sweep appeals only to shoppers who are in its path" {
   })
 
   expect appeals == [1, 3, 0, 0, 0]
+}
+
+test "every rival soon leads a player who fans at the back wall" {
+  set_time_limit(2m)
+  var game = Game(each(Market.all), 5)
+  for _ in 0..3 {
+    play_turn(edit game, Sweep { angle: 3.0, power: 20 }, next_sweep(game))
+  }
+
+  expect game.leader() == :rival and game.crowd.plates_sold(:rival) >= 8
 }
