@@ -1,16 +1,16 @@
 import icons { Icon }
 import widgets/toasts { ToastList }
 import widgets/tooltips { Tooltips }
-import ./help { Help }
-import ./markets { Markets }
 import ./board { Board }
-import ./controls { Controls }
 import ./closing { Closing }
-import ./play
-import ./welcome { Welcome }
-import ./sound
+import ./controls { Controls }
+import ./help { Help }
 import ./keys
+import ./markets { Markets }
+import ./play
 import ./scoreboard { Scoreboard }
+import ./sound
+import ./welcome { Welcome }
 
 type Overlay = result | markets | help
 

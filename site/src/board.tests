@@ -1,7 +1,7 @@
 import test_tabs { css, wait }
-import ./rules/floors { at }
 import ./rules/cook { Cook }
 import ./rules/fan { Sweep, reach }
+import ./rules/floors { at }
 import ./rules/game { Game, play_turn }
 import ./rules/rival { next_sweep }
 import ./rules/vector { Vector }

@@ -1,11 +1,11 @@
 // The game that's being played, and the player's aim.
 import router
 import storage
-import ./rules/records { Records }
 import ./rules/cook { Both }
 import ./rules/fan { Sweep, least_power, power_to_reach }
 import ./rules/game { Game, turns_in_a_day }
 import ./rules/market { Market }
+import ./rules/records { Records }
 import ./rules/rival
 import ./rules/vector { Vector }
 

@@ -1,9 +1,9 @@
 // What the page says about a game.
 import ./rules/cook { Cook }
-import ./rules/market { Market }
-import ./rules/records { star_leads }
 import ./rules/fan { Sweep, sweep_ticks }
 import ./rules/game { Game, turns_in_a_day }
+import ./rules/market { Market }
+import ./rules/records { star_leads }
 
 // The market opens at five in the evening, and each turn takes half an hour.
 pub fn time_of_day(ticks: Int) -> Text {

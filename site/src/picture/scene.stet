@@ -1,17 +1,17 @@
 // Puts the whole picture together.
 import browser
-import ../rules/game { Game, turns_in_a_day }
-import ../rules/market { Market }
 import ../rules/cook { Both, Cook }
 import ../rules/fan { Sweep, sweep_ticks }
-import ./aims { draw_aim, draw_fan }
-import ./clouds { draw_clouds }
 import ../rules/floor { columns, rows }
+import ../rules/game { Game, turns_in_a_day }
+import ../rules/market { Market }
+import ./aims { draw_aim, draw_fan }
+import ./camera { Camera }
+import ./clouds { draw_clouds }
 import ./colors { color_of }
 import ./kitchens { draw_kitchen }
-import ./people { draw_crowd }
-import ./camera { Camera }
 import ./pen { Pen, pen_for }
+import ./people { draw_crowd }
 import ./scenery { draw_ground, draw_obstacles }
 
 // A canvas that's set up for one market at one size, with what never moves painted in advance.

@@ -46,7 +46,7 @@ pub fn Aroma.new(floor: Floor, pot: Cell) -> Aroma {
 pub fn Aroma.at(self, cell: Cell) -> Int { @specks[cell] }
 
 // Tops up the pot's cell and the four beside it to `strength`. Aroma appears nowhere else. Since it
-// can't pile up there, no puff that's fanned away smells better than the pot does.
+// can't pile up there, a puff never leaves smelling stronger than the pot itself.
 pub fn Aroma.simmer(edit self, strength: Size) {
   if not @floor.is_open(@pot) { return }
   for cell in [@pot, @pot - 1, @pot + 1, @pot - columns, @pot + columns] {
