@@ -15,6 +15,19 @@ pub data Visitor { shopper: Shopper, arrived_at_tick: Int, plate: Plate? = none 
 
 pub fn Visitor.bought_from(self, cook: Cook) -> Bool { @plate?.cook == cook }
 
+// They're hungry, they're on this cook's scent, and they've come within reach of the pot.
+pub spec fn Visitor.is_ready_to_buy(self, cook: Cook, pot: Vector) -> Bool {
+  @plate is none
+    and @shopper.craving == cook
+    and pot.distance_to(@shopper.position) <= serving_reach
+}
+
+// Someone who has just bought a plate stops following the scent, and turns away from the pot.
+pub spec fn Visitor.served(self, cook: Cook, pot: Vector, tick: Int) -> Visitor {
+  shopper = Shopper { ..@shopper, craving: none, heading: (@shopper.position - pot).angle() }
+  Visitor { ..self, shopper, plate: Plate { cook, sold_at_tick: tick } }
+}
+
 pub type Crowd { pub readonly visitors: List<Visitor> }
 
 pub fn Crowd.new() -> Crowd { Crowd { visitors: [] } }
@@ -68,10 +81,24 @@ pub fn Crowd.serve(edit self, cook: Cook, pot: Vector, tick: Int) {
       or (before.shopper.craving == cook and @visitors[i].bought_from(cook))
   }
 
+  // Everyone who's ready to buy is served, and nobody else is touched.
+  claim every i, before in old @visitors {
+    if before.is_ready_to_buy(cook, pot) {
+      identical(@visitors[i], before.served(cook, pot, tick))
+    } else {
+      identical(@visitors[i], before)
+    }
+  }
+
+  // Each of those sales adds one to this cook's score, and nothing to the other's.
+  claim @plates_sold(cook)
+    == old @plates_sold(cook) + (old @visitors).count(before => before.is_ready_to_buy(cook, pot))
+  claim @plates_sold(cook.opponent()) == old @plates_sold(cook.opponent())
+
   for edit visitor in @visitors {
     if visitor.plate is not none or visitor.shopper.craving != cook { continue }
     from_pot = visitor.shopper.position - pot
-    if from_pot.length() > serving_reach { continue }
+    if not (from_pot.length() <= serving_reach) { continue }
     visitor.plate = Plate { cook, sold_at_tick: tick }
     visitor.shopper.craving = none
     visitor.shopper.heading = from_pot.angle()

@@ -12,7 +12,9 @@ fn one_shopper(distance: F64, craving: Cook?) -> Crowd {
 test "a cook serves only someone who's within reach and wants that cook's jollof" {
   for (distance, craving, sold) in [
     (3.9, some(Cook.player), 1),
+    (4.0, some(Cook.player), 1),
     (4.1, some(Cook.player), 0),
+    (F64.nan(), some(Cook.player), 0),
     (1.0, some(Cook.rival), 0),
     (1.0, none, 0),
   ] {
