@@ -2,8 +2,8 @@
 import math { pi }
 import ./aroma { Aroma }
 import ./cook { Both, Cook }
-import ./floor { Floor }
-import ./nose { Whiff, smell_alike_at, sniff }
+import ./floor { Cell, Floor, cell_at }
+import ./nose { Whiff, smell_alike_at, sniff, underfoot }
 import ./vector { Vector }
 
 // The fewest specks in a cell that anyone can smell.
@@ -27,7 +27,13 @@ pub data Shopper {
 
 // Turns toward where the stronger scent gets stronger, or wanders if there's nothing to smell.
 pub fn Shopper.decide(edit self, aromas: Both<Aroma>) {
-  claim identical(@position, old @position)
+  claim identical(self, Shopper { ..old self, heading: @heading, craving: @craving })
+
+  // They follow a cook if, and only if, that cook's scent is noticeable here and the stronger.
+  claim every cook: Cook {
+    (@craving == cook)
+      == is_tempting(aromas.of(cook), aromas.of(cook.opponent()), cell_at(@position))
+  }
 
   whiffs = Both { player: sniff(aromas.player, @position), rival: sniff(aromas.rival, @position) }
   @craving = more_tempting(whiffs)
@@ -35,6 +41,10 @@ pub fn Shopper.decide(edit self, aromas: Both<Aroma>) {
     some(cook) => @turn_toward(whiffs.of(cook).rise)
     none => @heading += 0.004 * (@distance_walked * 0.6).sin()
   }
+}
+
+spec fn is_tempting(aroma: Aroma, other: Aroma, cell: Cell) -> Bool {
+  aroma.at(cell) >= faintest_scent and aroma.at(cell) > other.at(cell)
 }
 
 // Move the pots, and change the air everywhere but underfoot: a shopper decides just the same.
@@ -46,6 +56,22 @@ pub proof fn decides_only_by_the_scent_underfoot(
   require smell_alike_at(shopper.position, one.player, other.player)
   require smell_alike_at(shopper.position, one.rival, other.rival)
   claim identical(decided(shopper, one), decided(shopper, other))
+}
+
+// Nor can they have learned where the stalls are: put them down anywhere else that smells the same,
+// in any market, and they decide just the same.
+pub proof fn decides_the_same_anywhere(
+  shopper: Shopper,
+  one: Both<Aroma>,
+  elsewhere: Vector,
+  other: Both<Aroma>,
+) {
+  require underfoot(one.player, shopper.position) == underfoot(other.player, elsewhere)
+  require underfoot(one.rival, shopper.position) == underfoot(other.rival, elsewhere)
+  claim identical(decided(Shopper { ..shopper, position: elsewhere }, other), Shopper {
+    ..decided(shopper, one),
+    position: elsewhere,
+  })
 }
 
 spec fn decided(shopper: Shopper, aromas: Both<Aroma>) -> Shopper {
@@ -75,6 +101,7 @@ fn Shopper.turn_toward(edit self, direction: Vector) {
 // Takes a step. Someone who meets a wall slides along it, and turns away unless a scent holds them.
 pub fn Shopper.walk(edit self, floor: Floor) {
   claim if floor.is_open_at(old @position) { floor.is_open_at(@position) }
+  claim @is_one_step_on_from(old self, floor)
 
   pace = if @craving is none { strolling_pace } else { hurrying_pace * @haste }
   step = Vector.at_angle(@heading) * pace
@@ -84,6 +111,23 @@ pub fn Shopper.walk(edit self, floor: Floor) {
   if @craving is not none { return }
   if not went_across { @heading = pi - @heading }
   if not went_down { @heading = -@heading }
+}
+
+// Walking leaves no room for another decision. They go the way that they were facing, at their own
+// pace, and only a wall that they would have stepped into can stop them or turn them.
+pub spec fn Shopper.is_one_step_on_from(self, before: Shopper, floor: Floor) -> Bool {
+  is_strolling = before.craving is none
+  pace = if is_strolling { strolling_pace } else { hurrying_pace * before.haste }
+  goal = before.position + Vector.at_angle(before.heading) * pace
+  can_go_across = floor.is_open_at(Vector { x: goal.x, y: before.position.y })
+  x = if can_go_across { goal.x } else { before.position.x }
+  can_go_down = floor.is_open_at(Vector { x, y: goal.y })
+  y = if can_go_down { goal.y } else { before.position.y }
+
+  bounced = if is_strolling and not can_go_across { pi - before.heading } else { before.heading }
+  heading = if is_strolling and not can_go_down { -bounced } else { bounced }
+  distance_walked = before.distance_walked + pace
+  identical(self, Shopper { ..before, position: Vector { x, y }, heading, distance_walked })
 }
 
 fn Shopper.move_to(edit self, point: Vector, floor: Floor) -> Bool {

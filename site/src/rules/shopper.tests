@@ -40,6 +40,25 @@ test "a shopper between two clouds walks to the middle of the stronger" {
   expect shopper.position.distance_to(end) < 2.5
 }
 
+test "whichever way a shopper faces, they turn the short way round to where the scent is stronger" {
+  aromas = Both { player: cloud(west, 100_000_000), rival: cloud(east, 0) }
+  for eighth in 0..8 {
+    uphill = F64(eighth) * pi / 4.0
+    for laps in [-2.0, 0.0, 1.0] {
+      for error in [-3.0, -1.0, -0.1, 0.0, 0.1, 1.0, 3.0] {
+        wanted = uphill + 2.0 * pi * laps
+        var shopper = Shopper {
+          position: west - Vector.at_angle(uphill) * 4.0,
+          heading: wanted + error,
+        }
+
+        shopper.decide(aromas)
+        expect (shopper.heading - wanted).abs().is_near(max(error.abs() - 0.16, 0.0), 0.001)
+      }
+    }
+  }
+}
+
 test "a shopper right beside a pot that they can't smell strolls as if it weren't there" {
   aromas = Both { player: cloud(west, faintest_scent - 1), rival: cloud(east, 0) }
   shopper = after_walking(at(36.5, 23.5), aromas)
