@@ -2,7 +2,7 @@
 import ./aroma { Aroma }
 import ./cook { Both, Cook }
 import ./floor { Floor }
-import ./shopper { Shopper }
+import ./shopper { Shopper, decided, stepped }
 import ./vector { Vector }
 
 // A cook can hand a plate to someone this many cells from the pot.
@@ -14,6 +14,12 @@ pub data Plate { cook: Cook, sold_at_tick: Int }
 pub data Visitor { shopper: Shopper, arrived_at_tick: Int, plate: Plate? = none }
 
 pub fn Visitor.bought_from(self, cook: Cook) -> Bool { @plate?.cook == cook }
+
+// Their own decision, if they're hungry, and then one step. Only the decision is given the air.
+pub spec fn Visitor.walked(self, aromas: Both<Aroma>, floor: Floor) -> Visitor {
+  setting_off = if @plate is none { decided(@shopper, aromas) } else { @shopper }
+  Visitor { ..self, shopper: stepped(setting_off, floor) }
+}
 
 // They're hungry, they're on this cook's scent, and they've come within reach of the pot.
 pub spec fn Visitor.is_ready_to_buy(self, cook: Cook, pot: Vector) -> Bool {
@@ -55,6 +61,8 @@ pub proof fn sales_never_exceed_the_crowd(crowd: Crowd) {
 pub fn Crowd.admit(edit self, shopper: Shopper, tick: Int) {
   claim @visitors.size == old @visitors.size + 1
   claim @keeps_the_plates_of(old self)
+  claim every i, before in old @visitors { identical(@visitors[i], before) }
+  claim identical(@visitors[@visitors.size - 1], Visitor { shopper, arrived_at_tick: tick })
 
   @visitors.push(Visitor { shopper, arrived_at_tick: tick })
 }
@@ -63,6 +71,7 @@ pub fn Crowd.admit(edit self, shopper: Shopper, tick: Int) {
 pub fn Crowd.walk(edit self, aromas: Both<Aroma>, floor: Floor) {
   claim @visitors.size == old @visitors.size
   claim every i in 0..@visitors.size { @visitors[i].plate == (old @visitors)[i].plate }
+  claim every i, before in old @visitors { identical(@visitors[i], before.walked(aromas, floor)) }
 
   for edit visitor in @visitors {
     if visitor.plate is none { visitor.shopper.decide(aromas) }

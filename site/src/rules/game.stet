@@ -3,7 +3,7 @@ import random { Rng }
 import ./air { Air }
 import ./arrivals { early_shoppers, late_shopper }
 import ./cook { Both, Cook }
-import ./crowd { Crowd }
+import ./crowd { Crowd, Visitor }
 import ./fan { Sweep, sweep_ticks }
 import ./floor { Floor }
 import ./market { Market }
@@ -30,6 +30,41 @@ pub type Game {
   claim 0 <= @ticks <= turns_in_a_day * sweep_ticks
   claim (@phase is :closed) == (@ticks == turns_in_a_day * sweep_ticks)
   claim if @phase is :aiming { @ticks % sweep_ticks == 0 }
+  // Whatever is done to a game, its crowd either stands still or lives through one tick.
+  claim every method {
+    if @ticks == old @ticks {
+      identical(@crowd, old @crowd)
+    } else {
+      @has_moved_the_crowd_of(old self)
+    }
+  }
+
+// Everyone who was here, and whoever came in by a gate, has had their tick. There's nobody else.
+spec fn Game.has_moved_the_crowd_of(self, earlier: Game) -> Bool {
+  (before, after) = (earlier.crowd.visitors, @crowd.visitors)
+  newcomer = earlier.newcomer()
+  after.size == before.size + (if newcomer is none { 0 } else { 1 })
+    and (every i, visitor in before {
+      identical(after[i], a_tick_later(visitor, @air, @floor, earlier.ticks))
+    })
+    and (if newcomer is some(visitor) {
+      identical(after[before.size], a_tick_later(visitor, @air, @floor, earlier.ticks))
+    })
+}
+
+// All that happens to someone in a tick. They've moved before a pot's position comes into it.
+spec fn a_tick_later(visitor: Visitor, air: Air, floor: Floor, tick: Int) -> Visitor {
+  walker = visitor.walked(air.aromas, floor)
+  cook = walker.shopper.craving else return walker
+  pot = air.pot(cook)
+  if walker.is_ready_to_buy(cook, pot) { walker.served(cook, pot, tick) } else { walker }
+}
+
+spec fn Game.newcomer(self) -> Visitor? {
+  var rng = @rng
+  shopper = try late_shopper(@market, @ticks / sweep_ticks, @ticks % sweep_ticks, edit rng)
+  Visitor { shopper, arrived_at_tick: @ticks }
+}
 
 pub fn Game.new(market: Market, seed: Int) -> Game {
   var rng = random.new(seed), crowd = Crowd()

@@ -74,7 +74,7 @@ pub proof fn decides_the_same_anywhere(
   })
 }
 
-spec fn decided(shopper: Shopper, aromas: Both<Aroma>) -> Shopper {
+pub spec fn decided(shopper: Shopper, aromas: Both<Aroma>) -> Shopper {
   var after = shopper
   after.decide(aromas)
   after
@@ -101,7 +101,7 @@ fn Shopper.turn_toward(edit self, direction: Vector) {
 // Takes a step. Someone who meets a wall slides along it, and turns away unless a scent holds them.
 pub fn Shopper.walk(edit self, floor: Floor) {
   claim if floor.is_open_at(old @position) { floor.is_open_at(@position) }
-  claim @is_one_step_on_from(old self, floor)
+  claim identical(self, stepped(old self, floor))
 
   pace = if @craving is none { strolling_pace } else { hurrying_pace * @haste }
   step = Vector.at_angle(@heading) * pace
@@ -115,7 +115,7 @@ pub fn Shopper.walk(edit self, floor: Floor) {
 
 // Walking leaves no room for another decision. They go the way that they were facing, at their own
 // pace, and only a wall that they would have stepped into can stop them or turn them.
-pub spec fn Shopper.is_one_step_on_from(self, before: Shopper, floor: Floor) -> Bool {
+pub spec fn stepped(before: Shopper, floor: Floor) -> Shopper {
   is_strolling = before.craving is none
   pace = if is_strolling { strolling_pace } else { hurrying_pace * before.haste }
   goal = before.position + Vector.at_angle(before.heading) * pace
@@ -127,7 +127,7 @@ pub spec fn Shopper.is_one_step_on_from(self, before: Shopper, floor: Floor) -> 
   bounced = if is_strolling and not can_go_across { pi - before.heading } else { before.heading }
   heading = if is_strolling and not can_go_down { -bounced } else { bounced }
   distance_walked = before.distance_walked + pace
-  identical(self, Shopper { ..before, position: Vector { x, y }, heading, distance_walked })
+  Shopper { ..before, position: Vector { x, y }, heading, distance_walked }
 }
 
 fn Shopper.move_to(edit self, point: Vector, floor: Floor) -> Bool {
