@@ -15,6 +15,7 @@ pub type Aroma { pub readonly floor: Floor, pub readonly pot: Cell, specks: List
   claim every room: List<Bool> {
     if is_walled_off(room, @floor) and not room[@pot] { is_odorless(room, @specks) }
   }
+  claim every method { identical(@floor, old @floor) and @pot == old @pot }
 
 // A room is any set of cells. It's walled off if no open cell in it is beside an open one outside.
 spec fn is_walled_off(room: [Bool], floor: Floor) -> Bool {
@@ -48,10 +49,18 @@ pub fn Aroma.at(self, cell: Cell) -> Int { @specks[cell] }
 // Tops up the pot's cell and the four beside it to `strength`. Aroma appears nowhere else. Since it
 // can't pile up there, a puff never leaves smelling stronger than the pot itself.
 pub fn Aroma.simmer(edit self, strength: Size) {
+  claim every cell in 0..cell_count { @at(cell) == (old self).topped_up(cell, strength) }
+
   if not @floor.is_open(@pot) { return }
   for cell in [@pot, @pot - 1, @pot + 1, @pot - columns, @pot + columns] {
     if @floor.is_open(cell) { @specks[cell] = max(@specks[cell], strength) }
   }
+}
+
+spec fn Aroma.topped_up(self, cell: Int, strength: Int) -> Int {
+  if not (0 <= cell < cell_count and @floor.is_open(cell)) { return 0 }
+  is_by_the_pot = (cell - @pot).abs() <= 1 or (cell - @pot).abs() == columns
+  if is_by_the_pot and @floor.is_open(@pot) { max(@at(cell), strength) } else { @at(cell) }
 }
 
 pub fn Aroma.fade(edit self) {
@@ -78,14 +87,21 @@ pub fn Aroma.drift(edit self, axis: Axis, speeds: [F64]) {
       <= (old @specks)[cell - axis.stride] + (old @specks)[cell] + (old @specks)[cell + axis.stride]
   }
 
+  // Every speck that a cell gains or loses has crossed an edge that it shares with an open cell.
+  claim any flows: List<Int> { is_moved(old @specks, @specks, flows, axis.stride, @floor) }
+
   stride = axis.stride
   before = copy @specks
+  spec var flows = List.filled(cell_count, 0)
   for cell in stride..cell_count {
     invariant every i in cell..cell_count { @specks[i] == before[i] }
     invariant every i in stride..cell {
       @specks[i]
         <= before[i - stride] + before[i] + (if i + stride < cell { before[i + stride] } else { 0 })
     }
+
+    invariant is_moved(before, @specks, flows, stride, @floor)
+    invariant every i in cell..cell_count { flows[i] == 0 }
 
     previous = cell - stride
     if not @floor.is_open(previous) or not @floor.is_open(cell) { continue }
@@ -94,6 +110,24 @@ pub fn Aroma.drift(edit self, axis: Axis, speeds: [F64]) {
       proposed_flow(before, cell, stride, speeds[cell]).to_int_clamped(-before[cell], available)
     @specks[previous] -= moved
     @specks[cell] += moved
+    spec flows[cell] = moved
+  }
+
+  prove is_moved(before, @specks, flows, stride, @floor)
+}
+
+// `flows[cell]` specks have come into that cell from the one before it, or gone back if it's
+// negative. None crosses a wall's edge, and none crosses two edges.
+spec fn is_moved(before: [Int], after: [Int], flows: [Int], stride: Int, floor: Floor) -> Bool {
+  require before.size == cell_count, after.size == cell_count, 0 < stride <= columns
+
+  flows.size == cell_count and every cell in 0..cell_count {
+    is_open_edge = cell >= stride and floor.is_open(cell - stride) and floor.is_open(cell)
+    (if is_open_edge {
+      -before[cell] <= flows[cell] <= before[cell - stride]
+    } else {
+      flows[cell] == 0
+    }) and after[cell] == before[cell] + flows[cell] - (flows.get(cell + stride) else 0)
   }
 }
 
