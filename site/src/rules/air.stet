@@ -2,7 +2,7 @@
 import ./aroma { Aroma }
 import ./cook { Both, Cook }
 import ./fan { Sweep }
-import ./floor { Floor, cell_at, cell_center }
+import ./floor { Cell, Floor, cell_at, cell_center, cell_count, columns }
 import ./vector { Vector }
 import ./wind { Wind }
 
@@ -22,17 +22,62 @@ pub fn Air.new(floor: Floor, pots: Both<Vector>) -> Air {
 pub fn Air.pot(self, cook: Cook) -> Vector { cell_center(@aromas.of(cook).pot) }
 
 pub fn Air.fan(edit self, cook: Cook, sweep: Sweep) {
+  claim identical(@aromas.of(cook), seasoned((old @aromas).of(cook), sweep))
+  claim identical(@aromas.of(cook.opponent()), (old @aromas).of(cook.opponent()))
+
   sweep.blow(edit @wind, @pot(cook))
   if sweep.has_pepper { @aromas.of(cook).simmer(pepper_boost * pot_strength) }
 }
 
+pub spec fn seasoned(aroma: Aroma, sweep: Sweep) -> Aroma {
+  var after = aroma
+  if sweep.has_pepper { after.simmer(pepper_boost * pot_strength) }
+  after
+}
+
 pub fn Air.advance(edit self) {
+  claim @has_hopped_no_wall_since(old self)
+
   @wind.advance()
   for cook in Cook.all {
     edit aroma = @aromas.of(cook)
+    spec before = aroma
     aroma.drift(:eastward, @wind.eastward)
+    prove every cell in 0..cell_count { aroma.at(cell) <= along_the_row(before, cell) }
     aroma.drift(:southward, @wind.southward)
+    prove every cell in 0..cell_count { aroma.at(cell) <= within_a_tick(before, cell) }
     aroma.fade()
     aroma.simmer(pot_strength)
+    prove every cell in 0..cell_count { aroma.at(cell) <= within_a_tick(before, cell) }
+  }
+}
+
+// No cell has more aroma than could have got there in one tick without touching a wall.
+pub spec fn Air.has_hopped_no_wall_since(self, earlier: Air) -> Bool {
+  every cook: Cook {
+    every cell in 0..cell_count {
+      @aromas.of(cook).at(cell) <= within_a_tick(earlier.aromas.of(cook), cell)
+    }
+  }
+}
+
+// A speck can go one cell along a row, and then one along a column. The cell where it turns has to
+// be open too, so it can't even slip between two stalls that meet at a corner.
+spec fn within_a_tick(aroma: Aroma, cell: Cell) -> Int {
+  if not aroma.floor.is_open(cell) { return 0 }
+  along_the_row(aroma, cell - columns)
+    + along_the_row(aroma, cell)
+    + along_the_row(aroma, cell + columns)
+}
+
+spec fn along_the_row(aroma: Aroma, cell: Cell) -> Int {
+  if not aroma.floor.is_open(cell) { return 0 }
+  most = pepper_boost * pot_strength
+  aroma.topped_up(cell - 1, most) + aroma.topped_up(cell, most) + aroma.topped_up(cell + 1, most)
+}
+
+pub proof fn a_pepper_reaches_no_further(aroma: Aroma, sweep: Sweep) {
+  claim every cell in 0..cell_count {
+    within_a_tick(seasoned(aroma, sweep), cell) == within_a_tick(aroma, cell)
   }
 }

@@ -57,10 +57,10 @@ pub fn Aroma.simmer(edit self, strength: Size) {
   }
 }
 
-spec fn Aroma.topped_up(self, cell: Int, strength: Int) -> Int {
-  if not (0 <= cell < cell_count and @floor.is_open(cell)) { return 0 }
+pub spec fn Aroma.topped_up(self, cell: Cell, strength: Int) -> Int {
   is_by_the_pot = (cell - @pot).abs() <= 1 or (cell - @pot).abs() == columns
-  if is_by_the_pot and @floor.is_open(@pot) { max(@at(cell), strength) } else { @at(cell) }
+  is_fed = is_by_the_pot and @floor.is_open(@pot) and @floor.is_open(cell)
+  if is_fed { max(@at(cell), strength) } else { @at(cell) }
 }
 
 pub fn Aroma.fade(edit self) {

@@ -1,6 +1,6 @@
 // One market day. The world stands still between turns, and during one both cooks fan at once.
 import random { Rng }
-import ./air { Air }
+import ./air { Air, a_pepper_reaches_no_further }
 import ./arrivals { early_shoppers, late_shopper }
 import ./cook { Both, Cook }
 import ./crowd { Crowd, Visitor }
@@ -30,6 +30,8 @@ pub type Game {
   claim 0 <= @ticks <= turns_in_a_day * sweep_ticks
   claim (@phase is :closed) == (@ticks == turns_in_a_day * sweep_ticks)
   claim if @phase is :aiming { @ticks % sweep_ticks == 0 }
+  // Nothing that's done to a game takes aroma over a stall or a wall, even one with a way round.
+  claim every method { @air.has_hopped_no_wall_since(old @air) }
   // Whatever is done to a game, its crowd either stands still or lives through one tick.
   claim every method {
     if @ticks == old @ticks {
@@ -101,6 +103,8 @@ pub fn Game.advance(edit self) {
   claim if old @phase is :fanning(_) { @ticks == old @ticks + 1 } else { identical(self, old self) }
 
   :fanning(sweeps) = @phase else return
+  proof a_pepper_reaches_no_further(@air.aromas.player, @reserves.player.limit(sweeps.player))
+  proof a_pepper_reaches_no_further(@air.aromas.rival, @reserves.rival.limit(sweeps.rival))
   for cook in Cook.all { @air.fan(cook, @reserves.of(cook).limit(sweeps.of(cook))) }
   @air.advance()
 
