@@ -22,6 +22,7 @@ pub fn Air.new(floor: Floor, pots: Both<Vector>) -> Air {
 pub fn Air.pot(self, cook: Cook) -> Vector { cell_center(@aromas.of(cook).pot) }
 
 pub fn Air.fan(edit self, cook: Cook, sweep: Sweep) {
+  claim identical(@wind, fanned(old @wind, sweep, @pot(cook)))
   claim identical(@aromas.of(cook), seasoned((old @aromas).of(cook), sweep))
   claim identical(@aromas.of(cook.opponent()), (old @aromas).of(cook.opponent()))
 
@@ -29,13 +30,10 @@ pub fn Air.fan(edit self, cook: Cook, sweep: Sweep) {
   if sweep.has_pepper { @aromas.of(cook).simmer(pepper_boost * pot_strength) }
 }
 
-pub spec fn seasoned(aroma: Aroma, sweep: Sweep) -> Aroma {
-  var after = aroma
-  if sweep.has_pepper { after.simmer(pepper_boost * pot_strength) }
-  after
-}
-
 pub fn Air.advance(edit self) {
+  claim identical(@wind, advanced(old @wind))
+  claim every cook: Cook { is_carried((old @aromas).of(cook), @wind, @aromas.of(cook)) }
+
   claim @has_hopped_no_wall_since(old self)
 
   @wind.advance()
@@ -52,8 +50,46 @@ pub fn Air.advance(edit self) {
   }
 }
 
+// The wind is fanned and advanced, and an aroma is seasoned and carried. That's all that's done to
+// the air, and none of the four is told whose fan or aroma it has.
+pub spec fn fanned(wind: Wind, sweep: Sweep, pot: Vector) -> Wind {
+  var after = wind
+  sweep.blow(edit after, pot)
+  after
+}
+
+pub spec fn advanced(wind: Wind) -> Wind {
+  var after = wind
+  after.advance()
+  after
+}
+
+pub spec fn seasoned(aroma: Aroma, sweep: Sweep) -> Aroma {
+  var after = aroma
+  if sweep.has_pepper { after.simmer(pepper_boost * pot_strength) }
+  after
+}
+
+pub spec fn is_carried(before: Aroma, wind: Wind, after: Aroma) -> Bool {
+  opaque
+
+  identical(carried(before, wind), some(after))
+}
+
+// Only claims call this. As a spec function, it would need a proof that drifting never overflows.
+fn carried(aroma: Aroma, wind: Wind) -> Aroma? {
+  var after = aroma
+  after.drift(:eastward, wind.eastward)
+  after.drift(:southward, wind.southward)
+  after.fade()
+  after.simmer(pot_strength)
+  after
+}
+
 // No cell has more aroma than could have got there in one tick without touching a wall.
 pub spec fn Air.has_hopped_no_wall_since(self, earlier: Air) -> Bool {
+  opaque
+
   every cook: Cook {
     every cell in 0..cell_count {
       @aromas.of(cook).at(cell) <= within_a_tick(earlier.aromas.of(cook), cell)
@@ -76,8 +112,26 @@ spec fn along_the_row(aroma: Aroma, cell: Cell) -> Int {
   aroma.topped_up(cell - 1, most) + aroma.topped_up(cell, most) + aroma.topped_up(cell + 1, most)
 }
 
-pub proof fn a_pepper_reaches_no_further(aroma: Aroma, sweep: Sweep) {
-  claim every cell in 0..cell_count {
-    within_a_tick(seasoned(aroma, sweep), cell) == within_a_tick(aroma, cell)
+// `within_a_tick` already allows for a pepper, so it doesn't matter that fanning adds one first.
+pub proof fn a_pepper_reaches_no_further(plain: Air, peppered: Air, later: Air) {
+  require has_at_most_a_pepper_more(peppered.aromas.player, plain.aromas.player)
+  require has_at_most_a_pepper_more(peppered.aromas.rival, plain.aromas.rival)
+  require later.has_hopped_no_wall_since(peppered)
+  claim later.has_hopped_no_wall_since(plain)
+
+  reaches_no_further(peppered.aromas.player, plain.aromas.player)
+  reaches_no_further(peppered.aromas.rival, plain.aromas.rival)
+}
+
+proof fn reaches_no_further(aroma: Aroma, plain: Aroma) {
+  require has_at_most_a_pepper_more(aroma, plain)
+  claim every cell in 0..cell_count { within_a_tick(aroma, cell) <= within_a_tick(plain, cell) }
+
+  prove every cell in 0..cell_count { along_the_row(aroma, cell) <= along_the_row(plain, cell) }
+}
+
+spec fn has_at_most_a_pepper_more(aroma: Aroma, plain: Aroma) -> Bool {
+  identical(aroma.floor, plain.floor) and aroma.pot == plain.pot and every cell in 0..cell_count {
+    aroma.at(cell) <= plain.topped_up(cell, pepper_boost * pot_strength)
   }
 }

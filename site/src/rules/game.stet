@@ -1,11 +1,11 @@
 // One market day. The world stands still between turns, and during one both cooks fan at once.
 import random { Rng }
-import ./air { Air, a_pepper_reaches_no_further }
+import ./air { Air, a_pepper_reaches_no_further, advanced, fanned, is_carried, seasoned }
 import ./arrivals { early_shoppers, late_shopper }
 import ./cook { Both, Cook }
 import ./crowd { Crowd, Visitor }
 import ./fan { Sweep, sweep_ticks }
-import ./floor { Floor }
+import ./floor { Floor, cell_at, cell_count }
 import ./market { Market }
 import ./reserves { Reserves }
 
@@ -27,6 +27,8 @@ pub type Game {
   // The walls that hold the aromas are this market's own, and the ones that shoppers walk round.
   claim identical(@floor, @market.floor())
   claim identical(@air.aromas.player.floor, @floor) and identical(@air.aromas.rival.floor, @floor)
+  // Each cook's aroma comes from, and their plates are sold at, their own pot in the market's plan.
+  claim every cook: Cook { @air.aromas.of(cook).pot == cell_at(@market.pot(cook)) }
   claim 0 <= @ticks <= turns_in_a_day * sweep_ticks
   claim (@phase is :closed) == (@ticks == turns_in_a_day * sweep_ticks)
   claim if @phase is :aiming { @ticks % sweep_ticks == 0 }
@@ -40,6 +42,33 @@ pub type Game {
       @has_moved_the_crowd_of(old self)
     }
   }
+  // Both cooks play by the same rules, and their air and reserves change in no other way.
+  claim every method {
+    if @ticks == old @ticks {
+      identical(@air, old @air) and identical(@reserves, old @reserves)
+    } else {
+      old @phase is :fanning(sweeps)
+        and @has_stirred_the_wind_of(old self, sweeps)
+        and every cook: Cook { @has_played_by_the_rules(cook, sweeps.of(cook), old self) }
+    }
+  }
+
+// Each fan has blown once, from its own cook's pot, as hard as that cook could manage.
+spec fn Game.has_stirred_the_wind_of(self, earlier: Game, wishes: Both<Sweep>) -> Bool {
+  (air, reserves) = (earlier.air, earlier.reserves)
+  after_one = fanned(air.wind, reserves.player.limit(wishes.player), air.pot(:player))
+  after_both = fanned(after_one, reserves.rival.limit(wishes.rival), air.pot(:rival))
+  identical(@air.wind, advanced(after_both))
+}
+
+// This only uses `cook` to find what's theirs, so it can't favor either of them.
+spec fn Game.has_played_by_the_rules(self, cook: Cook, wish: Sweep, earlier: Game) -> Bool {
+  (aroma, reserves) = (earlier.air.aromas.of(cook), earlier.reserves.of(cook))
+  is_turn_over = @ticks % sweep_ticks == 0
+  is_carried(seasoned(aroma, reserves.limit(wish)), @air.wind, @air.aromas.of(cook))
+    and @reserves.of(cook)
+      == (if is_turn_over { reserves.after_paying_for(wish) } else { reserves })
+}
 
 // Everyone who was here, and whoever came in by a gate, has had their tick. There's nobody else.
 spec fn Game.has_moved_the_crowd_of(self, earlier: Game) -> Bool {
@@ -69,6 +98,15 @@ spec fn Game.newcomer(self) -> Visitor? {
 }
 
 pub fn Game.new(market: Market, seed: Int) -> Game {
+  claim result.market == market and result.ticks == 0 and result.phase is :aiming
+
+  // Neither cook has a head start.
+  claim result.reserves.player == result.reserves.rival
+  claim every visitor in result.crowd.visitors { visitor.plate is none }
+  claim every cook: Cook {
+    every cell in 0..cell_count { result.air.aromas.of(cook).at(cell) == 0 }
+  }
+
   var rng = random.new(seed), crowd = Crowd()
   for shopper in early_shoppers(market, edit rng) { crowd.admit(shopper, -sweep_ticks) }
   floor = market.floor()
@@ -102,11 +140,23 @@ pub fn Game.advance(edit self) {
   claim @crowd.keeps_the_plates_of(old @crowd)
   claim if old @phase is :fanning(_) { @ticks == old @ticks + 1 } else { identical(self, old self) }
 
+  // A turn's sweeps stay as they were aimed, and last until the turn is over.
+  claim if @ticks % sweep_ticks == 0 {
+    @phase is not :fanning(_)
+  } else {
+    identical(@phase, old @phase)
+  }
+
   :fanning(sweeps) = @phase else return
-  proof a_pepper_reaches_no_further(@air.aromas.player, @reserves.player.limit(sweeps.player))
-  proof a_pepper_reaches_no_further(@air.aromas.rival, @reserves.rival.limit(sweeps.rival))
   for cook in Cook.all { @air.fan(cook, @reserves.of(cook).limit(sweeps.of(cook))) }
+  prove every cook: Cook {
+    sweep = @reserves.of(cook).limit(sweeps.of(cook))
+    identical(@air.aromas.of(cook), seasoned((old @air).aromas.of(cook), sweep))
+  }
+
+  spec fanned_air = @air
   @air.advance()
+  proof a_pepper_reaches_no_further(old @air, fanned_air, @air)
 
   arrival = late_shopper(@market, @turns_taken(), @ticks % sweep_ticks, edit @rng)
   if arrival is some(shopper) { @crowd.admit(shopper, @ticks) }
@@ -120,6 +170,11 @@ pub fn Game.advance(edit self) {
     @reserves.rival.pay_for(sweeps.rival)
     @phase = if @ticks == turns_in_a_day * sweep_ticks { :closed } else { :aiming }
   }
+
+  prove @has_stirred_the_wind_of(old self, sweeps)
+  prove @has_played_by_the_rules(:player, sweeps.player, old self)
+  prove @has_played_by_the_rules(:rival, sweeps.rival, old self)
+  prove @has_moved_the_crowd_of(old self)
 }
 
 // Whoever has sold more plates, or none if they're level. At closing, that's the winner.

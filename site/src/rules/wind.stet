@@ -22,6 +22,7 @@ pub type Wind {
   // One over the number of a cell's open neighbors, or 0 if it has none or is solid itself.
   neighbor_share: List<F64>,
 }
+  claim @eastward.size == cell_count and @southward.size == cell_count
 
 fn zeros() -> List<F64> { List.filled(cell_count, 0.0) }
 
