@@ -1,6 +1,8 @@
+import math { pi }
 import ./arrivals { crowd_size }
 import ./floor { columns, rows }
 import ./floors { at }
+import ./shopper { Shopper }
 
 pub fn play_turn(edit game: Game, player: Sweep, rival: Sweep) {
   game.start_turn(Both { player, rival })
@@ -54,5 +56,51 @@ test "the wind stays sane when both cooks fan flat out at each other" {
     play_turn(edit game, Sweep { angle: 0.0, power: 100 }, Sweep { angle: 3.14, power: 100 })
     wind = game.air.wind
     expect (wind.eastward + wind.southward).all(speed => speed.abs() < 2.0)
+  }
+}
+
+// The same person, as they'd be if the market were given half a turn.
+fn turned_round(shopper: Shopper) -> Shopper {
+  Shopper {
+    ..shopper,
+    position: at(F64(columns), F64(rows)) - shopper.position,
+    heading: shopper.heading + pi,
+  }
+}
+
+// No more shoppers come in on the last two turns, so nothing is left to chance.
+fn last_two_turns(market: Market, shoppers: [Shopper]) -> Game {
+  var crowd = Crowd()
+  for shopper in shoppers { crowd.admit(shopper, 0) }
+  Game { ..Game(market, 1), crowd, ticks: 6 * sweep_ticks }
+}
+
+fn from_the_other_end(sweep: Sweep) -> Sweep { Sweep { ..sweep, angle: sweep.angle + pi } }
+
+// The claims can't see a wind, a drift or a shopper that leans toward one end of the market.
+test "if the cooks swap ends, the same shoppers buy from the same cooks" {
+  set_time_limit(3m)
+  market = each(Market.all)
+  shoppers = Game(market, 1).crowd.visitors.map(visitor => visitor.shopper)
+  var game = last_two_turns(market, shoppers)
+  var swapped = last_two_turns(market, shoppers.map(turned_round))
+  for (mine, theirs) in [
+    (Sweep { angle: 0.4, power: 100, has_pepper: true }, Sweep { angle: 2.9, power: 70 }),
+    (Sweep { angle: 0.3, power: 45 }, Sweep { angle: 2.8, power: 100, has_pepper: true }),
+  ] {
+    play_turn(edit game, mine, theirs)
+    play_turn(edit swapped, from_the_other_end(theirs), from_the_other_end(mine))
+  }
+
+  for cook in Cook.all {
+    // Rounding can move a few specks, where a pot has millions.
+    (aroma, twin) = (game.air.aromas.of(cook), swapped.air.aromas.of(cook.opponent()))
+    for cell in 0..cell_count {
+      expect (aroma.at(cell) - twin.at(cell_count - 1 - cell)).abs() <= 100
+    }
+
+    expect game.crowd.plates_sold(cook) > 0
+    expect game.crowd.visitors.map(visitor => visitor.bought_from(cook))
+      == swapped.crowd.visitors.map(visitor => visitor.bought_from(cook.opponent()))
   }
 }
