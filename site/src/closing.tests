@@ -1,20 +1,43 @@
 import test_tabs { css, role, wait }
 import ./rules/fan { Sweep }
 import ./rules/game { Game, play_turn }
-import ./rules/rival { next_sweep }
+import ./rules/rival { choose_sweep, habits_at, next_sweep }
+import ./rules/vector { Vector }
 import ./steps { finish_turn, open_game }
 
 with test_tabs
 
+// Moves `aim` as near as the keys can to where the best rival would aim, and returns those keys.
+fn aim_well(edit aim: Sweep, game: Game) -> List<Text> {
+  best = choose_sweep(game, :player, habits_at(:sandaga))
+  aim = game.reserves.player.limit(Sweep { ..aim, has_pepper: best.has_pepper })
+  var keys: List<Text> = if best.has_pepper { ["p"] } else { [] }
+  while (best.angle - aim.angle).abs() > 2.0.to_radians() {
+    (key, degrees) = if best.angle > aim.angle { ("right", 3.0) } else { ("left", -3.0) }
+    keys.push(key)
+    aim.angle = Vector.at_angle(aim.angle + degrees.to_radians()).angle()
+  }
+
+  while (best.power - aim.power).abs() >= 5 {
+    (key, change) = if best.power > aim.power { ("up", 5) } else { ("down", -5) }
+    keys.push(key)
+    aim.power += change
+  }
+
+  keys
+}
+
+// The wind is chaotic, so any change to the rules could tip a close game. This one isn't close.
 test "a whole day ends with the result, which is saved, and leads on to the next market" {
   set_time_limit(10m)
-  tab = open_game()
-  var game = Game(:makola, 1), takings = List<Text>()
+  tab = open_game("/?crowd=18")
+  var game = Game(:makola, 18), aim = Sweep { angle: 0.0, power: 50 }, takings = List<Text>()
   for turn in 0..8 {
     expect not tab.is_visible(role(:dialog))
+    for key in aim_well(edit aim, game) { tab.press(key) }
     tab.press("f")
     finish_turn()
-    play_turn(edit game, Sweep { angle: 0.0, power: 50 }, next_sweep(game))
+    play_turn(edit game, aim, next_sweep(game))
     takings.push(Cook.all.map(cook => "{game.plates_sold_on_turn(cook, turn)}").join(" "))
   }
 
@@ -22,6 +45,8 @@ test "a whole day ends with the result, which is saved, and leads on to the next
   (mine, theirs) = (game.crowd.plates_sold(:player), game.crowd.plates_sold(:rival))
   expect mine > theirs and tab.is_visible("Your jollof wins!")
   expect tab.texts(css(".tally")) == ["{mine} to {theirs}"]
+  stars = [1, 6, 12].count(lead => mine - theirs >= lead)
+  expect tab.is_visible(role(:img, "{stars} of 3 stars"))
   expect tab.texts(css(".takings li")) == takings
   expect tab.texts(css(".footnote"))[0].starts_with("{60 - mine - theirs} of 60 went home hungry.")
   expect tab.stored(:local, "records") == "\{\"best_leads\":\{\"makola\":{mine - theirs}}}"
@@ -34,7 +59,7 @@ test "a whole day ends with the result, which is saved, and leads on to the next
   tab.click("Result")
 
   tab.click("Challenge a friend to this crowd")
-  expect tab.copied()?.ends_with("/?market=makola&crowd=1") == true
+  expect tab.copied()?.ends_with("/?market=makola&crowd=18") == true
 
   tab.click("On to Lagos")
   expect not tab.is_visible(role(:dialog))
