@@ -35,6 +35,9 @@ pub spec fn Visitor.served(self, cook: Cook, pot: Vector, tick: Int) -> Visitor 
 }
 
 pub type Crowd { pub readonly visitors: List<Visitor> }
+  // Someone who has eaten follows no scent, so the scoreboard never counts them twice.
+  claim every visitor in @visitors { visitor.plate is none or visitor.shopper.craving is none }
+  claim every method { @keeps_the_plates_of(old self) }
 
 pub fn Crowd.new() -> Crowd { Crowd { visitors: [] } }
 
@@ -60,7 +63,6 @@ pub proof fn sales_never_exceed_the_crowd(crowd: Crowd) {
 
 pub fn Crowd.admit(edit self, shopper: Shopper, tick: Int) {
   claim @visitors.size == old @visitors.size + 1
-  claim @keeps_the_plates_of(old self)
   claim every i, before in old @visitors { identical(@visitors[i], before) }
   claim identical(@visitors[@visitors.size - 1], Visitor { shopper, arrived_at_tick: tick })
 
@@ -82,7 +84,6 @@ pub fn Crowd.walk(edit self, aromas: Both<Aroma>, floor: Floor) {
 // Sells a plate to each hungry person whom this cook's scent has led to the pot.
 pub fn Crowd.serve(edit self, cook: Cook, pot: Vector, tick: Int) {
   claim @visitors.size == old @visitors.size
-  claim @keeps_the_plates_of(old self)
 
   // Nobody is sold a plate that they weren't following the scent of.
   claim every i, before in old @visitors {

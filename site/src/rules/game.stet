@@ -34,6 +34,8 @@ pub type Game {
   claim if @phase is :aiming { @ticks % sweep_ticks == 0 }
   // Nothing that's done to a game takes aroma over a stall or a wall, even one with a way round.
   claim every method { @air.has_hopped_no_wall_since(old @air) }
+  // Nor does it replace a plate, or take one away.
+  claim every method { @crowd.keeps_the_plates_of(old @crowd) }
   // Whatever is done to a game, its crowd either stands still or lives through one tick.
   claim every method {
     if @ticks == old @ticks {
@@ -137,7 +139,6 @@ pub fn Game.start_turn(edit self, sweeps: Both<Sweep>) {
 
 // Plays one tick of a turn.
 pub fn Game.advance(edit self) {
-  claim @crowd.keeps_the_plates_of(old @crowd)
   claim if old @phase is :fanning(_) { @ticks == old @ticks + 1 } else { identical(self, old self) }
 
   // A turn's sweeps stay as they were aimed, and last until the turn is over.
