@@ -1,4 +1,4 @@
-import test_tabs { css, open_blank_tab, wait }
+import test_tabs { becomes_true, css, open_blank_tab, role, wait }
 import ./steps { open_game }
 
 with test_tabs
@@ -16,6 +16,16 @@ test "the page plays itself until the player starts, and their game begins from 
   wait(2s)
   expect tab.texts(css(".score")) == ["0 You 0 on the scent", "0 Auntie Efua 0 on the scent"]
   expect tab.is_visible("Sweep 1 of 8") and tab.is_enabled("Fan") and tab.is_focused("Fan")
+}
+
+test "a demo that's left running starts over, and is never shown or saved as the player's result" {
+  set_time_limit(10m)
+  tab = open_game("/")
+  wait(30s)
+  expect tab.texts(css(".score b")) != ["0", "0"]
+  expect becomes_true(30s, () => tab.texts(css(".score b")) == ["0", "0"])
+  expect not tab.is_visible(role(:dialog))
+  expect tab.stored(:local, "records") is none
 }
 
 test "it waits quietly for someone who has asked for less motion" {
