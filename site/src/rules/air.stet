@@ -33,11 +33,19 @@ pub fn Air.fan(edit self, cook: Cook, sweep: Sweep) {
 pub fn Air.advance(edit self) {
   claim identical(@wind, advanced(old @wind))
   claim every cook: Cook { is_carried((old @aromas).of(cook), @wind, @aromas.of(cook)) }
-
   claim @has_hopped_no_wall_since(old self)
 
   @wind.advance()
-  for cook in Cook.all {
+  for done, cook in Cook.all {
+    invariant every other: Cook {
+      (was, now) = ((old @aromas).of(other), @aromas.of(other))
+      if Int(other) < done {
+        is_carried(was, @wind, now) and hops_no_wall(was, now)
+      } else {
+        identical(now, was)
+      }
+    }
+
     edit aroma = @aromas.of(cook)
     spec before = aroma
     aroma.drift(:eastward, @wind.eastward)
@@ -46,7 +54,9 @@ pub fn Air.advance(edit self) {
     prove every cell in 0..cell_count { aroma.at(cell) <= within_a_tick(before, cell) }
     aroma.fade()
     aroma.simmer(pot_strength)
-    prove every cell in 0..cell_count { aroma.at(cell) <= within_a_tick(before, cell) }
+
+    // The proof is steadier when it takes one cook at a time.
+    prove is_carried(before, @wind, aroma) and hops_no_wall(before, aroma)
   }
 }
 
@@ -90,11 +100,13 @@ fn carried(aroma: Aroma, wind: Wind) -> Aroma? {
 pub spec fn Air.has_hopped_no_wall_since(self, earlier: Air) -> Bool {
   opaque
 
-  every cook: Cook {
-    every cell in 0..cell_count {
-      @aromas.of(cook).at(cell) <= within_a_tick(earlier.aromas.of(cook), cell)
-    }
-  }
+  every cook: Cook { hops_no_wall(earlier.aromas.of(cook), @aromas.of(cook)) }
+}
+
+spec fn hops_no_wall(before: Aroma, after: Aroma) -> Bool {
+  opaque
+
+  every cell in 0..cell_count { after.at(cell) <= within_a_tick(before, cell) }
 }
 
 // A speck can go one cell along a row, and then one along a column. The cell where it turns has to

@@ -95,13 +95,7 @@ pub fn Aroma.drift(edit self, axis: Axis, speeds: [F64]) {
   spec var flows = List.filled(cell_count, 0)
   for cell in stride..cell_count {
     invariant every i in cell..cell_count { @specks[i] == before[i] }
-    invariant every i in stride..cell {
-      @specks[i]
-        <= before[i - stride] + before[i] + (if i + stride < cell { before[i + stride] } else { 0 })
-    }
-
     invariant is_moved(before, @specks, flows, stride, @floor)
-    invariant every i in cell..cell_count { flows[i] == 0 }
 
     previous = cell - stride
     if not @floor.is_open(previous) or not @floor.is_open(cell) { continue }
@@ -112,8 +106,6 @@ pub fn Aroma.drift(edit self, axis: Axis, speeds: [F64]) {
     @specks[cell] += moved
     spec flows[cell] = moved
   }
-
-  prove is_moved(before, @specks, flows, stride, @floor)
 }
 
 // `flows[cell]` specks have come into that cell from the one before it, or gone back if it's

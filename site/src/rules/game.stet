@@ -150,6 +150,8 @@ pub fn Game.advance(edit self) {
 
   :fanning(sweeps) = @phase else return
   for cook in Cook.all { @air.fan(cook, @reserves.of(cook).limit(sweeps.of(cook))) }
+
+  // Each aroma has had its own cook's pepper, if any, and nothing from the other's fan.
   prove every cook: Cook {
     sweep = @reserves.of(cook).limit(sweeps.of(cook))
     identical(@air.aromas.of(cook), seasoned((old @air).aromas.of(cook), sweep))
@@ -172,9 +174,6 @@ pub fn Game.advance(edit self) {
     @phase = if @ticks == turns_in_a_day * sweep_ticks { :closed } else { :aiming }
   }
 
-  prove @has_stirred_the_wind_of(old self, sweeps)
-  prove @has_played_by_the_rules(:player, sweeps.player, old self)
-  prove @has_played_by_the_rules(:rival, sweeps.rival, old self)
   prove @has_moved_the_crowd_of(old self)
 }
 

@@ -20,7 +20,9 @@ pub fn Records.best_lead(self, market: Market) -> Int { @best_leads.get(market.n
 
 pub fn Records.note(edit self, market: Market, lead: Int) {
   claim @best_lead(market) == max((old self).best_lead(market), lead)
-  claim every other: Market { other == market or @best_lead(other) == (old self).best_lead(other) }
+  claim every other: Market {
+    other == market or @best_lead(other) == (old self).best_lead(other)
+  }
 
   if lead > @best_lead(market) { @best_leads[market.name] = lead }
 }
