@@ -55,8 +55,13 @@ pub fn Air.advance(edit self) {
     aroma.fade()
     aroma.simmer(pot_strength)
 
-    // The proof is steadier when it takes one cook at a time.
-    prove is_carried(before, @wind, aroma) and hops_no_wall(before, aroma)
+    // The bound leaves room for what the pot adds.
+    prove every cell in 0..cell_count {
+      before.topped_up(cell, pot_strength) <= within_a_tick(before, cell)
+    }
+
+    prove every cell in 0..cell_count { aroma.at(cell) <= within_a_tick(before, cell) }
+    prove is_carried(before, @wind, aroma)
   }
 }
 
