@@ -74,6 +74,16 @@ pub proof fn decides_the_same_anywhere(
   })
 }
 
+// Swap the two aromas, and a shopper goes just the same way, but after the other cook.
+pub proof fn favors_neither_cook(shopper: Shopper, aromas: Both<Aroma>, floor: Floor) {
+  spec swapped = Both { player: aromas.rival, rival: aromas.player }
+  spec usual = stepped(decided(shopper, aromas), floor)
+  claim identical(stepped(decided(shopper, swapped), floor), Shopper {
+    ..usual,
+    craving: usual.craving?.opponent(),
+  })
+}
+
 pub spec fn decided(shopper: Shopper, aromas: Both<Aroma>) -> Shopper {
   var after = shopper
   after.decide(aromas)
