@@ -32,29 +32,67 @@ offers you one to send to a friend.
 
 The rules are in site/src/rules, which has no vars or views. The drawing is in site/src/picture.
 
-**Aroma never passes through a solid wall** (aroma.stet, game.stet). It's proved, for any wind and
-any sweeps, that there's never aroma inside one of the market's walls or stalls, nor anywhere that's
-walled off from its pot. It's also proved that a step of drifting neither makes nor loses any, and
-that no cell gains more in one than its next-door neighbors had. That the solid cells are the ones
-in the market's plan is only tested.
+What's said here of a tick is proved of every method that changes a `Game`, for any wind and any
+sweeps.
 
-**Shoppers decide only from the scent where they stand** (nose.stet, shopper.stet). A shopper smells
-the cell that they're centered on and the four that touch it. It's proved that they decide just the
-same if the pots are moved and the air is changed everywhere else, and that of two scents they pick
-the stronger, unless it's too faint to notice. That they then walk up it is only tested.
+**Aroma never passes through a solid wall** (aroma.stet, air.stet, game.stet).
+
+- Proved: there's never aroma inside a wall or a stall, nor anywhere that's walled off from its pot,
+  though none of the four markets has such a place.
+- Proved: aroma never hops a stall, or a wall that has a doorway. After a tick, a cell has no more
+  than could have reached it by one step along a row and one along a column, through open cells.
+  Every speck that drifts crosses one edge between open cells, and none is made or lost on the way.
+  New aroma appears only in the pot's cell and the four beside it.
+- Only tested: that the solid cells are the ones in the market's plan, that aroma moves with the
+  wind at all, and how fast it fades.
+
+**Shoppers decide only from the scent where they stand** (nose.stet, shopper.stet, crowd.stet,
+game.stet). A shopper smells the cell that they're centered on and the four that touch it.
+
+- Proved: they decide just the same if the pots are moved and the air is changed everywhere else, or
+  if they're put down anywhere else that smells the same. Of two scents they pick the stronger,
+  unless it's too faint to notice, and in a tie they pick neither.
+- Proved: a tick does nothing to a shopper but that decision, one step and perhaps a sale. The step
+  goes the way that they face, unless a wall is in the way. A pot's position counts only for the
+  sale, after which the buyer turns away from it.
+- Only tested: that they turn toward where the scent is stronger, and that they don't arrive already
+  facing a pot.
 
 **Each shopper buys at most one plate** (crowd.stet, game.stet). The score is a count of the
-shoppers who hold a plate. It's proved that no tick of the game replaces or takes away a plate that
-someone has bought, and that the two scores together never exceed the number of people who have
-come. That exactly 60 come is only tested.
+shoppers who hold a plate.
 
-It's also proved that the market closes after exactly eight turns, that fanning changes nothing
-after that, and that the leader is whoever has sold more.
+- Proved: a plate that someone has bought is never replaced or taken away, and the two scores
+  together never exceed the number of people who have come.
+- Proved: on each tick, a cook serves everyone who is hungry, on that cook's scent and within four
+  cells of their pot, and nobody else. Each sale adds one to that cook's score alone.
+- Only tested: that exactly 60 come, and that no wall stands within reach of a pot.
 
-The rest is only tested: that the wind behaves as a fluid and gusts deflect each other, that each
-market is the same from both ends, how rivals aim, and what the page shows and does. The page's
-tests play in Chromium, compare its figures with the same game played by the rules alone, and read
-pixels back from the canvas. No test listens to the sound.
+**Both cooks play by the same rules** (air.stet, reserves.stet, shopper.stet, game.stet).
+
+- Proved: they start level. Their pots and peppers are equally strong, their aromas drift and fade
+  by the same rule, and shoppers follow either alike. Each fan blows once a tick, with no more
+  energy or peppers than its cook has, and each cook pays the same for the same sweep.
+- Only tested: that neither end of a market is better. Each plan is the same from both ends, and
+  when the cooks swap ends for two turns, with the crowd turned round too, each shopper buys from
+  the same cook as before.
+- Not quite even: each early shopper has a twin at the other end, but the two have their own paces
+  and ways of wandering. The first wave always comes by the north gate, which in Albert is on the
+  player's side.
+
+It's also proved that the market closes after exactly eight turns, that a sweep can't be changed
+once it has begun, that fanning changes nothing after closing, that the leader is whoever has sold
+more, and that noting a result keeps the better lead for that market and changes no other's.
+
+**Where the proofs stop.** They're about calls that return. Overflow and some indexes are checked at
+run time, and nothing proves that a tick never panics. The claims take their numbers, such as the
+eight turns and the four cells, from the code's constants, and share its helpers for distances and
+for finding a point's cell or a market's pots. Those are only tested. `stet prove --list-claims`
+prints every claim.
+
+The rest is only tested too: that the wind behaves as a fluid and gusts deflect each other, how
+rivals aim, and what the page shows, does and saves. The page's tests play in Chromium, compare its
+figures with the same game played by the rules alone, and read pixels back from the canvas. No test
+listens to the sound.
 
 ## Stet's parts
 
