@@ -69,9 +69,10 @@ shoppers who hold a plate.
 
 **Both cooks play by the same rules** (air.stet, reserves.stet, shopper.stet, game.stet).
 
-- Proved: they start level. Their pots and peppers are equally strong, their aromas drift and fade
-  by the same rule, and shoppers follow either alike. Each fan blows once a tick, with no more
-  energy or peppers than its cook has, and each cook pays the same for the same sweep.
+- Proved: they start with the same energy and peppers, and with no aroma or sales. Their pots and
+  peppers are equally strong, their aromas drift and fade by the same rule, and shoppers follow
+  either alike. Each fan blows once a tick, with no more energy or peppers than its cook has, and
+  each cook pays the same for the same sweep.
 - Only tested: that neither end of a market is better. Each plan is the same from both ends, and
   when the cooks swap ends for two turns, with the crowd turned round too, each shopper buys from
   the same cook as before.
