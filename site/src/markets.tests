@@ -25,6 +25,13 @@ test "choosing a market in the middle of a turn starts afresh there" {
   expect tab.is_visible("Strength 50") and tab.attribute("Pepper ×2", "aria-pressed") == "false"
 }
 
+test "a double click on a market leaves its first sweep for the player to aim" {
+  tab = open_game()
+  tab.click("Markets")
+  tab.double_click(css(".albert"))
+  expect tab.is_visible("Uncle Lamin") and tab.is_enabled("Fan")
+}
+
 test "a mangled address or record falls back on the first market, with nothing won" {
   tab = open_game("/?market=atlantis&crowd=99999999999999999999999")
   tab.store(:local, "records", "not json")
