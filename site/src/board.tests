@@ -56,6 +56,29 @@ test "a click fans, and a press that's held over from one turn doesn't spend the
   expect tab.is_enabled("Fan")
 }
 
+test "no double click on a button in a dialog goes through to the market beneath" {
+  set_time_limit(3m)
+  tab = open_game()
+  opener = each("Markets", "How to play")
+  tab.click(opener)
+  for button in tab.bounding_boxes(css("dialog button")) {
+    if not tab.is_visible(css("dialog")) { tab.click(opener) }
+    box = tab.bounding_box(css("dialog"))
+    (x, y) = (button.x + button.width / 2.0, button.y + button.height / 2.0)
+    tab.point_at(css("dialog"), x - box.x, y - box.y)
+    tab.double_click(css("dialog"))
+    expect tab.texts(css(".commentary")) == ["The market closes at 9 pm."]
+  }
+}
+
+test "a double click on the market fans once" {
+  set_time_limit(3m)
+  tab = open_game()
+  tab.double_click(css("#market"))
+  finish_turn()
+  expect tab.is_visible("Sweep 2 of 8") and tab.is_enabled("Fan")
+}
+
 test "a right click doesn't fan, and nor does letting go outside the market" {
   tab = open_game()
   tab.right_click(css("#market"))

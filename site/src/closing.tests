@@ -61,7 +61,7 @@ test "a whole day ends with the result, which is saved, and leads on to the next
   tab.click("Challenge a friend to this crowd")
   expect tab.copied()?.ends_with("/?market=makola&crowd=18") == true
 
-  tab.click("On to Lagos")
+  tab.double_click("On to Lagos")
   expect not tab.is_visible(role(:dialog))
   expect tab.texts(css(".score")) == ["0 You 0 on the scent", "0 Chef Tunde 0 on the scent"]
   expect tab.is_visible("Sweep 1 of 8") and tab.is_enabled("Fan")
@@ -82,6 +82,6 @@ test "a loss earns nothing, keeps an earlier win, and offers another try" {
   expect tab.is_visible("Chef Tunde wins") and tab.is_visible(role(:img, "0 of 3 stars"))
   expect tab.texts(css(".choices button")) == ["Play again"]
   expect tab.stored(:local, "records") == earlier_win
-  tab.click("Play again")
-  expect tab.texts(css(".clock")) == ["Sweep 1 of 8 5:00 pm in Lagos"]
+  tab.double_click("Play again")
+  expect tab.texts(css(".clock")) == ["Sweep 1 of 8 5:00 pm in Lagos"] and tab.is_enabled("Fan")
 }
