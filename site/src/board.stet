@@ -33,6 +33,8 @@ pub view Board() {
       @is_pressed = event.button == 0 and play.is_aiming
       point(event)
     }
+    // The first half of a double click may have closed a dialog. Only this event counts clicks.
+    on.mousedown={if event.click_count > 1 { @is_pressed = false }}
     on.pointermove={point(event)}
     on.pointerup={release(event)}
     on.pointercancel={@is_pressed = false}

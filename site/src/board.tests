@@ -67,7 +67,7 @@ test "no double click on a button in a dialog goes through to the market beneath
     (x, y) = (button.x + button.width / 2.0, button.y + button.height / 2.0)
     tab.point_at(css("dialog"), x - box.x, y - box.y)
     tab.double_click(css("dialog"))
-    expect tab.texts(css(".commentary")) == ["The market closes at 9 pm."]
+    expect not tab.is_visible(css("dialog")) and tab.is_enabled("Fan")
   }
 }
 
