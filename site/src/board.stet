@@ -8,21 +8,20 @@ import ./rules/vector { Vector }
 // A mouse aims by pointing and fans with a click. A finger hides what it's aiming at, so it only
 // aims, and the Fan button does the rest.
 pub view Board() {
-  // A press that began during the last turn mustn't spend this one.
-  var is_pressed = false
+  var pressed_at_tick: Int? = none
 
   fn point(event: PointerEvent) {
     if not event.touch {
       play.hover_at(place_of(event))
-    } else if @is_pressed {
+    } else if @pressed_at_tick is not none and play.is_aiming {
       play.aim_at(place_of(event))
     }
   }
 
   fn release(event: PointerEvent) {
+    tick = @pressed_at_tick.take() else return
     is_inside = 0.0 <= event.x <= event.width and 0.0 <= event.y <= event.height
-    if @is_pressed and is_inside and not event.touch { play.fan() }
-    @is_pressed = false
+    if is_inside and not event.touch { play.fan(tick) }
   }
 
   <canvas
@@ -30,14 +29,14 @@ pub view Board() {
     role="img"
     aria-label="{play.game.market.title} Market, from above"
     on.pointerdown={
-      @is_pressed = event.button == 0 and play.is_aiming
+      @pressed_at_tick = if event.button == 0 { play.game.ticks } else { none }
       point(event)
     }
     // The first half of a double click may have closed a dialog. Only this event counts clicks.
-    on.mousedown={if event.click_count > 1 { @is_pressed = false }}
+    on.mousedown={if event.click_count > 1 { @pressed_at_tick = none }}
     on.pointermove={point(event)}
     on.pointerup={release(event)}
-    on.pointercancel={@is_pressed = false}
+    on.pointercancel={@pressed_at_tick = none}
     on.pointerleave={play.hover_at(none)}
     on.mount={await keep_drawing(element)}
   ></canvas>

@@ -31,18 +31,29 @@ pub view Controls(on.show_result) {
     if play.game.phase is :closed {
       <button class="primary fan" on.click={on.show_result()}>"Result"</button>
     } else {
-      <button
-        class="primary fan"
-        autofocus
-        aria-disabled={not play.is_aiming}
-        on.keydown.enter={if event.repeat { event.prevent_default() }}
-        on.click={play.fan()}
-      >
-        <Icon name={icons.wind}/>
-        "Fan"
-      </button>
+      <FanButton/>
     }
   </footer>
+}
+
+view FanButton() {
+  // A screen reader can click without pressing first, which leaves this none.
+  var pressed_at_tick: Int? = none
+
+  <button
+    class="primary fan"
+    autofocus
+    aria-disabled={not play.is_aiming}
+    on.pointerdown={@pressed_at_tick = play.game.ticks}
+    on.keydown={
+      if event.key is not " " | "Enter" { return }
+      if event.repeat { event.prevent_default() } else { @pressed_at_tick = play.game.ticks }
+    }
+    on.click={play.fan(@pressed_at_tick.take() else play.game.ticks)}
+  >
+    <Icon name={icons.wind}/>
+    "Fan"
+  </button>
 }
 
 // The bright end of the bar is what this sweep will use up.

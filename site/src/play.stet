@@ -80,8 +80,10 @@ pub fn toggle_pepper() {
   if @can_add_pepper { @wants_pepper = not @wants_pepper }
 }
 
-pub fn fan() {
-  if not @is_aiming { return }
+// The clock stands still while the cooks aim. So if it has moved since the press began, that was
+// held over from an earlier turn, and mustn't spend this one.
+pub fn fan(pressed_at_tick: Int) {
+  if not @is_aiming or pressed_at_tick != @game.ticks { return }
   @held_aim = @aim
   @game.start_turn(@sweeps)
   @wants_pepper = false
