@@ -11,7 +11,7 @@ with test_tabs
 
 test "the market is drawn to fit a desktop or a phone" {
   tab = open_game()
-  (width, height) = each((1280, 800), (390, 800), (320, 600), (700, 360))
+  (width, height) = each((1280, 800), (390, 800), (320, 600), (700, 360), (800, 280))
   tab.resize(width, height)
   wait(200ms)
   expect not tab.overflows_horizontally(css("html"))
