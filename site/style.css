@@ -18,7 +18,7 @@ body {
 
 main {
   display: grid;
-  grid-template: auto minmax(14rem, 1fr) auto / minmax(0, 1fr);
+  grid-template: auto minmax(7rem, 1fr) auto / minmax(0, 1fr);
   gap: 0.6rem;
   height: 100dvh;
   padding: 0.75rem 1rem;
@@ -96,7 +96,16 @@ dialog::backdrop { background: #0d0612a0 }
   .hint { padding-block: 0.1rem; font-size: 0.8rem }
 }
 
+/* The title gives its room to the scores, but a screen reader still finds it. */
+@media (max-width: 39rem) and (orientation: landscape) {
+  main { padding-inline: 0.6rem }
+  main > header { grid-template-columns: minmax(0, 1fr) auto; column-gap: 0 }
+  h1 { position: absolute; clip-path: inset(50%) }
+  .toolbar button:not(.icon) svg { display: none }
+}
+
 @media (max-height: 30rem) {
   main { gap: 0.3rem; padding-block: 0.25rem }
+  .hint { margin: 0; padding-block: 0; font-size: 0.7rem }
   h1 em { font-size: 1.4rem }
 }

@@ -21,3 +21,23 @@ p, figure { margin: 0.6rem 0 0 }
 .bar i { display: block; border-radius: 3px 3px 0 0; background: var(--cook) }
 
 .choices { display: flex; flex-wrap: wrap; gap: 0.5rem; justify-content: center; margin-top: 1rem }
+
+/* A short window opens scrolled down to the buttons, so the outcome is pinned above them. */
+@media (max-height: 32rem) {
+  .closing { width: min(36rem, 100vw - 1.5rem); padding-block: 0 0.5rem }
+  .prize, h2 { font-size: 1.25rem }
+  .tally { margin: 0 }
+  .tally b { font-size: 1.75rem }
+
+  .outcome {
+    position: sticky;
+    top: 0;
+    display: flex;
+    flex-wrap: wrap;
+    gap: 0 0.75rem;
+    align-items: center;
+    justify-content: center;
+    padding-block: 0.5rem;
+    background: inherit;
+  }
+}

@@ -15,9 +15,11 @@ pub view Closing(on.close) {
   live theirs = play.game.crowd.plates_sold(:rival)
 
   <Dialog class="closing" aria-label="The market has closed" on.close={on.close()}>
-    <div class="prize"><Stars lead={play.game.lead()}/></div>
-    <h2>{words.verdict(play.game.leader(), play.game.market)}</h2>
-    <p class="tally"><b class="player">"{@mine}"</b> " to " <b class="rival">"{@theirs}"</b></p>
+    <div class="outcome">
+      <div class="prize"><Stars lead={play.game.lead()}/></div>
+      <h2>{words.verdict(play.game.leader(), play.game.market)}</h2>
+      <p class="tally"><b class="player">"{@mine}"</b> " to " <b class="rival">"{@theirs}"</b></p>
+    </div>
     <p class="remark">"“{words.parting_words(play.game.market, play.game.leader())}”"</p>
     <Takings/>
     <p class="footnote">

@@ -39,6 +39,12 @@ button { min-height: 2.9rem; font-weight: 700 }
   .fan { min-width: 4.8rem }
 }
 
+@media (max-width: 39rem) and (orientation: landscape) {
+  footer { flex-wrap: wrap; justify-content: space-between; gap: 0.1rem 0.25rem }
+  .commentary { flex-basis: 100%; order: -1; text-align: center }
+  button :global(svg) { display: none }
+}
+
 @media (max-width: 44rem) and (orientation: portrait) {
   footer { display: grid; grid-template-columns: 4.8rem 1fr auto auto; column-gap: 0.4rem }
   small { font-size: 0.72rem }

@@ -11,3 +11,8 @@ button { min-height: 2.9rem; padding-inline: 2rem; font-size: 1.15rem; font-weig
 @media (max-width: 56rem) {
   p { font-size: 0.85rem; text-align: center }
 }
+
+@media (max-width: 39rem) and (orientation: landscape) {
+  footer { gap: 0.5rem }
+  button { padding-inline: 0.6rem }
+}
