@@ -72,6 +72,15 @@ test "the keys don't play while the help is open" {
   expect tab.is_visible("Strength 50") and tab.is_enabled("Fan")
 }
 
+test "a reload asks before it throws away a game" {
+  set_time_limit(3m)
+  tab = open_game()
+  tab.press("f")
+  finish_turn()
+  tab.reload()
+  expect tab.browser_messages() == ["Leave site?"]
+}
+
 test "random clicks and keys break nothing" {
   set_time_limit(5m)
   open_game().run_random_steps(40)
