@@ -81,6 +81,13 @@ test "a reload asks before it throws away a game" {
   expect tab.browser_messages() == ["Leave site?"]
 }
 
+test "a reload asks nothing during the demo, or before the first sweep" {
+  tab = open_game(each("/", "/?crowd=1"))
+  tab.press("up")
+  tab.reload()
+  expect tab.browser_messages() == []
+}
+
 test "random clicks and keys break nothing" {
   set_time_limit(5m)
   open_game().run_random_steps(40)

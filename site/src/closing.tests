@@ -84,4 +84,8 @@ test "a loss earns nothing, keeps an earlier win, and offers another try" {
   expect tab.stored(:local, "records") == earlier_win
   tab.double_click("Play again")
   expect tab.texts(css(".clock")) == ["Sweep 1 of 8 5:00 pm in Lagos"] and tab.is_enabled("Fan")
+
+  // There's no longer a game to lose.
+  tab.reload()
+  expect tab.browser_messages() == []
 }

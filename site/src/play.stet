@@ -108,6 +108,13 @@ task play_out_turn {
   }
 }
 
+// A game in progress isn't saved.
+task ask_before_leaving {
+  run while @is_under_way
+
+  await router.ask_before_leaving("Leaving ends the game that you're playing. Leave anyway?")
+}
+
 task record_result {
   run while @game.phase is :closed
 
