@@ -3,6 +3,7 @@ import ./arrivals { crowd_size }
 import ./floor { columns, rows }
 import ./floors { at }
 import ./shopper { Shopper }
+import ./vector
 
 pub fn play_turn(edit game: Game, player: Sweep, rival: Sweep) {
   game.start_turn(Both { player, rival })
@@ -57,6 +58,19 @@ test "the wind stays sane when both cooks fan flat out at each other" {
     wind = game.air.wind
     expect (wind.eastward + wind.southward).all(speed => speed.abs() < 2.0)
   }
+}
+
+// Where the early shoppers stand, and last of all, the first person to come in on this turn.
+fn places_as_turn_begins(opening: Game, turn: Int) -> List<vector.Vector> {
+  var game = Game { ..opening, ticks: turn * sweep_ticks }
+  game.start_turn(Both { player: at_the_back_wall, rival: at_the_back_wall })
+  game.advance()
+  game.crowd.visitors.map(visitor => visitor.shopper.position)
+}
+
+test "the first wave doesn't come by the same gate on every day" {
+  firsts = List.filled_by(10, seed => places_as_turn_begins(Game(:makola, seed), 0)[30])
+  expect firsts.any(place => place.y < 6.0) and firsts.any(place => place.y > 45.0)
 }
 
 // The same person, as they'd be if the market were given half a turn.
