@@ -73,6 +73,21 @@ test "the first wave doesn't come by the same gate on every day" {
   expect firsts.any(place => place.y < 6.0) and firsts.any(place => place.y > 45.0)
 }
 
+// A plan needn't be its own mirror image, so even a gate in the middle can be handier for one cook.
+test "over many days, nobody who's there early or leads a wave starts off to one side" {
+  set_time_limit(3m)
+  market = each(Market.all)
+  openings = List.filled_by(100, seed => Game(market, seed))
+  middle = at(F64(columns), F64(rows)) / 2.0
+  for turn in 0..6 {
+    days = openings.map(opening => places_as_turn_begins(opening, turn))
+    for person in 0..31 {
+      expect 30 <= days.count(places => places[person].x < middle.x) <= 70
+      expect 30 <= days.count(places => places[person].y < middle.y) <= 70
+    }
+  }
+}
+
 // The same person, as they'd be if the market were given half a turn.
 fn turned_round(shopper: Shopper) -> Shopper {
   Shopper {
