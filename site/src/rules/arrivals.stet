@@ -60,12 +60,13 @@ fn new_shopper(position: Vector, heading: F64, edit rng: Rng) -> Shopper {
 
 const ticks_between_arrivals = 60
 
-// Whoever steps in through a gate on this tick of this turn. Turns count from 0.
-pub fn late_shopper(market: Market, turn: Int, tick: Int, edit rng: Rng) -> Shopper? {
+// Whoever steps in through a gate on this tick of this turn. Turns count from 0. The order of
+// the gates is worth a few plates to one cook, so it depends on the day's seed.
+pub fn late_shopper(market: Market, seed: Int, turn: Int, tick: Int, edit rng: Rng) -> Shopper? {
   is_due = tick % ticks_between_arrivals == 0 and tick / ticks_between_arrivals < wave_size
   if turn >= waves or not is_due { return none }
   gates = market.places_of(:gate)
-  gate = gates[turn % gates.size]
+  gate = gates[(seed.floor_mod(gates.size) + turn) % gates.size]
   inward = if gate.y < F64(rows) / 2.0 { pi / 2.0 } else { -pi / 2.0 }
   doorstep = gate + Vector.at_angle(inward) * F64(tile_size)
   new_shopper(doorstep, inward + 2.0 * rng.float() - 1.0, edit rng)

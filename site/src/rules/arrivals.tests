@@ -24,12 +24,13 @@ test "five shoppers walk in on each of the first six turns, by each gate in turn
   floor = market.floor()
   for turn in 0..turns_in_a_day {
     wave = List
-      .filled_by(sweep_ticks, tick => late_shopper(market, turn, tick, edit rng))
+      .filled_by(sweep_ticks, tick => late_shopper(market, seed, turn, tick, edit rng))
       .filter_map(arrival => arrival)
     expect wave.size == (if turn < 6 { 5 } else { 0 })
 
-    gate = market.places_of(:gate)[turn % 2]
-    inward = Vector { y: if turn % 2 == 0 { 1.0 } else { -1.0 } }
+    is_north = (turn % 2 == 0) == (seed % 2 == 0)
+    gate = market.places_of(:gate)[if is_north { 0 } else { 1 }]
+    inward = Vector { y: if is_north { 1.0 } else { -1.0 } }
     for shopper in wave {
       expect shopper.position.distance_to(gate + inward * 3.0) < 1e-9
       expect floor.is_open_at(shopper.position) and shopper.craving is none
@@ -44,7 +45,7 @@ test "on average, shoppers set off toward neither end, and not toward the nearer
   var rng = random.new(1)
   for turn in 0..2 {
     late =
-      List.filled_by(1000, _ => late_shopper(market, turn, 0, edit rng) else panic("one is due"))
+      List.filled_by(1000, _ => late_shopper(market, 1, turn, 0, edit rng) else panic("one is due"))
     expect (late.sum(shopper => shopper.heading.cos()) / 1000.0).abs() < 0.07
   }
 

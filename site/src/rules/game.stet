@@ -95,7 +95,7 @@ spec fn a_tick_later(visitor: Visitor, air: Air, floor: Floor, tick: Int) -> Vis
 
 spec fn Game.newcomer(self) -> Visitor? {
   var rng = @rng
-  shopper = try late_shopper(@market, @ticks / sweep_ticks, @ticks % sweep_ticks, edit rng)
+  shopper = try late_shopper(@market, @seed, @ticks / sweep_ticks, @ticks % sweep_ticks, edit rng)
   Visitor { shopper, arrived_at_tick: @ticks }
 }
 
@@ -161,7 +161,7 @@ pub fn Game.advance(edit self) {
   @air.advance()
   proof a_pepper_reaches_no_further(old @air, fanned_air, @air)
 
-  arrival = late_shopper(@market, @turns_taken(), @ticks % sweep_ticks, edit @rng)
+  arrival = late_shopper(@market, @seed, @turns_taken(), @ticks % sweep_ticks, edit @rng)
   if arrival is some(shopper) { @crowd.admit(shopper, @ticks) }
   @crowd.walk(@air.aromas, @floor)
   @crowd.serve(:player, @air.pot(:player), @ticks)

@@ -3,7 +3,7 @@ import ./arrivals { crowd_size }
 import ./floor { columns, rows }
 import ./floors { at }
 import ./shopper { Shopper }
-import ./vector
+import ./vector { Vector }
 
 pub fn play_turn(edit game: Game, player: Sweep, rival: Sweep) {
   game.start_turn(Both { player, rival })
@@ -61,7 +61,7 @@ test "the wind stays sane when both cooks fan flat out at each other" {
 }
 
 // Where the early shoppers stand, and last of all, the first person to come in on this turn.
-fn places_as_turn_begins(opening: Game, turn: Int) -> List<vector.Vector> {
+fn places_as_turn_begins(opening: Game, turn: Int) -> List<Vector> {
   var game = Game { ..opening, ticks: turn * sweep_ticks }
   game.start_turn(Both { player: at_the_back_wall, rival: at_the_back_wall })
   game.advance()

@@ -24,7 +24,7 @@ test "a sweep appeals only to shoppers who are in its path" {
 
 test "every rival soon leads a player who fans at the back wall" {
   set_time_limit(2m)
-  var game = Game(each(Market.all), 5)
+  var game = Game(each(Market.all), 0)
   for _ in 0..3 {
     play_turn(edit game, Sweep { angle: 3.0, power: 20 }, next_sweep(game))
   }
