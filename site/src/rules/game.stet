@@ -32,6 +32,23 @@ pub type Game {
   claim 0 <= @ticks <= turns_in_a_day * sweep_ticks
   claim (@phase is :closed) == (@ticks == turns_in_a_day * sweep_ticks)
   claim if @phase is :aiming { @ticks % sweep_ticks == 0 }
+  // Time passes a tick at a time. Between ticks, all that can happen is that a turn begins.
+  claim every method {
+    if @ticks == old @ticks {
+      identical(self, Game { ..old self, phase: @phase })
+    } else {
+      @ticks == old @ticks + 1 and @market == old @market and @seed == old @seed
+    }
+  }
+  // A turn's sweeps stay as they were aimed, and last until the turn is over.
+  claim every method {
+    is_turn_over = @ticks > old @ticks and @ticks % sweep_ticks == 0
+    if is_turn_over {
+      @phase is not :fanning(_)
+    } else {
+      old @phase is :aiming or identical(@phase, old @phase)
+    }
+  }
   // Nothing that's done to a game takes aroma over a stall or a wall, even one with a way round.
   claim every method { @air.has_hopped_no_wall_since(old @air) }
   // Nor does it replace a plate, or take one away.
@@ -140,13 +157,6 @@ pub fn Game.start_turn(edit self, sweeps: Both<Sweep>) {
 // Plays one tick of a turn.
 pub fn Game.advance(edit self) {
   claim if old @phase is :fanning(_) { @ticks == old @ticks + 1 } else { identical(self, old self) }
-
-  // A turn's sweeps stay as they were aimed, and last until the turn is over.
-  claim if @ticks % sweep_ticks == 0 {
-    @phase is not :fanning(_)
-  } else {
-    identical(@phase, old @phase)
-  }
 
   :fanning(sweeps) = @phase else return
   for cook in Cook.all { @air.fan(cook, @reserves.of(cook).limit(sweeps.of(cook))) }
