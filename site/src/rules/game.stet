@@ -5,7 +5,7 @@ import ./arrivals { early_shoppers, late_shopper }
 import ./cook { Both, Cook }
 import ./crowd { Crowd, Visitor }
 import ./fan { Sweep, sweep_ticks }
-import ./floor { Floor, cell_at, cell_count }
+import ./floor { Floor, cell_at, cell_center, cell_count }
 import ./market { Market }
 import ./reserves { Reserves }
 
@@ -29,6 +29,9 @@ pub type Game {
   claim identical(@air.aromas.player.floor, @floor) and identical(@air.aromas.rival.floor, @floor)
   // Each cook's aroma comes from, and their plates are sold at, their own pot in the market's plan.
   claim every cook: Cook { @air.aromas.of(cook).pot == cell_at(@market.pot(cook)) }
+  claim every cook: Cook {
+    identical(@air.pot(cook), cell_center(cell_at(@market.pot(cook))))
+  }
   claim 0 <= @ticks <= turns_in_a_day * sweep_ticks
   claim (@phase is :closed) == (@ticks == turns_in_a_day * sweep_ticks)
   claim if @phase is :aiming { @ticks % sweep_ticks == 0 }
