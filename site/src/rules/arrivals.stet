@@ -21,6 +21,8 @@ const far_corner = Vector { x: F64(columns), y: F64(rows) }
 
 // Each has a twin on the far side of the market's center, so that the start is fair.
 pub fn early_shoppers(market: Market, edit rng: Rng) -> List<Shopper> {
+  claim result.size == arrived_before(0, 0)
+
   floor = market.floor()
   pots = Cook.all.map(cook => market.pot(cook))
   var shoppers = List<Shopper>()
@@ -59,6 +61,17 @@ fn new_shopper(position: Vector, heading: F64, edit rng: Rng) -> Shopper {
 }
 
 const ticks_between_arrivals = 60
+
+// How many people have come before this tick of this turn.
+pub spec fn arrived_before(turn: Int, tick: Int) -> Int {
+  of_this_wave = if turn < waves {
+    min(tick.ceil_div(ticks_between_arrivals), wave_size)
+  } else {
+    0
+  }
+
+  2 * early_groups * group_size + min(turn, waves) * wave_size + of_this_wave
+}
 
 // Whoever steps in through a gate on this tick of this turn. Turns count from 0. The order of
 // the gates is worth a few plates to one cook, so it depends on the day's seed.

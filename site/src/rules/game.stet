@@ -1,7 +1,7 @@
 // One market day. The world stands still between turns, and during one both cooks fan at once.
 import random { Rng }
 import ./air { Air, a_pepper_reaches_no_further, advanced, fanned, is_carried, seasoned }
-import ./arrivals { early_shoppers, late_shopper }
+import ./arrivals { arrived_before, crowd_size, early_shoppers, late_shopper }
 import ./cook { Both, Cook }
 import ./crowd { Crowd, Visitor }
 import ./fan { Sweep, sweep_ticks }
@@ -35,6 +35,7 @@ pub type Game {
   claim 0 <= @ticks <= turns_in_a_day * sweep_ticks
   claim (@phase is :closed) == (@ticks == turns_in_a_day * sweep_ticks)
   claim if @phase is :aiming { @ticks % sweep_ticks == 0 }
+  claim @crowd.visitors.size == arrived_before(@ticks / sweep_ticks, @ticks % sweep_ticks)
   // Time passes a tick at a time. Between ticks, all that can happen is that a turn begins.
   claim every method {
     if @ticks == old @ticks {
@@ -200,6 +201,12 @@ pub fn Game.leader(self) -> Cook? {
 
 // How many plates the player is ahead by.
 pub fn Game.lead(self) -> Int { @crowd.plates_sold(:player) - @crowd.plates_sold(:rival) }
+
+// The scoreboard and the result measure sales against `crowd_size`, without counting who came.
+pub proof fn sales_never_exceed_the_days_crowd(game: Game) {
+  claim game.crowd.plates_sold(:player) + game.crowd.plates_sold(:rival) <= crowd_size
+  claim if game.phase is :closed { game.crowd.visitors.size == crowd_size }
+}
 
 // Turns count from 0.
 pub fn Game.plates_sold_on_turn(self, cook: Cook, turn: Int) -> Int {
