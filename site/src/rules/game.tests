@@ -50,13 +50,32 @@ test "asking for more than a cook has left gains nothing" {
   expect game.air.aromas == honest.air.aromas
 }
 
-test "the wind stays sane when both cooks fan flat out at each other" {
-  set_time_limit(2m)
+// Aroma can't keep up with a wind of a cell a tick. And one that blew hard out of both sides of a
+// cell could ask for more than it holds, in which case the west or the north would be served first.
+fn suits_the_drift(speeds: [F64], stride: Int) -> Bool {
+  for cell in stride..cell_count {
+    (near, far) = (speeds[cell - stride], speeds[cell])
+    if not (far.abs() < 1.0) or (near < 0.0 < far and far - near > 0.45) { return false }
+  }
+
+  true
+}
+
+test "the wind stays sane when both cooks fan flat out, at each other or at their counters" {
+  set_time_limit(4m)
   var game = Game(each(Market.all), 2)
+  angle = each(0.0, 2.8)
   for _ in 0..2 {
-    play_turn(edit game, Sweep { angle: 0.0, power: 100 }, Sweep { angle: 3.14, power: 100 })
-    wind = game.air.wind
-    expect (wind.eastward + wind.southward).all(speed => speed.abs() < 2.0)
+    game.start_turn(Both {
+      player: Sweep { angle, power: 100 },
+      rival: Sweep { angle: angle + 3.14, power: 100 },
+    })
+
+    for _ in 0..sweep_ticks {
+      game.advance()
+      expect suits_the_drift(game.air.wind.eastward, 1)
+      expect suits_the_drift(game.air.wind.southward, columns)
+    }
   }
 }
 
