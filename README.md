@@ -25,8 +25,8 @@ one has only been tried in Chromium.
 Thirty shoppers are there at opening, and five more come in by a gate on each of the first six
 turns. Equal sales are a draw. There are four markets, each with its own rival, and winning by 1, 6
 or 12 plates earns one, two or three stars. The browser saves your best wins, but not a game in
-progress. An address such as `?market=balogun&crowd=7` always opens the same game, and the result
-offers you one to send to a friend.
+progress, so it asks before you leave one. An address such as `?market=balogun&crowd=7` always opens
+the same game, and the result offers you one to send to a friend.
 
 ## The rules that it keeps
 
@@ -62,10 +62,10 @@ game.stet). A shopper smells the cell that they're centered on and the four that
 shoppers who hold a plate.
 
 - Proved: a plate that someone has bought is never replaced or taken away, and the two scores
-  together never exceed the number of people who have come.
+  together never exceed the number of people who have come. By closing, that's exactly 60.
 - Proved: on each tick, a cook serves everyone who is hungry, on that cook's scent and within four
   cells of their pot, and nobody else. Each sale adds one to that cook's score alone.
-- Only tested: that exactly 60 come, and that no wall stands within reach of a pot.
+- Only tested: that no wall stands within reach of a pot.
 
 **Both cooks play by the same rules** (air.stet, reserves.stet, shopper.stet, game.stet).
 
@@ -75,10 +75,11 @@ shoppers who hold a plate.
   each cook pays the same for the same sweep.
 - Only tested: that neither end of a market is better. Each plan is the same from both ends, and
   when the cooks swap ends for two turns, with the crowd turned round too, each shopper buys from
-  the same cook as before.
-- Not quite even: each early shopper has a twin at the other end, but the two have their own paces
-  and ways of wandering. The first wave always comes by the north gate, which in Albert is on the
-  player's side.
+  the same cook as before. Over many days, arrivals lean to neither side. A wind that emptied a cell
+  both ways would favor the west and the north, but the fans haven't been seen to make one.
+- Not even on any one day: each early shopper has a twin at the other end, but the two have their
+  own paces and ways of wandering. The first wave comes by the north gate if the crowd's number is
+  even, and otherwise by the south, which in Makola is worth about three plates to one cook.
 
 It's also proved that the market closes after exactly eight turns, that a sweep can't be changed
 once it has begun, that fanning changes nothing after closing, that the leader is whoever has sold
@@ -91,9 +92,9 @@ for finding a point's cell or a market's pots. Those are only tested. `stet prov
 prints every claim.
 
 The rest is only tested too: that the wind behaves as a fluid and gusts deflect each other, how
-rivals aim, and what the page shows, does and saves. The page's tests play in Chromium, compare its
-figures with the same game played by the rules alone, and read pixels back from the canvas. No test
-listens to the sound.
+rivals aim, the size of a lead and the stars that it earns, and what the page shows, does and saves.
+The page's tests play in Chromium, compare its figures with the same game played by the rules alone,
+and read pixels back from the canvas. No test listens to the sound.
 
 ## Stet's parts
 
