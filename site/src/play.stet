@@ -16,6 +16,10 @@ pub var game = game_in_address()
 // A new visitor first sees the game play itself. A link to a particular crowd skips that.
 pub var is_demo = router.query("crowd") is none
 
+// Outside the demo, the address opens the game that's on the screen.
+tested claim @is_demo
+  or (router.query("market") == @game.market.name and router.query("crowd")?.to_int() == @game.seed)
+
 pub live records = storage.slot("records", Records())
 
 // A mouse over the market takes over the aim, and when it leaves, the aim goes back to what it was.

@@ -1,6 +1,7 @@
 // What the page's tests have in common.
 import test_tabs { BrowserTab, TestColor, css, open_tab, wait }
 import ./picture/camera { Camera }
+import ./rules/market { Market }
 import ./rules/vector { Vector }
 
 // A small window is quicker to paint, and ten frames a second are the fewest at which the game
@@ -14,6 +15,11 @@ pub fn open_game(address: Str = "/?crowd=1") -> BrowserTab {
 }
 
 pub fn finish_turn() { wait(5400ms) }
+
+// This is none unless the address has just that market and a crowd's number.
+pub fn crowd_in_address(tab: BrowserTab, market: Market) -> Int? {
+  tab.address().strip_prefix("/?market={market.name}&crowd=")?.to_int()
+}
 
 pub fn pixel_of(tab: BrowserTab, place: Vector) -> Vector {
   box = tab.bounding_box(css("#market"))

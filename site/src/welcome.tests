@@ -1,5 +1,5 @@
 import test_tabs { becomes_true, css, open_blank_tab, role, wait }
-import ./steps { open_game }
+import ./steps { crowd_in_address, open_game }
 
 with test_tabs
 
@@ -16,6 +16,7 @@ test "the page plays itself until the player starts, and their game begins from 
   wait(2s)
   expect tab.texts(css(".score")) == ["0 You 0 on the scent", "0 Auntie Efua 0 on the scent"]
   expect tab.is_visible("Sweep 1 of 8") and tab.is_enabled("Fan") and tab.is_focused("Fan")
+  expect crowd_in_address(tab, :makola) is not none
 }
 
 test "a demo that's left running starts over, and is never shown or saved as the player's result" {
@@ -24,7 +25,7 @@ test "a demo that's left running starts over, and is never shown or saved as the
   wait(30s)
   expect tab.texts(css(".score b")) != ["0", "0"]
   expect becomes_true(30s, () => tab.texts(css(".score b")) == ["0", "0"])
-  expect not tab.is_visible(role(:dialog))
+  expect not tab.is_visible(role(:dialog)) and tab.address() == "/"
   expect tab.stored(:local, "records") is none
 }
 
