@@ -24,9 +24,13 @@ one has only been tried in Chromium.
 
 Thirty shoppers are there at opening, and five more come in by a gate on each of the first six
 turns. Equal sales are a draw. There are four markets, each with its own rival, and winning by 1, 6
-or 12 plates earns one, two or three stars. The browser saves your best wins, but not a game in
-progress, so it asks before you leave one. An address such as `?market=balogun&crowd=7` always opens
-the same game, and the result offers you one to send to a friend.
+or 12 plates earns one, two or three stars.
+
+An address such as `?market=balogun&crowd=7` always opens the same game, and the result offers you
+one to send to a friend. Outside the demo, the address names the game that's on the screen, even if
+the link that opened it had a bad market or crowd. Starting a game adds nothing to the browser's
+history. The browser saves your best wins, but not a game in progress, so it asks before you leave
+one, and a reload returns to the first sweep of the same crowd.
 
 ## The rules that it keeps
 
@@ -94,7 +98,8 @@ prints every claim.
 The rest is only tested too: that the wind behaves as a fluid and gusts deflect each other, how
 rivals aim, the size of a lead and the stars that it earns, and what the page shows, does and saves.
 The page's tests play in Chromium, compare its figures with the same game played by the rules alone,
-and read pixels back from the canvas. No test listens to the sound.
+and read pixels back from the canvas. After every event, they check that the address names the game.
+No test listens to the sound.
 
 ## Stet's parts
 

@@ -32,6 +32,7 @@ test "whatever a link says, the address names the game that really opened" {
   tab = open_game(link)
   expect tab.is_visible(market.rival) and crowd_in_address(tab, market) is not none
   expect crowd is none or crowd_in_address(tab, market) == crowd
+  expect tab.is_focused("Fan")
 }
 
 test "the address names each game that's chosen, from the demo or from another game" {

@@ -73,7 +73,7 @@ view WhatNext() {
 action copy_challenge() {
   skip if running
 
-  link = window.location.origin + window.location.pathname + play.query_for_this_game()
+  link = "{window.location.origin}{window.location.pathname}{play.query}"
   if await Clipboard.write(link) {
     toasts.show("Link copied.", kind: :success)
   } else {

@@ -48,7 +48,15 @@ fn game_in_address() -> Game {
   Game(market, router.query("crowd")?.to_int() else random_seed())
 }
 
-pub fn query_for_this_game() -> Text { "?market={@game.market.name}&crowd={@game.seed}" }
+pub live query: Href = "?market={@game.market.name}&crowd={@game.seed}"
+
+// This watches the address too, since Back can change it without loading the page.
+task keep_address_true {
+  run while not @is_demo
+  restart on @query, router.url
+
+  router.replace(@query)
+}
 
 fn random_seed() -> Int { Random.below(1_000_000) }
 
