@@ -4,6 +4,7 @@ import functools
 import http.server
 import json
 import os
+import random
 import shutil
 import subprocess
 import sys
@@ -105,6 +106,26 @@ class Pen:
         self.send("mouseReleased", button="left", clickCount=1)
 
 
+class Finger:
+    def __init__(self, tab):
+        self.tab, self.is_down = tab, False
+
+    def send(self, type, *points):
+        self.tab.call("Input.dispatchTouchEvent", type=type, touchPoints=points)
+
+    def move(self, place):
+        if self.is_down:
+            self.send("touchMove", place)
+
+    def down(self, place, count=1):
+        self.is_down = True
+        self.send("touchStart", place)
+
+    def up(self):
+        self.is_down = False
+        self.send("touchEnd")
+
+
 def expect(found, expected):
     assert found == expected, f"found {found!r}, but expected {expected!r}"
 
@@ -123,6 +144,47 @@ def test_a_pen_aims_and_only_fan_spends_the_sweep(tab):
     expect(tab.controls(), "Sweep 1 of 8, Strength 45, 37° left, fanning")
 
 
+def scribble(tab, pointer):
+    """Hovers, taps and drags at random, some in quick pairs and some off the edge of the market.
+
+    It's the same every time, and returns what the controls said after each move.
+    """
+    tab.open_game()
+    rng, seen = random.Random(1), []
+
+    def anywhere(overshoot=0.0):
+        return tab.place("#market", *(rng.uniform(0.02 - overshoot, 0.98 + overshoot) for _ in "xy"))
+
+    for _ in range(20):
+        pointer.down(anywhere(), count=rng.choice([1, 2]))
+        seen.append(tab.controls())
+        for _ in range(rng.randrange(3)):
+            pointer.move(anywhere(overshoot=0.04))
+            seen.append(tab.controls())
+        pointer.up()
+        seen.append(tab.controls())
+        pointer.move(anywhere(overshoot=0.04))
+        seen.append(tab.controls())
+    return seen
+
+
+def test_a_pen_does_just_what_a_finger_does(tab):
+    by_finger = scribble(tab, Finger(tab))
+    assert len(set(by_finger)) > 20 and all(seen.endswith("aiming") for seen in by_finger), by_finger
+    for found, expected in zip(scribble(tab, Pen(tab)), by_finger):
+        expect(found, expected)
+
+
+def test_a_hovering_pen_leaves_the_aim_while_a_hand_rests_on_the_market(tab):
+    tab.open_game()
+    hand = Finger(tab)
+    hand.down(tab.place("#market", 0.5, 0.7))
+    before = tab.controls()
+    Pen(tab).move(tab.place("#market", 0.3, 0.2))
+    expect(tab.controls(), before)
+    hand.up()
+
+
 class QuietHandler(http.server.SimpleHTTPRequestHandler):
     def log_message(self, *_):
         pass
@@ -137,6 +199,8 @@ def main():
     with tempfile.TemporaryDirectory(ignore_cleanup_errors=True) as profile:
         tab = Tab(chromium, profile, f"http://127.0.0.1:{server.server_port}")
         try:
+            test_a_pen_does_just_what_a_finger_does(tab)
+            test_a_hovering_pen_leaves_the_aim_while_a_hand_rests_on_the_market(tab)
             test_a_pen_aims_and_only_fan_spends_the_sweep(tab)
         finally:
             tab.close()
