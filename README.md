@@ -9,14 +9,15 @@ It's a web page that draws on a 2D canvas, written in Stet. Stet's pages are exp
 one has only been tried in Chromium.
 
     stet run --watch    # serves the page, and needs Node 22.15 or later
-    stet test           # the page's tests need Chromium
+    stet test           # the page's tests need Chromium, and --scripts adds the pen's, in Python
     stet prove
     stet release        # writes the site to site/dist
 
 ## How to play
 
-- **Aim and fan.** Point and click, or drag a finger and tap Fan, or use the arrow keys and F. The
-  further you aim, the harder you fan. The blue arrow is your rival's next sweep.
+- **Aim and fan.** Point and click, or drag a finger or a pen and tap Fan, or use the arrow keys and
+  F. The further you aim, the harder you fan, so a pointer can't fan hard toward a near wall, but
+  the arrow keys can. The blue arrow is your rival's next sweep.
 - **Lay a trail.** A heart shows whose scent a shopper is on. Aroma fades, so if you swing away too
   soon they lose it. A cook serves whoever their own scent brings to the pot.
 - **Pace yourself.** A sweep costs its strength in energy. You get 55 back after each, up to 150.
@@ -99,7 +100,7 @@ The rest is only tested too: that the wind behaves as a fluid and gusts deflect 
 rivals aim, the size of a lead and the stars that it earns, and what the page shows, does and saves.
 The page's tests play in Chromium, compare its figures with the same game played by the rules alone,
 and read pixels back from the canvas. After every event, they check that the address names the game.
-No test listens to the sound.
+site/test/pen.py compares a pen with a finger. No test listens to the sound.
 
 ## Stet's parts
 

@@ -5,42 +5,60 @@ import ./picture/scene { Scene, scene_for }
 import ./play
 import ./rules/vector { Vector }
 
-// A mouse aims by pointing and fans with a click. A finger hides what it's aiming at, so it only
-// aims, and the Fan button does the rest.
+// A mouse aims by pointing and fans with a click. A finger or a pen hides what it's aiming at, so
+// it only aims, for as long as it touches the market, and the Fan button does the rest.
 pub view Board() {
-  var pressed_at_tick: Int? = none
+  var mouse_pressed_at_tick: Int? = none
+  var touching_pointers = Set<Int>()
+
+  fn press(event: PointerEvent) {
+    if is_mouse(event) {
+      @mouse_pressed_at_tick = if event.button == 0 { play.game.ticks } else { none }
+    } else if event.button == 0 {
+      @touching_pointers.add(event.id)
+    }
+
+    point(event)
+  }
 
   fn point(event: PointerEvent) {
-    if not event.touch {
+    if is_mouse(event) {
       play.hover_at(place_of(event))
-    } else if @pressed_at_tick is not none and play.is_aiming {
+    } else if @touching_pointers.has(event.id) and play.is_aiming {
       play.aim_at(place_of(event))
     }
   }
 
   fn release(event: PointerEvent) {
-    tick = @pressed_at_tick.take() else return
     is_inside = 0.0 <= event.x <= event.width and 0.0 <= event.y <= event.height
-    if is_inside and not event.touch { play.fan(tick) }
+    if is_mouse(event) and is_inside and @mouse_pressed_at_tick is some(tick) { play.fan(tick) }
+    end_press(event)
+  }
+
+  fn end_press(event: PointerEvent) {
+    if is_mouse(event) {
+      @mouse_pressed_at_tick = none
+    } else {
+      @touching_pointers.swap_remove(event.id)
+    }
   }
 
   <canvas
     id="market"
     role="img"
     aria-label="{play.game.market.title} Market, from above"
-    on.pointerdown={
-      @pressed_at_tick = if event.button == 0 { play.game.ticks } else { none }
-      point(event)
-    }
+    on.pointerdown={press(event)}
     // The first half of a double click may have closed a dialog. Only this event counts clicks.
-    on.mousedown={if event.click_count > 1 { @pressed_at_tick = none }}
+    on.mousedown={if event.click_count > 1 { @mouse_pressed_at_tick = none }}
     on.pointermove={point(event)}
     on.pointerup={release(event)}
-    on.pointercancel={@pressed_at_tick = none}
-    on.pointerleave={play.hover_at(none)}
+    on.pointercancel={end_press(event)}
+    on.pointerleave={if is_mouse(event) { play.hover_at(none) }}
     on.mount={await keep_drawing(element)}
   ></canvas>
 }
+
+fn is_mouse(event: PointerEvent) -> Bool { not event.touch and not event.pen }
 
 fn place_of(event: PointerEvent) -> Vector {
   Camera { width: event.width, height: event.height }.place_at(Vector { x: event.x, y: event.y })

@@ -20,7 +20,8 @@ pub view Help(on.close) {
     <ul>
       <li>
         <b>"Aim and fan. "</b>
-        "Point and click, or drag a finger and tap Fan. The further you aim, the harder you fan."
+        "Point and click, or drag a finger or a pen and tap Fan. "
+        "The further you aim, the harder you fan."
       </li>
       <li>
         <b>"Lay a trail. "</b>
