@@ -3,7 +3,7 @@ import ./rules/fan { Sweep }
 import ./rules/game { Game, play_turn }
 import ./rules/rival { choose_sweep, habits_at, next_sweep }
 import ./rules/vector { Vector }
-import ./steps { finish_turn, open_game }
+import ./steps { finish_day, finish_turn, open_game }
 
 with test_tabs
 
@@ -88,4 +88,14 @@ test "a loss earns nothing, keeps an earlier win, and offers another try" {
   // There's no longer a game to lose.
   tab.reload()
   expect tab.browser_messages() == []
+}
+
+test "a closed market shows the plates sold and the energy left, and nothing that's to come" {
+  set_time_limit(10m)
+  tab = open_game("/?market=balogun&crowd=7")
+  finish_day(tab)
+  expect tab.is_visible("Chef Tunde wins") and tab.texts(css(".tally")) == ["18 to 33"]
+  tab.press("escape")
+  expect tab.texts(css(".score")) == ["18 You", "33 Chef Tunde"] and tab.is_visible("Energy 150")
+  expect tab.count(css(".following, .spent, .aim *")) == 0
 }

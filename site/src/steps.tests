@@ -16,6 +16,16 @@ pub fn open_game(address: Str = "/?crowd=1") -> BrowserTab {
 
 pub fn finish_turn() { wait(5400ms) }
 
+// Fans all eight sweeps with the aim as it is, and waits for the result.
+pub fn finish_day(tab: BrowserTab) {
+  for _ in 0..8 {
+    tab.click("Fan")
+    finish_turn()
+  }
+
+  wait(1s)
+}
+
 // This is none unless the address has just that market and a crowd's number.
 pub fn crowd_in_address(tab: BrowserTab, market: Market) -> Int? {
   tab.address().strip_prefix("/?market={market.name}&crowd=")?.to_int()
