@@ -1,9 +1,10 @@
 import test_tabs { css, role, wait }
 import ./rules/fan { Sweep }
+import ./rules/floors { at }
 import ./rules/game { Game, play_turn }
 import ./rules/rival { choose_sweep, habits_at, next_sweep }
 import ./rules/vector { Vector }
-import ./steps { finish_day, finish_turn, open_game }
+import ./steps { finish_day, finish_turn, open_game, point_at }
 
 with test_tabs
 
@@ -98,4 +99,24 @@ test "a closed market shows the plates sold and the energy left, and nothing tha
   tab.press("escape")
   expect tab.texts(css(".score")) == ["18 You", "33 Chef Tunde"] and tab.is_visible("Energy 150")
   expect tab.count(css(".following, .spent, .aim *")) == 0
+}
+
+// This reads every word and every bar, so it would also catch a forecast that's added later.
+test "all that a closed market shows is how the day ended, wherever the player aims" {
+  set_time_limit(10m)
+  tab = open_game("/?market=makola&crowd=2")
+  for _ in 0..3 { tab.press("up") }
+  finish_day(tab)
+  tab.press("escape")
+  for (place, key) in [(at(80.0, 25.5), "up"), (at(3.0, 3.0), "left"), (at(40.0, 48.0), "p")] {
+    point_at(tab, place)
+    tab.press(key)
+    expect tab.texts(css("main > header, main > footer")) == [
+      "Follow the Jollof 39 You 17 Auntie Efua Markets",
+      "Closed 9:00 pm in Accra You just sold 1, to your rival's 1. Energy 70 Pepper ×2 Result",
+    ]
+    expect tab.count(css("main i")) == 3 and tab.attribute(css(".energy"), "data-tip") is none
+    expect [".player .sold", ".rival .sold", ".kept"].map(bar => tab.attribute(css(bar), "style"))
+      == ["width: 65%;", "width: 28.3%;", "width: 46%;"]
+  }
 }
