@@ -25,7 +25,8 @@ one has only been tried in Chromium.
 
 Thirty shoppers are there at opening, and five more come in by a gate on each of the first six
 turns. Equal sales are a draw. There are four markets, each with its own rival, and winning by 1, 6
-or 12 plates earns one, two or three stars.
+or 12 plates earns one, two or three stars. After closing, the page shows the plates sold and the
+energy left, but no count of who's on the scent, and no aim or cost.
 
 An address such as `?market=balogun&crowd=7` always opens the same game, and the result offers you
 one to send to a friend. Outside the demo, the address names the game that's on the screen, even if

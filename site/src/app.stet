@@ -18,9 +18,9 @@ var overlay: Overlay? = none
 
 // The last sales get a moment to be seen before the result covers them.
 task announce_result {
-  restart on play.game.phase is :closed
+  restart on play.is_closed
 
-  if play.game.phase is :closed {
+  if play.is_closed {
     await sleep(700ms)
     if @overlay is none { @overlay = :result }
   } else if @overlay == :result {

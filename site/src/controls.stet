@@ -12,9 +12,12 @@ pub view Controls(on.show_result) {
       <small>"{words.time_of_day(play.game.ticks)} in {play.game.market.city}"</small>
     </div>
     <p class="commentary" role="status">{words.commentary(play.game, play.sweeps.rival)}</p>
+    // This keeps its room after closing, so that the other controls stay where they are.
     <div class="aim">
-      <div><b>"Strength {play.sweeps.player.power}"</b></div>
-      <small>{words.bearing(play.sweeps.player.angle)}</small>
+      if not play.is_closed {
+        <div><b>"Strength {play.sweeps.player.power}"</b></div>
+        <small>{words.bearing(play.sweeps.player.angle)}</small>
+      }
     </div>
     <Energy/>
     <button
@@ -28,7 +31,7 @@ pub view Controls(on.show_result) {
       <Icon name={icons.flame}/>
       "Pepper ×{play.game.reserves.player.peppers}"
     </button>
-    if play.game.phase is :closed {
+    if play.is_closed {
       <button class="primary fan" on.click={on.show_result()}>"Result"</button>
     } else {
       <FanButton/>
@@ -59,16 +62,16 @@ view FanButton() {
 // The bright end of the bar is what this sweep will use up.
 view Energy() {
   live energy = play.game.reserves.player.energy
-  live cost = play.sweeps.player.power
+  live cost = if play.is_closed { 0 } else { play.sweeps.player.power }
+  live tip = "A sweep costs its strength, and then you get {energy_per_turn} back"
 
-  <div
-    class="energy"
-    data-tip="A sweep costs its strength, and then you get {energy_per_turn} back"
-  >
+  <div class="energy" data-tip={if not play.is_closed { @tip }}>
     <b>"Energy {@energy}"</b>
     <div class="energy-bar" aria-hidden="true">
       <i class="kept" style.width="{100 * (@energy - @cost) / full_energy}%"></i>
-      <i class="spent" style.width="{100 * @cost / full_energy}%"></i>
+      if not play.is_closed {
+        <i class="spent" style.width="{100 * @cost / full_energy}%"></i>
+      }
     </div>
   </div>
 }

@@ -31,6 +31,7 @@ live pointed = if @mouse is some(place) { sweep_toward(place) } else { @held_aim
 live aim = @game.reserves.player.limit(Sweep { ..@pointed, has_pepper: @wants_pepper })
 pub live is_aiming = @game.phase is :aiming and not @is_demo
 pub live is_fanning = @game.phase is :fanning(_) and not @is_demo
+pub live is_closed = @game.phase is :closed
 pub live is_under_way = @is_fanning or (@is_aiming and @game.ticks > 0)
 
 // What each cook is fanning, or is about to.
@@ -128,7 +129,7 @@ task ask_before_leaving {
 }
 
 task record_result {
-  run while @game.phase is :closed
+  run while @is_closed
 
   (market, lead) = (@game.market, @game.lead())
   @records.change(it => it.note(market, lead))

@@ -10,7 +10,9 @@ pub view Scoreboard() {
       for cook in Cook.all {
         <div class="share {cook.name}">
           <i class="sold" style.width="{percent(play.game.crowd.plates_sold(cook))}%"></i>
-          <i class="following" style.width="{percent(play.game.crowd.followers(cook))}%"></i>
+          if not play.is_closed {
+            <i class="following" style.width="{percent(play.game.crowd.followers(cook))}%"></i>
+          }
         </div>
       }
     </div>
@@ -25,7 +27,9 @@ view Score(cook: Cook, name: Str) {
     // A new key replays the number's bounce.
     <b key={@sold}>"{@sold}"</b>
     <div>{name}</div>
-    <small>"{play.game.crowd.followers(cook)} on the scent"</small>
+    if not play.is_closed {
+      <small>"{play.game.crowd.followers(cook)} on the scent"</small>
+    }
   </div>
 }
 

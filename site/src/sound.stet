@@ -41,7 +41,7 @@ task hear_the_rivals_sales {
 
 // A run up the scale for a win, and otherwise down it.
 task hear_closing_time {
-  run while play.game.phase is :closed
+  run while play.is_closed
 
   for i, ratio in pentatonic {
     beat = if play.game.leader() == :player { i } else { pentatonic.size - 1 - i }
