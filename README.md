@@ -28,6 +28,11 @@ turns. Equal sales are a draw. There are four markets, each with its own rival, 
 or 12 plates earns one, two or three stars. After closing, the page shows the plates sold and the
 energy left, but no count of who's on the scent, and no aim or cost.
 
+The result offers "Try this crowd again", which starts the same game just as its link would, and
+"New crowd". The first is the main button after a loss or a draw. After a win, the main one leads on
+to the next market, and at Sandaga, the last, it's "New crowd". A win on any try earns stars. Only
+your best wins and your sound setting carry over from one game to the next.
+
 An address such as `?market=balogun&crowd=7` always opens the same game, and the result offers you
 one to send to a friend. Outside the demo, the address names the game that's on the screen, even if
 the link that opened it had a bad market or crowd. Starting a game adds nothing to the browser's

@@ -60,14 +60,20 @@ view Takings() {
 
 view WhatNext() {
   live market = play.game.market
-  live onward = if play.game.leader() == :player { Market.all.get(Int(@market) + 1) } else { none }
+  live has_won = play.game.leader() == :player
+  live onward = if @has_won { Market.all.get(Int(@market) + 1) } else { none }
 
   <div class="choices">
-    <button class.primary={@onward is none} on.click={play.start(@market)}>"Play again"</button>
+    <Choice is_main={not @has_won} on.choose={play.try_crowd_again()}>"Try this crowd again"</Choice>
+    <Choice is_main={@has_won and @onward is none} on.choose={play.start(@market)}>"New crowd"</Choice>
     if @onward is some(next) {
-      <button class="primary" autofocus on.click={play.start(next)}>"On to {next.city}"</button>
+      <Choice is_main={true} on.choose={play.start(next)}>"On to {next.city}"</Choice>
     }
   </div>
+}
+
+view Choice(is_main: Bool, children: view(), on.choose) {
+  <button class.primary={is_main} autofocus={is_main} on.click={on.choose()}>children()</button>
 }
 
 action copy_challenge() {

@@ -4,7 +4,7 @@ import ./rules/floors { at }
 import ./rules/game { Game, play_turn }
 import ./rules/rival { choose_sweep, habits_at, next_sweep }
 import ./rules/vector { Vector }
-import ./steps { finish_day, finish_turn, open_game, point_at }
+import ./steps { crowd_in_address, finish_day, finish_turn, open_game, point_at }
 
 with test_tabs
 
@@ -66,6 +66,7 @@ test "a whole day ends with the result, which is saved, and leads on to the next
   expect not tab.is_visible(role(:dialog))
   expect tab.texts(css(".score")) == ["0 You 0 on the scent", "0 Chef Tunde 0 on the scent"]
   expect tab.is_visible("Sweep 1 of 8") and tab.is_enabled("Fan")
+  expect crowd_in_address(tab, :balogun) is not none
 }
 
 test "a loss earns nothing, keeps an earlier win, and offers another try" {
@@ -81,10 +82,11 @@ test "a loss earns nothing, keeps an earlier win, and offers another try" {
 
   wait(1s)
   expect tab.is_visible("Chef Tunde wins") and tab.is_visible(role(:img, "0 of 3 stars"))
-  expect tab.texts(css(".choices button")) == ["Play again"]
+  expect tab.texts(css(".choices button")) == ["Try this crowd again", "New crowd"]
   expect tab.stored(:local, "records") == earlier_win
-  tab.double_click("Play again")
+  tab.double_click("New crowd")
   expect tab.texts(css(".clock")) == ["Sweep 1 of 8 5:00 pm in Lagos"] and tab.is_enabled("Fan")
+  expect crowd_in_address(tab, :balogun) is some(crowd) and crowd != 1
 
   // There's no longer a game to lose.
   tab.reload()

@@ -61,8 +61,13 @@ task keep_address_true {
 
 fn random_seed() -> Int { Random.below(1_000_000) }
 
-pub fn start(market: Market) {
-  @game = Game(market, random_seed())
+pub fn start(market: Market) { begin(Game(market, random_seed())) }
+
+pub fn try_crowd_again() { begin(Game(@game.market, @game.seed)) }
+
+// Leaves everything as this game's link would.
+fn begin(take new_game: Game) {
+  @game = new_game
   @is_demo = false
   @held_aim = opening_aim
   @wants_pepper = false
