@@ -1,6 +1,6 @@
 // All that the player needs is in the window without scrolling, whatever its shape.
-import test_tabs { BrowserTab, css, wait }
-import ./steps { finish_turn, open_game }
+import test_tabs { BoundingBox, BrowserTab, css, open_blank_tab, wait }
+import ./steps { finish_day, finish_turn, open_game }
 
 with test_tabs
 
@@ -39,6 +39,13 @@ test "the scores, the market and the controls fit every window, in the demo and 
   expect misfits(open_game(each("/", "/?market=balogun&crowd=1"))) == []
 }
 
+// Whether these parts of the dialog can be seen without scrolling it.
+fn shows_all(tab: BrowserTab, selector: Str) -> Bool {
+  dialog = tab.bounding_box(css("dialog"))
+  parts = tab.bounding_boxes(css(selector))
+  parts.all(box => box.y >= dialog.y and box.y + box.height <= dialog.y + dialog.height)
+}
+
 test "the result opens with the stars, the winner and the score in view, in every window" {
   set_time_limit(10m)
   tab = open_game()
@@ -52,15 +59,49 @@ test "the result opens with the stars, the winner and the score in view, in ever
   var hidden_in = List<(Int, Int)>()
   in_every_window(tab, (width, height) => {
     tab.press_in("Result", "enter")
-    dialog = tab.bounding_box(css("dialog"))
-    parts = tab.bounding_boxes(css(".prize, dialog h2, .tally"))
-    if parts.any(box => box.y < dialog.y or box.y + box.height > dialog.y + dialog.height) {
-      hidden_in.push((width, height))
-    }
-
+    if not shows_all(tab, ".prize, dialog h2, .tally") { hidden_in.push((width, height)) }
     tab.press("escape")
   })
 
   expect hidden_in == []
   expect misfits(tab) == []
+}
+
+// The tallest result has three buttons, at a touch screen's size, and a remark of two lines. A
+// height of 513 is the least at which the outcome isn't pinned.
+test "on a phone held either way, the tallest result opens with the winner and every choice in view" {
+  set_time_limit(10m)
+  tab = open_blank_tab()
+  tab.add_touch_screen()
+  tab.visit("/?market=albert&crowd=7")
+  tab.set_frame_rate(10)
+  finish_day(tab)
+  expect tab.count(css(".choices button")) == 3
+  var hidden_in = List<(Int, Int)>()
+  for (short, long) in [(320, 480), (320, 513), (320, 568), (360, 640), (390, 844), (280, 800)] {
+    for (width, height) in [(short, long), (long, short)] {
+      tab.press("escape")
+      tab.resize(width, height)
+      tab.press_in("Result", "enter")
+      if not shows_all(tab, ".prize, dialog h2, .tally, .choices button") {
+        hidden_in.push((width, height))
+      }
+    }
+  }
+
+  expect hidden_in == []
+}
+
+test "a double click on a choice that lies over Fan spends no sweep" {
+  set_time_limit(10m)
+  tab = open_game()
+  tab.resize(480, 300)
+  fan = tab.bounding_box("Fan")
+  finish_day(tab)
+  choice = tab.bounding_box("On to Lagos")
+  (x, y) = (choice.width - 8.0, choice.height / 2.0)
+  expect fan.overlaps(BoundingBox { x: choice.x + x, y: choice.y + y, width: 1.0, height: 1.0 })
+  tab.point_at("On to Lagos", x, y)
+  tab.double_click("On to Lagos")
+  expect tab.is_visible("Chef Tunde") and tab.is_enabled("Fan")
 }
