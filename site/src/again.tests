@@ -1,6 +1,7 @@
 // Where the result leads: to the same crowd, a new one or the next market.
-import test_tabs { BrowserTab, css, role }
-import ./steps { crowd_in_address, finish_day, open_game }
+import test_tabs { BrowserTab, css, role, wait }
+import ./rules/floors { at }
+import ./steps { crowd_in_address, finish_day, finish_turn, open_game, point_at }
 
 with test_tabs
 
@@ -65,4 +66,20 @@ test "after a win at the last market the main button draws a new crowd" {
   finish_day(tab)
   expect tab.is_visible("Your jollof wins!") and has_main_button(tab, "New crowd")
   expect tab.texts(css(".choices button")) == ["Try this crowd again", "New crowd"]
+}
+
+test "a second try opens as its link does, whatever was aimed and spent on the first" {
+  set_time_limit(10m)
+  tab = open_game("/?market=albert&crowd=3")
+  opening = tab.screen()
+  for key in ["left", "up", "p"] { tab.press(key) }
+  point_at(tab, at(60.0, 10.0))
+  for _ in 0..8 {
+    tab.press("f")
+    finish_turn()
+  }
+
+  wait(1s)
+  tab.press_in("Try this crowd again", "enter")
+  expect tab.screen() == opening and tab.is_focused("Fan")
 }

@@ -64,8 +64,12 @@ view WhatNext() {
   live onward = if @has_won { Market.all.get(Int(@market) + 1) } else { none }
 
   <div class="choices">
-    <Choice is_main={not @has_won} on.choose={play.try_crowd_again()}>"Try this crowd again"</Choice>
-    <Choice is_main={@has_won and @onward is none} on.choose={play.start(@market)}>"New crowd"</Choice>
+    <Choice is_main={not @has_won} on.choose={play.try_crowd_again()}>
+      "Try this crowd again"
+    </Choice>
+    <Choice is_main={@has_won and @onward is none} on.choose={play.start(@market)}>
+      "New crowd"
+    </Choice>
     if @onward is some(next) {
       <Choice is_main={true} on.choose={play.start(next)}>"On to {next.city}"</Choice>
     }
