@@ -69,7 +69,7 @@ test "the result opens with the stars, the winner and the score in view, in ever
 
 // The tallest result has three buttons, at a touch screen's size, and a remark of two lines. A
 // height of 513 is the least at which the outcome isn't pinned.
-test "on a phone held either way, the tallest result opens with the winner and every choice in view" {
+test "on a phone held either way, the tallest result shows the winner and every choice" {
   set_time_limit(10m)
   tab = open_blank_tab()
   tab.add_touch_screen()

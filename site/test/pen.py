@@ -7,7 +7,6 @@ import os
 import random
 import shutil
 import subprocess
-import sys
 import tempfile
 import threading
 import time
@@ -49,8 +48,8 @@ class Tab:
                 return reply["result"]
 
     def evaluate(self, code):
-        reply = self.call("Runtime.evaluate", expression=code, awaitPromise=True, returnByValue=True)
-        return reply["result"].get("value")
+        options = {"awaitPromise": True, "returnByValue": True}
+        return self.call("Runtime.evaluate", expression=code, **options)["result"].get("value")
 
     def wait_until(self, condition):
         deadline = time.monotonic() + 120
@@ -64,8 +63,10 @@ class Tab:
 
     def place(self, selector, across, down):
         """A point of an element, given as shares of its width and its height."""
-        box = self.evaluate(f"document.querySelector('{selector}').getBoundingClientRect().toJSON()")
-        return {"x": round(box["x"] + across * box["width"]), "y": round(box["y"] + down * box["height"])}
+        element = f"document.querySelector('{selector}')"
+        box = self.evaluate(f"{element}.getBoundingClientRect().toJSON()")
+        x, y = box["x"] + across * box["width"], box["y"] + down * box["height"]
+        return {"x": round(x), "y": round(y)}
 
     def controls(self):
         """The sweep's number, its aim, and whether it has begun, once the page has caught up."""
@@ -153,7 +154,8 @@ def scribble(tab, pointer):
     rng, seen = random.Random(1), []
 
     def anywhere(overshoot=0.0):
-        return tab.place("#market", *(rng.uniform(0.02 - overshoot, 0.98 + overshoot) for _ in "xy"))
+        low, high = 0.02 - overshoot, 0.98 + overshoot
+        return tab.place("#market", rng.uniform(low, high), rng.uniform(low, high))
 
     for _ in range(20):
         pointer.down(anywhere(), count=rng.choice([1, 2]))
@@ -170,7 +172,8 @@ def scribble(tab, pointer):
 
 def test_a_pen_does_just_what_a_finger_does(tab):
     by_finger = scribble(tab, Finger(tab))
-    assert len(set(by_finger)) > 20 and all(seen.endswith("aiming") for seen in by_finger), by_finger
+    assert len(set(by_finger)) > 20, "the finger hardly aimed"
+    assert all(seen.endswith("aiming") for seen in by_finger), "the finger fanned"
     for found, expected in zip(scribble(tab, Pen(tab)), by_finger):
         expect(found, expected)
 
@@ -192,7 +195,8 @@ class QuietHandler(http.server.SimpleHTTPRequestHandler):
 
 def main():
     names = [os.environ.get("CHROME_PATH", ""), "chromium", "chromium-browser", "google-chrome"]
-    chromium = next(filter(None, map(shutil.which, names)), None) or sys.exit("There's no Chromium.")
+    chromium = next(filter(None, map(shutil.which, names)), None)
+    assert chromium, "Chromium isn't on PATH"
     handler = functools.partial(QuietHandler, directory=os.environ["SITE"])
     server = http.server.ThreadingHTTPServer(("127.0.0.1", 0), handler)
     threading.Thread(target=server.serve_forever, daemon=True).start()
