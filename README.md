@@ -39,6 +39,32 @@ the link that opened it had a bad market or crowd. Starting a game adds nothing 
 history. The browser saves your best wins, but not a game in progress, so it asks before you leave
 one, and a reload returns to the first sweep of the same crowd.
 
+## Two players
+
+Two people can play a match, passing one mouse or phone between them. Choose "Two players" on the
+welcome or in Markets, or add `&players=2` to a game's address. Any other value of `players` opens a
+solo game, and is dropped.
+
+- **Two days.** On day 1 Orange has the near end, where a solo player stands, and Blue has the far
+  end. Day 2 is the same market and crowd from the start, with the ends swapped. Each player keeps
+  their name and color, and every score gives Orange first. The totals include today's sales.
+- **Taking turns.** The near end aims first on odd sweeps, and the far end on even ones. The first
+  player presses Set, which fixes their arrow and pepper but moves and costs nothing yet. Then the
+  second player's arrow appears, and when they press Fan, both fans blow.
+- **Whose turn.** The controls name that player, take their color, and show their aim, energy and
+  peppers. Left, right and straight ahead are as that cook sees them. Each aim is kept between its
+  player's sweeps, so a mouse that was left on the market doesn't take over the next player's until
+  it moves. Once a day has closed it's nobody's turn, and no energy or peppers are shown.
+- **One press, one player.** A double click or tap, or a key or finger that's held down, never acts
+  for both players or for the next day. Two separate presses of a key both count, however quick.
+- **Half time** shows day 1's score, and "Swap ends" begins day 2. If the card is dismissed, "Half
+  time" brings it back.
+- **The result.** Whoever sold more over both days wins, and equal totals are a draw. "Rematch" draws
+  a new crowd in that market, and "Try this crowd again" goes back to day 1.
+
+A match earns no stars, never changes your best wins, and isn't saved. The page asks before you
+leave, from the first Set until day 2 closes, and a reload returns to the first sweep of day 1.
+
 ## The rules that it keeps
 
 The rules are in site/src/rules, which has no vars or views. The drawing is in site/src/picture.
