@@ -43,8 +43,8 @@ h1 em { display: block; color: var(--orange); font-size: 2.1rem; font-style: nor
 dialog { border: 1px solid #ffffff24; background: #26152c; color: var(--cream) }
 dialog::backdrop { background: #0d0612a0 }
 
-.player { --cook: var(--orange) }
-.rival { --cook: var(--teal) }
+.orange { --cook: var(--orange) }
+.blue { --cook: var(--teal) }
 
 /* The canvas is as large as fits, in the shape of the market's 29 by 17 tiles. */
 .stage {

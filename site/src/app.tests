@@ -55,9 +55,9 @@ test "the scoreboard and the clock agree with the same game played by the rules 
     ]
     expect tab.texts(css(".commentary"))
       == ["You just sold {sold[0] - before[0]}, to your rival's {sold[1] - before[1]}."]
-    for i, cook in Cook.all {
-      expect people_in_bar(tab, ".{cook.name} .sold") == sold[i]
-      expect people_in_bar(tab, ".{cook.name} .following") == following[i]
+    for i, color in ["orange", "blue"] {
+      expect people_in_bar(tab, ".{color} .sold") == sold[i]
+      expect people_in_bar(tab, ".{color} .following") == following[i]
     }
   }
 

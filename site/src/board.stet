@@ -1,8 +1,10 @@
 // The canvas that shows the market.
 import browser
 import ./picture/camera { Camera }
+import ./picture/pitch { Pitch }
 import ./picture/scene { Scene, scene_for }
 import ./play
+import ./rules/cook { Both, Cook }
 import ./rules/vector { Vector }
 
 // A mouse aims by pointing and fans with a click. A finger or a pen hides what it's aiming at, so
@@ -76,9 +78,15 @@ fn keep_drawing(canvas: HTMLCanvasElement) {
     }
 
     if scene is some(ready) {
-      ready.draw(play.game, play.sweeps, if is_calm { 0.0 } else { now }, now - paused_at)
+      pitches = Both { player: pitch_of(:player), rival: pitch_of(:rival) }
+      ready.draw(play.game, pitches, if is_calm { 0.0 } else { now }, now - paused_at)
     }
   }
+}
+
+fn pitch_of(cook: Cook) -> Pitch {
+  holder = play.player_at(cook)
+  Pitch { holder, name: play.name_of(holder), sweep: play.sweeps.of(cook) }
 }
 
 // More than two pixels to a point would cost a phone more than it would show.

@@ -7,6 +7,7 @@ import ./rules/arrivals { crowd_size }
 import ./rules/cook { Cook }
 import ./rules/game { turns_in_a_day }
 import ./rules/market { Market }
+import ./rules/player { usual_ends }
 import ./stars { Stars }
 import ./words
 
@@ -18,7 +19,7 @@ pub view Closing(on.close) {
     <div class="outcome">
       <div class="prize"><Stars lead={play.game.lead()}/></div>
       <h2>{words.verdict(play.game.leader(), play.game.market)}</h2>
-      <p class="tally"><b class="player">"{@mine}"</b> " to " <b class="rival">"{@theirs}"</b></p>
+      <p class="tally"><b class="orange">"{@mine}"</b> " to " <b class="blue">"{@theirs}"</b></p>
     </div>
     <p class="remark">"“{words.parting_words(play.game.market, play.game.leader())}”"</p>
     <Takings/>
@@ -46,7 +47,7 @@ view Takings() {
       for turn, sales in @turns key turn {
         <li>
           for i, cook in Cook.all key cook {
-            <div class="bar {cook.name}">
+            <div class="bar {usual_ends.of(cook).name}">
               "{sales[i]}"
               <i style.height="{48 * sales[i] / @tallest}px"></i>
             </div>

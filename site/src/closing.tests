@@ -118,7 +118,7 @@ test "all that a closed market shows is how the day ended, wherever the player a
       "Closed 9:00 pm in Accra You just sold 1, to your rival's 1. Energy 70 Pepper ×2 Result",
     ]
     expect tab.count(css("main i")) == 3 and tab.attribute(css(".energy"), "data-tip") is none
-    expect [".player .sold", ".rival .sold", ".kept"].map(bar => tab.attribute(css(bar), "style"))
+    expect [".orange .sold", ".blue .sold", ".kept"].map(bar => tab.attribute(css(bar), "style"))
       == ["width: 65%;", "width: 28.3%;", "width: 46%;"]
   }
 }

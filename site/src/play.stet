@@ -1,10 +1,11 @@
 // The game that's being played, and the player's aim.
 import router
 import storage
-import ./rules/cook { Both }
+import ./rules/cook { Both, Cook }
 import ./rules/fan { Sweep, least_power, power_to_reach }
 import ./rules/game { Game, turns_in_a_day }
 import ./rules/market { Market }
+import ./rules/player { Player, usual_ends }
 import ./rules/records { Records }
 import ./rules/rival
 import ./rules/vector { Vector }
@@ -41,6 +42,16 @@ pub live sweeps = match @game.phase {
     player: if @is_demo { demo_sweep() } else { @aim },
     rival: rival.next_sweep(@game),
   }
+}
+
+pub fn player_at(cook: Cook) -> Player { usual_ends.of(cook) }
+
+pub fn end_of(player: Player) -> Cook {
+  if player_at(:player) == player { :player } else { :rival }
+}
+
+pub fn name_of(player: Player) -> Text {
+  if player == :orange { "You" } else { @game.market.rival }
 }
 
 // An address such as "?market=balogun&crowd=7" always opens the same game.

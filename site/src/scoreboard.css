@@ -23,8 +23,8 @@
 }
 
 .score small { color: var(--dim); font-weight: 400 }
-.score.rival { grid-template-columns: 1fr auto; text-align: right }
-.score.rival b { grid-column: 2 }
+.score.blue { grid-template-columns: 1fr auto; text-align: right }
+.score.blue b { grid-column: 2 }
 
 .crowd-bar {
   position: relative;
@@ -44,7 +44,7 @@
 }
 
 .share { position: absolute; inset: 0; display: flex }
-.share.rival { flex-direction: row-reverse }
+.share.blue { flex-direction: row-reverse }
 .share i { transition: width 0.25s }
 .sold { background: var(--cook) }
 .following { background: repeating-linear-gradient(120deg, var(--cook) 0 2px, transparent 2px 6px) }

@@ -1,14 +1,15 @@
 // Both cooks' sales, and a bar that shares out the day's crowd between them.
 import ./play
 import ./rules/arrivals { crowd_size }
-import ./rules/cook { Cook }
+import ./rules/player { Player }
 
 pub view Scoreboard() {
   <section class="scoreboard" aria-label="Plates sold">
-    <Score cook={:player} name="You"/>
+    <Score player={:orange}/>
     <div class="crowd-bar" aria-hidden="true">
-      for cook in Cook.all {
-        <div class="share {cook.name}">
+      for player in Player.all {
+        cook = play.end_of(player)
+        <div class="share {player.name}">
           <i class="sold" style.width="{percent(play.game.crowd.plates_sold(cook))}%"></i>
           if not play.is_closed {
             <i class="following" style.width="{percent(play.game.crowd.followers(cook))}%"></i>
@@ -16,19 +17,20 @@ pub view Scoreboard() {
         </div>
       }
     </div>
-    <Score cook={:rival} name={play.game.market.rival}/>
+    <Score player={:blue}/>
   </section>
 }
 
-view Score(cook: Cook, name: Str) {
-  live sold = play.game.crowd.plates_sold(cook)
+view Score(player: Player) {
+  live cook = play.end_of(player)
+  live sold = play.game.crowd.plates_sold(@cook)
 
-  <div class="score {cook.name}">
+  <div class="score {player.name}">
     // A new key replays the number's bounce.
     <b key={@sold}>"{@sold}"</b>
-    <div>{name}</div>
+    <div>{play.name_of(player)}</div>
     if not play.is_closed {
-      <small>"{play.game.crowd.followers(cook)} on the scent"</small>
+      <small>"{play.game.crowd.followers(@cook)} on the scent"</small>
     }
   </div>
 }

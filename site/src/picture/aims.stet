@@ -7,11 +7,12 @@ import ../rules/game { Game }
 import ../rules/vector { Vector }
 import ./colors { color_of, ink }
 import ./pen { Pen }
+import ./pitch { Pitch }
 
 // An arrow as long as the sweep would reach in the open. Its dots are dim beyond the first thing in
 // its way, and have a dark track so that they show over the cook's own aroma.
-pub fn draw_aim(pen: Pen, game: Game, cook: Cook, sweep: Sweep, seconds: F64) {
-  (pot, color) = (game.air.pot(cook), color_of(cook))
+pub fn draw_aim(pen: Pen, game: Game, cook: Cook, pitch: Pitch, seconds: F64) {
+  (pot, sweep, color) = (game.air.pot(cook), pitch.sweep, color_of(pitch.holder))
   length = length_in_view(pot, sweep)
   clear = game.floor.clearance(pot, sweep.angle, length)
   pen.at(pot, sweep.angle, () => {
@@ -43,7 +44,8 @@ fn length_in_view(pot: Vector, sweep: Sweep) -> F64 {
 }
 
 // A woven fan, held at the side of the pot that it blows toward. It flaps while the turn plays out.
-pub fn draw_fan(pen: Pen, game: Game, cook: Cook, sweep: Sweep, seconds: F64) {
+pub fn draw_fan(pen: Pen, game: Game, cook: Cook, pitch: Pitch, seconds: F64) {
+  sweep = pitch.sweep
   flap = if game.phase is :fanning(_) {
     (seconds * (8.0 + F64(sweep.power) / 7.0)).sin()
   } else {
@@ -57,7 +59,7 @@ pub fn draw_fan(pen: Pen, game: Game, cook: Cook, sweep: Sweep, seconds: F64) {
       pen.context.arc(0, 0, 2.5, -0.84 + 0.24 * F64(rib), -0.6 + 0.24 * F64(rib))
       pen.context.close_path()
       pen.stroke(0.14, ink)
-      pen.fill(if rib % 2 == 0 { "#f0d9a0" } else { color_of(cook) })
+      pen.fill(if rib % 2 == 0 { "#f0d9a0" } else { color_of(pitch.holder) })
     }
 
     pen.disc(0.0, 0.0, 0.3, ink)

@@ -3,31 +3,35 @@ import browser
 import ../rules/air { Air }
 import ../rules/cook { Both, Cook }
 import ../rules/floor { cell_at, columns, rows }
+import ../rules/player { Player }
 import ../rules/shopper { faintest_scent }
 import ../rules/vector { Vector }
 import ./outlines { outlines }
 import ./pen { Pen }
 
-const ring_colors: List<Both<Text>> = [
-  Both { player: "#c8321a", rival: "#1560b8" },
-  Both { player: "#e04612", rival: "#0c7cc8" },
-  Both { player: "#f5620c", rival: "#069ad2" },
-  Both { player: "#ff800c", rival: "#08b8d8" },
-  Both { player: "#ffa318", rival: "#28d4dc" },
-  Both { player: "#ffc83c", rival: "#6cf0e0" },
-  Both { player: "#fff0a0", rival: "#b0fcec" },
-  Both { player: "#fff6c8", rival: "#d8fff6" },
-  Both { player: "#ffffff", rival: "#ffffff" },
+data Shades { orange: Text, blue: Text }
+
+const ring_colors: List<Shades> = [
+  Shades { orange: "#c8321a", blue: "#1560b8" },
+  Shades { orange: "#e04612", blue: "#0c7cc8" },
+  Shades { orange: "#f5620c", blue: "#069ad2" },
+  Shades { orange: "#ff800c", blue: "#08b8d8" },
+  Shades { orange: "#ffa318", blue: "#28d4dc" },
+  Shades { orange: "#ffc83c", blue: "#6cf0e0" },
+  Shades { orange: "#fff0a0", blue: "#b0fcec" },
+  Shades { orange: "#fff6c8", blue: "#d8fff6" },
+  Shades { orange: "#ffffff", blue: "#ffffff" },
 ]
 
 // The outermost ring is the faintest scent that a shopper notices, and each is twice the last. The
 // cooks take turns at each ring, so where the aromas mix, the stronger one ends up on top.
-pub fn draw_clouds(pen: Pen, air: Air, seconds: F64) {
+pub fn draw_clouds(pen: Pen, air: Air, players: Both<Player>, seconds: F64) {
   for ring, colors in ring_colors {
     for cook in Cook.all {
       pen.context.begin_path()
       for points in outlines(air.aromas.of(cook), faintest_scent << ring) { add_loop(pen, points) }
-      pen.faded(0.3, () => pen.fill(colors.of(cook)))
+      color = if players.of(cook) == :orange { colors.orange } else { colors.blue }
+      pen.faded(0.3, () => pen.fill(color))
     }
   }
 

@@ -1,9 +1,9 @@
-// Each cook has a color, for their aroma and all else that's theirs. style.css has the same two.
-import ../rules/cook { Cook }
+// Each player has a color, for their aroma and all else that's theirs. style.css has the same two.
+import ../rules/player { Player }
 
-pub table color_of(cook: Cook) -> Str {
-  :player => "#ff9a2e"
-  :rival  => "#3fd6e0"
+pub table color_of(player: Player) -> Str {
+  :orange => "#ff9a2e"
+  :blue   => "#3fd6e0"
 }
 
 pub const cream = "#fdf0d8"

@@ -7,17 +7,18 @@ import ../rules/vector { Vector }
 import ./colors { color_of, cream, ink }
 import ./pen { Pen }
 import ./people { Outfit, draw_figure }
+import ./pitch { Pitch }
 
-pub fn draw_kitchen(pen: Pen, game: Game, cook: Cook, has_pepper: Bool, seconds: F64) {
-  pot = game.air.pot(cook)
+pub fn draw_kitchen(pen: Pen, game: Game, cook: Cook, pitch: Pitch, seconds: F64) {
+  (pot, color) = (game.air.pot(cook), color_of(pitch.holder))
   behind = Vector { x: if cook == :player { -1.0 } else { 1.0 } }
   pen.glow(pot, 4.6 + 0.25 * (seconds * 9.0).sin(), "255 140 50", 0.5)
-  pen.upright_at(pot, () => draw_pot(pen, color_of(cook), seconds))
-  if has_pepper {
+  pen.upright_at(pot, () => draw_pot(pen, color, seconds))
+  if pitch.sweep.has_pepper {
     pen.upright_at(pot - Vector { y: 4.0 }, () => draw_pepper(pen, seconds))
   }
 
-  outfit = Outfit { skin: "#9a613c", cloth: color_of(cook), trim: cream, headwear: :chefs_hat }
+  outfit = Outfit { skin: "#9a613c", cloth: color, trim: cream, headwear: :chefs_hat }
   facing = Vector.at_angle(behind.angle() + pen.camera.rotation()) * -1.0
   pen.upright_at(pot + behind * 3.4, () => {
     pen.context.scale(1.3, 1.3)
@@ -25,9 +26,8 @@ pub fn draw_kitchen(pen: Pen, game: Game, cook: Cook, has_pepper: Bool, seconds:
     draw_figure(pen, outfit, facing, 0.0, seconds)
   })
 
-  name = if cook == :player { "You" } else { game.market.rival }
   sign = if pen.camera.is_turned() { behind * 9.0 } else { behind * 4.0 + Vector { y: 6.0 } }
-  pen.upright_at(pot + sign, () => draw_sign(pen, name, color_of(cook)))
+  pen.upright_at(pot + sign, () => draw_sign(pen, pitch.name, color))
 }
 
 fn draw_pot(pen: Pen, color: Str, seconds: F64) {

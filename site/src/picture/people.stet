@@ -1,8 +1,10 @@
 // The shoppers. A figure is drawn standing on its origin, and is about three cells tall.
 import browser
 import random
+import ../rules/cook { Both }
 import ../rules/crowd { Visitor }
 import ../rules/game { Game }
+import ../rules/player { Player }
 import ../rules/vector { Vector }
 import ./colors { color_of, cream, ink }
 import ./pen { Pen }
@@ -31,7 +33,7 @@ fn wardrobe(size: Size) -> List<Outfit> {
 }
 
 // Those lower on the screen are drawn in front.
-pub fn draw_crowd(pen: Pen, game: Game, seconds: F64, seconds_paused: F64) {
+pub fn draw_crowd(pen: Pen, game: Game, players: Both<Player>, seconds: F64, seconds_paused: F64) {
   visitors = game.crowd.visitors
   numbers = List.filled_by(visitors.size, number => number)
   for number in numbers.sorted_by(i => pen.camera.on_screen(visitors[i].shopper.position).y) {
@@ -41,19 +43,19 @@ pub fn draw_crowd(pen: Pen, game: Game, seconds: F64, seconds_paused: F64) {
     if leaving == 1.0 { continue }
     pen.faded(min(arriving, 3.0 * (1.0 - leaving)), () => {
       pen.upright_at(visitor.shopper.position, () => {
-        draw_visitor(pen, visitor, outfits[number % outfits.size], seconds + F64(number))
-        if visitor.plate is some(plate) { draw_plate(pen, plate, leaving) }
+        draw_visitor(pen, visitor, outfits[number % outfits.size], players, seconds + F64(number))
+        if visitor.plate is some(plate) { draw_plate(pen, players.of(plate.cook), leaving) }
       })
     })
   }
 }
 
-fn draw_visitor(pen: Pen, visitor: Visitor, outfit: Outfit, seconds: F64) {
+fn draw_visitor(pen: Pen, visitor: Visitor, outfit: Outfit, players: Both<Player>, seconds: F64) {
   shopper = visitor.shopper
   facing = Vector.at_angle(shopper.heading + pen.camera.rotation())
   draw_figure(pen, outfit, facing, (shopper.distance_walked * 3.0).sin(), seconds)
   if shopper.craving is some(cook) {
-    draw_heart(pen, -3.55 + 0.14 * (seconds * 5.0).sin(), color_of(cook))
+    draw_heart(pen, -3.55 + 0.14 * (seconds * 5.0).sin(), color_of(players.of(cook)))
   }
 }
 

@@ -2,6 +2,7 @@
 import ../rules/crowd { Plate }
 import ../rules/fan { sweep_ticks }
 import ../rules/game { Game }
+import ../rules/player { Player }
 import ../rules/vector { Vector }
 import ./colors { color_of, cream, ink }
 import ./pen { Pen }
@@ -17,13 +18,13 @@ pub fn sale_progress(plate: Plate, game: Game, seconds_paused: F64) -> F64 {
 }
 
 // Goes over a figure that's standing on the origin.
-pub fn draw_plate(pen: Pen, plate: Plate, progress: F64) {
+pub fn draw_plate(pen: Pen, seller: Player, progress: F64) {
   pen.oval(0.0, -0.6, 1.05, 0.42, cream)
   pen.oval(0.0, -0.76, 0.7, 0.38, "#e2541c")
   pen.disc(0.2, -0.86, 0.12, "#6fc045")
   pen.at(Vector { y: -3.6 - 3.5 * progress }, 0.0, () => {
     pen.disc(0.0, 0.0, 1.2, ink)
-    pen.disc(0.0, 0.0, 1.05, color_of(plate.cook))
+    pen.disc(0.0, 0.0, 1.05, color_of(seller))
     pen.write("+1", 1.25, ink)
   })
 }

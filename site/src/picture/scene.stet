@@ -1,10 +1,11 @@
 // Puts the whole picture together.
 import browser
 import ../rules/cook { Both, Cook }
-import ../rules/fan { Sweep, sweep_ticks }
+import ../rules/fan { sweep_ticks }
 import ../rules/floor { columns, rows }
 import ../rules/game { Game, turns_in_a_day }
 import ../rules/market { Market }
+import ../rules/player { usual_ends }
 import ./aims { draw_aim, draw_fan }
 import ./camera { Camera }
 import ./clouds { draw_clouds }
@@ -12,6 +13,7 @@ import ./colors { color_of }
 import ./kitchens { draw_kitchen }
 import ./pen { Pen, pen_for }
 import ./people { draw_crowd }
+import ./pitch { Pitch }
 import ./scenery { draw_ground, draw_obstacles }
 
 // A canvas that's set up for one market at one size, with what never moves painted in advance.
@@ -30,21 +32,22 @@ pub fn Scene.suits(self, camera: Camera, market: Market) -> Bool {
 }
 
 // `seconds` drives the decorations, and `seconds_paused` is the time since the last turn ended.
-pub fn Scene.draw(self, game: Game, sweeps: Both<Sweep>, seconds: F64, seconds_paused: F64) {
+pub fn Scene.draw(self, game: Game, pitches: Both<Pitch>, seconds: F64, seconds_paused: F64) {
+  players = Both { player: pitches.player.holder, rival: pitches.rival.holder }
   @pen.paste(@ground)
   draw_dusk(@pen, game)
-  draw_clouds(@pen, game.air, seconds)
+  draw_clouds(@pen, game.air, players, seconds)
   @pen.paste(@obstacles)
   for cook in Cook.all {
-    draw_kitchen(@pen, game, cook, sweeps.of(cook).has_pepper, seconds)
-    if game.phase is not :closed { draw_fan(@pen, game, cook, sweeps.of(cook), seconds) }
+    draw_kitchen(@pen, game, cook, pitches.of(cook), seconds)
+    if game.phase is not :closed { draw_fan(@pen, game, cook, pitches.of(cook), seconds) }
   }
 
   if game.phase is :aiming {
-    for cook in Cook.all { draw_aim(@pen, game, cook, sweeps.of(cook), seconds) }
+    for cook in Cook.all { draw_aim(@pen, game, cook, pitches.of(cook), seconds) }
   }
 
-  draw_crowd(@pen, game, seconds, seconds_paused)
+  draw_crowd(@pen, game, players, seconds, seconds_paused)
 }
 
 // Night falls as closing time comes nearer.
@@ -59,6 +62,6 @@ pub fn draw_thumbnail(canvas: HTMLCanvasElement, market: Market) {
   draw_ground(pen, market)
   draw_obstacles(pen, market)
   for cook in Cook.all {
-    pen.disc(market.pot(cook).x, market.pot(cook).y, 2.4, color_of(cook))
+    pen.disc(market.pot(cook).x, market.pot(cook).y, 2.4, color_of(usual_ends.of(cook)))
   }
 }
