@@ -67,3 +67,20 @@ test "going back within the page doesn't bring back an earlier game's address" {
   tab.back()
   expect tab.address() == address and tab.is_visible("Tata Coumba")
 }
+
+test "only players=2 opens a match, and any other value is dropped" {
+  players = each("2", "1", "3", "02", "two", "")
+  tab = open_game("/?players={players}&market=balogun&crowd=7")
+  if players == "2" {
+    expect tab.address() == "/?market=balogun&crowd=7&players=2" and tab.is_focused("Set")
+  } else {
+    expect tab.address() == "/?market=balogun&crowd=7" and tab.is_visible("Chef Tunde")
+  }
+}
+
+test "a link for two players that has no crowd opens the demo" {
+  tab = open_game("/?market=balogun&players=2")
+  expect tab.is_visible("Chef Tunde") and tab.address() == "/?market=balogun&players=2"
+  tab.click("Start cooking")
+  expect crowd_in_address(tab, :balogun) is not none
+}

@@ -86,7 +86,9 @@ fn keep_drawing(canvas: HTMLCanvasElement) {
 
 fn pitch_of(cook: Cook) -> Pitch {
   holder = play.player_at(cook)
-  Pitch { holder, name: play.name_of(holder), sweep: play.sweeps.of(cook) }
+  is_waiting = play.is_setting and cook != play.aimer
+  has_arrow = play.game.phase is :aiming and not is_waiting
+  Pitch { holder, name: play.name_of(holder), sweep: play.sweeps.of(cook), has_arrow }
 }
 
 // More than two pixels to a point would cost a phone more than it would show.

@@ -12,6 +12,14 @@ small { color: var(--dim) }
 .clock, .aim { flex: none; white-space: nowrap }
 .commentary { flex: 1; margin: 0 }
 
+#turn {
+  padding-inline: 0.6em;
+  border-radius: 1em;
+  background: var(--cook);
+  color: var(--night);
+  white-space: nowrap;
+}
+
 .energy { flex: 0 1 7rem; white-space: nowrap }
 .energy-bar {
   display: flex;
@@ -22,13 +30,14 @@ small { color: var(--dim) }
   background: #ffffff1c;
 }
 .kept { background: #7cb86a }
-.spent { background: var(--orange) }
+.spent { background: var(--cook) }
 
 .pepper { flex: none }
 .pepper[aria-pressed="true"] { border-color: #ff7a66; background: #c42a1c; color: #fff }
 
 button { min-height: 2.9rem; font-weight: 700 }
 .fan { min-width: 8rem; font-size: 1.15rem }
+.blue .fan { border-color: var(--cook); outline-color: var(--cook); background: var(--cook) }
 
 @media (max-width: 56rem) {
   footer { gap: 0.35rem 0.5rem; font-size: 0.8rem }

@@ -1,4 +1,4 @@
-// The bar below the market, from which the player fans.
+// The bar below the market, from which the player fans. In a match, it's for whoever's turn it is.
 import icons { Icon }
 import ./play
 import ./rules/air { pepper_boost }
@@ -6,17 +6,23 @@ import ./rules/reserves { energy_per_turn, full_energy }
 import ./words
 
 pub view Controls(on.show_result) {
-  <footer>
+  live player = play.player_at(play.aimer)
+  live sweep = play.sweeps.of(play.aimer)
+
+  <footer class={@player.name}>
     <div class="clock">
       <div><b>{words.turn_title(play.game.turns_taken())}</b></div>
       <small>"{words.time_of_day(play.game.ticks)} in {play.game.market.city}"</small>
     </div>
-    <p class="commentary" role="status">{words.commentary(play.game, play.sweeps.rival)}</p>
+    <p class="commentary" role="status">
+      if play.is_match and play.is_aiming { <b id="turn">"{@player.title}'s turn"</b> " " }
+      {words.commentary(play.game, play.contest, play.sweeps.of(play.aimer.opponent()))}
+    </p>
     // This keeps its room after closing, so that the other controls stay where they are.
     <div class="aim">
       if not play.is_closed {
-        <div><b>"Strength {play.sweeps.player.power}"</b></div>
-        <small>{words.bearing(play.sweeps.player.angle)}</small>
+        <div><b>"Strength {@sweep.power}"</b></div>
+        <small>{words.bearing(play.aimer, @sweep.angle)}</small>
       }
     </div>
     <Energy/>
@@ -24,12 +30,12 @@ pub view Controls(on.show_result) {
       class="pepper"
       data-tip="Makes this sweep smell {pepper_boost} times as strong"
       data-tip-keys="P"
-      aria-pressed={play.sweeps.player.has_pepper}
+      aria-pressed={@sweep.has_pepper}
       aria-disabled={not play.can_add_pepper}
       on.click={play.toggle_pepper()}
     >
       <Icon name={icons.flame}/>
-      "Pepper ×{play.game.reserves.player.peppers}"
+      "Pepper ×{play.reserves.peppers}"
     </button>
     if play.is_closed {
       <button class="primary fan" on.click={on.show_result()}>"Result"</button>
@@ -46,6 +52,7 @@ view FanButton() {
   <button
     class="primary fan"
     autofocus
+    aria-describedby={if play.is_match and play.is_aiming { "turn" }}
     aria-disabled={not play.is_aiming}
     on.pointerdown={@pressed_at_tick = play.game.ticks}
     on.keydown={
@@ -55,14 +62,14 @@ view FanButton() {
     on.click={play.fan(@pressed_at_tick.take() else play.game.ticks)}
   >
     <Icon name={icons.wind}/>
-    "Fan"
+    if play.is_setting { "Set" } else { "Fan" }
   </button>
 }
 
 // The bright end of the bar is what this sweep will use up.
 view Energy() {
-  live energy = play.game.reserves.player.energy
-  live cost = if play.is_closed { 0 } else { play.sweeps.player.power }
+  live energy = play.reserves.energy
+  live cost = if play.is_closed { 0 } else { play.sweeps.of(play.aimer).power }
   live tip = "A sweep costs its strength, and then you get {energy_per_turn} back"
 
   <div class="energy" data-tip={if not play.is_closed { @tip }}>

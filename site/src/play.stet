@@ -1,57 +1,77 @@
-// The game that's being played, and the player's aim.
+// The game that's being played, the match that it may be a day of, and each player's aim.
 import router
 import storage
 import ./rules/cook { Both, Cook }
 import ./rules/fan { Sweep, least_power, power_to_reach }
 import ./rules/game { Game, turns_in_a_day }
 import ./rules/market { Market }
+import ./rules/matches { Match }
 import ./rules/player { Player, usual_ends }
 import ./rules/records { Records }
 import ./rules/rival
 import ./rules/vector { Vector }
 
-const opening_aim = Sweep { angle: 0.0, power: 50 }
+const opening_aims = Both {
+  player: Sweep { angle: Cook.player.facing(), power: 50 },
+  rival: Sweep { angle: Cook.rival.facing(), power: 50 },
+}
 
 pub var game = game_in_address()
 
 // A new visitor first sees the game play itself. A link to a particular crowd skips that.
 pub var is_demo = router.query("crowd") is none
 
+// This is none in a solo game, and in the demo.
+pub var contest: Match? = if not @is_demo and router.query("players") == "2" { Match() } else { none }
+pub live is_match = @contest is not none
+
 // Outside the demo, the address opens the game that's on the screen.
 tested claim @is_demo
   or (router.query("market") == @game.market.name and router.query("crowd")?.to_int() == @game.seed)
+tested claim @is_demo or router.query("players") == (if @is_match { some("2") } else { none })
 
 pub live records = storage.slot("records", Records())
 
+// The cook whom the controls belong to.
+pub live aimer = @contest?.cook_to_aim(@game) else :player
+
 // A mouse over the market takes over the aim, and when it leaves, the aim goes back to what it was.
-var held_aim = opening_aim
+var held_aims = opening_aims
 var mouse: Vector? = none
 var wants_pepper = false
 
-live pointed = if @mouse is some(place) { sweep_toward(place) } else { @held_aim }
-live aim = @game.reserves.player.limit(Sweep { ..@pointed, has_pepper: @wants_pepper })
+live pointed = if @mouse is some(place) { sweep_toward(place) } else { @held_aims.of(@aimer) }
+pub live reserves = @game.reserves.of(@aimer)
+pub live aim = @reserves.limit(Sweep { ..@pointed, has_pepper: @wants_pepper })
 pub live is_aiming = @game.phase is :aiming and not @is_demo
 pub live is_fanning = @game.phase is :fanning(_) and not @is_demo
 pub live is_closed = @game.phase is :closed
-pub live is_under_way = @is_fanning or (@is_aiming and @game.ticks > 0)
+pub live is_setting = @contest?.is_setting(@game) == true
+pub live is_under_way = match @contest {
+  some(two_days) => two_days.is_under_way(@game)
+  none => @is_fanning or (@is_aiming and @game.ticks > 0)
+}
 
 // What each cook is fanning, or is about to.
 pub live sweeps = match @game.phase {
   :fanning(both) => both
-  else => Both {
-    player: if @is_demo { demo_sweep() } else { @aim },
-    rival: rival.next_sweep(@game),
-  }
+  else => Both { player: next_sweep(:player), rival: next_sweep(:rival) }
 }
 
-pub fn player_at(cook: Cook) -> Player { usual_ends.of(cook) }
+fn next_sweep(cook: Cook) -> Sweep {
+  if cook == @aimer { return if @is_demo { demo_sweep() } else { @aim } }
+  if not @is_match { return rival.next_sweep(@game) }
+  @contest?.set_sweep else Sweep { ..@held_aims.of(cook), has_pepper: false }
+}
+
+pub fn player_at(cook: Cook) -> Player { @contest?.player_at(cook) else usual_ends.of(cook) }
 
 pub fn end_of(player: Player) -> Cook {
   if player_at(:player) == player { :player } else { :rival }
 }
 
 pub fn name_of(player: Player) -> Text {
-  if player == :orange { "You" } else { @game.market.rival }
+  if @is_match { player.title } else if player == :orange { "You" } else { @game.market.rival }
 }
 
 // An address such as "?market=balogun&crowd=7" always opens the same game.
@@ -60,7 +80,11 @@ fn game_in_address() -> Game {
   Game(market, router.query("crowd")?.to_int() else random_seed())
 }
 
-pub live query: Href = "?market={@game.market.name}&crowd={@game.seed}"
+pub live query: Href = if @is_match {
+  "?market={@game.market.name}&crowd={@game.seed}&players=2"
+} else {
+  "?market={@game.market.name}&crowd={@game.seed}"
+}
 
 // This watches the address too, since Back can change it without loading the page.
 task keep_address_true {
@@ -79,31 +103,37 @@ pub fn try_crowd_again() { begin(Game(@game.market, @game.seed)) }
 // Leaves everything as this game's link would.
 fn begin(take new_game: Game) {
   @game = new_game
+  @contest = if @is_match { Match() } else { none }
   @is_demo = false
-  @held_aim = opening_aim
+  @held_aims = opening_aims
   @wants_pepper = false
 }
 
 fn sweep_toward(place: Vector) -> Sweep {
-  offset = place - @game.air.pot(:player)
+  offset = place - @game.air.pot(@aimer)
   Sweep { angle: offset.angle(), power: power_to_reach(offset.length()) }
+}
+
+fn hold(take sweep: Sweep) {
+  cook = @aimer
+  @held_aims.of(cook) = sweep
 }
 
 pub fn hover_at(place: Vector?) { @mouse = place }
 
 pub fn aim_at(place: Vector) {
-  @held_aim = sweep_toward(place)
+  hold(sweep_toward(place))
   @mouse = none
 }
 
 pub fn nudge_aim(degrees: F64, power: Int) {
   if not @is_aiming { return }
   angle = Vector.at_angle(@aim.angle + degrees.to_radians()).angle()
-  @held_aim = Sweep { angle, power: (@aim.power + power).clamp(least_power, 100) }
+  hold(Sweep { angle, power: (@aim.power + power).clamp(least_power, 100) })
   @mouse = none
 }
 
-pub live can_add_pepper = @is_aiming and @game.reserves.player.peppers > 0
+pub live can_add_pepper = @is_aiming and @reserves.peppers > 0
 
 pub fn toggle_pepper() {
   if @can_add_pepper { @wants_pepper = not @wants_pepper }
@@ -113,8 +143,17 @@ pub fn toggle_pepper() {
 // held over from an earlier turn, and mustn't spend this one.
 pub fn fan(pressed_at_tick: Int) {
   if not @is_aiming or pressed_at_tick != @game.ticks { return }
-  @held_aim = @aim
-  @game.start_turn(@sweeps)
+  sweep = @aim
+  hold(sweep)
+  if edit @contest is some(two_days) {
+    two_days.choose(edit @game, sweep)
+
+    // Where one player left the mouse says nothing of the other's aim.
+    @mouse = none
+  } else {
+    @game.start_turn(@sweeps)
+  }
+
   @wants_pepper = false
 }
 
@@ -145,7 +184,7 @@ task ask_before_leaving {
 }
 
 task record_result {
-  run while @is_closed
+  run while @is_closed and not @is_match
 
   (market, lead) = (@game.market, @game.lead())
   @records.change(it => it.note(market, lead))

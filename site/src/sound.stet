@@ -21,7 +21,7 @@ fn speakers() -> AudioContext? {
 task hear_the_fan {
   run while play.is_fanning
 
-  whoosh(F64(play.sweeps.player.power))
+  whoosh(F64(play.sweeps.of(play.aimer).power))
 }
 
 live players_sales = play.game.crowd.plates_sold(:player)

@@ -26,6 +26,14 @@ pub fn finish_day(tab: BrowserTab) {
   wait(1s)
 }
 
+// Both players of a match take their turns, with their aims as they are.
+pub fn play_sweeps(tab: BrowserTab, count: Int) {
+  for _ in 0..count {
+    for _ in 0..2 { tab.press("f") }
+    finish_turn()
+  }
+}
+
 // This is none unless the address has just that market and a crowd's number.
 pub fn crowd_in_address(tab: BrowserTab, market: Market) -> Int? {
   tab.address().strip_prefix("/?market={market.name}&crowd=")?.to_int()

@@ -3,7 +3,10 @@ import ./rules/cook { Cook }
 import ./rules/fan { Sweep, sweep_ticks }
 import ./rules/game { Game, turns_in_a_day }
 import ./rules/market { Market }
+import ./rules/matches { Match }
+import ./rules/player { Player }
 import ./rules/records { star_leads }
+import ./rules/vector { Vector }
 
 // The market opens at five in the evening, and each turn takes half an hour.
 pub fn time_of_day(ticks: Int) -> Text {
@@ -19,23 +22,33 @@ pub fn turn_title(turns_taken: Int) -> Text {
   }
 }
 
-// The player's cook faces east, into the market.
-pub fn bearing(angle: F64) -> Text {
-  degrees = angle.to_degrees().round().to_int_clamped()
+// An angle as this cook sees it.
+pub fn bearing(cook: Cook, angle: F64) -> Text {
+  degrees = Vector.at_angle(angle - cook.facing()).angle().to_degrees().round().to_int_clamped()
   if degrees == 0 { return "straight ahead" }
   if degrees < 0 { "{-degrees}° left" } else { "{degrees}° right" }
 }
 
-pub fn commentary(game: Game, rivals_sweep: Sweep) -> Text {
+// `others_sweep` belongs to the cook who isn't at the controls.
+pub fn commentary(game: Game, contest: Match?, others_sweep: Sweep) -> Text {
   if game.phase is :fanning(_) { return "Noses up…" }
-  warning = if rivals_sweep.has_pepper { " Mind their pepper!" } else { "" }
-  last_turn(game) + warning
+  warning = if others_sweep.has_pepper { " Mind their pepper!" } else { "" }
+  if contest is some(two_days) and two_days.set_sweep is not none {
+    return "{two_days.player_at(two_days.cook_to_aim(game).opponent()).title} has set.{warning}"
+  }
+
+  last_turn(game, contest) + warning
 }
 
-fn last_turn(game: Game) -> Text {
+fn last_turn(game: Game, contest: Match?) -> Text {
   if game.turns_taken() == 0 { return "The market closes at 9 pm." }
 
   turn = game.turns_taken() - 1
+  if contest is some(two_days) {
+    sold = Player.all.map(player => game.plates_sold_on_turn(two_days.end_of(player), turn))
+    return "Orange just sold {sold[0]}, to Blue's {sold[1]}."
+  }
+
   (mine, theirs) = (game.plates_sold_on_turn(:player, turn), game.plates_sold_on_turn(:rival, turn))
   "You just sold {mine}, to your rival's {theirs}."
 }

@@ -43,8 +43,8 @@ pub fn Scene.draw(self, game: Game, pitches: Both<Pitch>, seconds: F64, seconds_
     if game.phase is not :closed { draw_fan(@pen, game, cook, pitches.of(cook), seconds) }
   }
 
-  if game.phase is :aiming {
-    for cook in Cook.all { draw_aim(@pen, game, cook, pitches.of(cook), seconds) }
+  for cook in Cook.all {
+    if pitches.of(cook).has_arrow { draw_aim(@pen, game, cook, pitches.of(cook), seconds) }
   }
 
   draw_crowd(@pen, game, players, seconds, seconds_paused)

@@ -1,4 +1,12 @@
+// A cook is known by their end: `:player` has the near one, in the west, and `:rival` the far one.
+import math { pi }
+
 pub type Cook = player | rival
+
+// The angle that's straight ahead for this cook, into the market.
+pub fn Cook.facing(self) -> F64 {
+  if self == :player { 0.0 } else { pi }
+}
 
 pub fn Cook.opponent(self) -> Cook {
   if self == :player { :rival } else { :player }

@@ -1,5 +1,4 @@
-// Who a cook is. A `Cook` only says which end they have: `:player` is the near one, and `:rival` the
-// far one. In a solo game Orange is the player and Blue is the rival.
+// Who a cook is, whichever end they have. In a solo game, Orange is the player and Blue the rival.
 import ./cook { Both }
 
 pub table Player | title: Str {
