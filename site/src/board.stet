@@ -3,21 +3,21 @@ import browser
 import ./picture/camera { Camera }
 import ./picture/pitch { Pitch }
 import ./picture/scene { Scene, scene_for }
-import ./play
+import ./play { Instant, Seat }
 import ./rules/cook { Both, Cook }
 import ./rules/vector { Vector }
 
 // A mouse aims by pointing and fans with a click. A finger or a pen hides what it's aiming at, so
 // it only aims, for as long as it touches the market, and the Fan button does the rest.
 pub view Board() {
-  var mouse_pressed_at_tick: Int? = none
-  var touching_pointers = Set<Int>()
+  var mouse_pressed_at: Instant? = none
+  var touching_pointers = Map<Int, Seat>()
 
   fn press(event: PointerEvent) {
     if is_mouse(event) {
-      @mouse_pressed_at_tick = if event.button == 0 { play.game.ticks } else { none }
+      @mouse_pressed_at = if event.button == 0 { play.instant } else { none }
     } else if event.button == 0 {
-      @touching_pointers.add(event.id)
+      @touching_pointers[event.id] = play.seat
     }
 
     point(event)
@@ -26,20 +26,20 @@ pub view Board() {
   fn point(event: PointerEvent) {
     if is_mouse(event) {
       play.hover_at(place_of(event))
-    } else if @touching_pointers.has(event.id) and play.is_aiming {
+    } else if @touching_pointers.get(event.id) == play.seat and play.is_aiming {
       play.aim_at(place_of(event))
     }
   }
 
   fn release(event: PointerEvent) {
     is_inside = 0.0 <= event.x <= event.width and 0.0 <= event.y <= event.height
-    if is_mouse(event) and is_inside and @mouse_pressed_at_tick is some(tick) { play.fan(tick) }
+    if is_mouse(event) and is_inside and @mouse_pressed_at is some(instant) { play.fan(instant) }
     end_press(event)
   }
 
   fn end_press(event: PointerEvent) {
     if is_mouse(event) {
-      @mouse_pressed_at_tick = none
+      @mouse_pressed_at = none
     } else {
       @touching_pointers.swap_remove(event.id)
     }
@@ -50,8 +50,9 @@ pub view Board() {
     role="img"
     aria-label="{play.game.market.title} Market, from above"
     on.pointerdown={press(event)}
-    // The first half of a double click may have closed a dialog. Only this event counts clicks.
-    on.mousedown={if event.click_count > 1 { @mouse_pressed_at_tick = none }}
+    // The first half of a double click may have closed a dialog, or set the other player's sweep.
+    // Only this event counts clicks.
+    on.mousedown={if event.click_count > 1 { @mouse_pressed_at = none }}
     on.pointermove={point(event)}
     on.pointerup={release(event)}
     on.pointercancel={end_press(event)}

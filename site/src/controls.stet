@@ -1,6 +1,6 @@
 // The bar below the market, from which the player fans. In a match, it's for whoever's turn it is.
 import icons { Icon }
-import ./play
+import ./play { Instant }
 import ./rules/air { pepper_boost }
 import ./rules/reserves { energy_per_turn, full_energy }
 import ./words
@@ -47,19 +47,24 @@ pub view Controls(on.show_result) {
 
 view FanButton() {
   // A screen reader can click without pressing first, which leaves this none.
-  var pressed_at_tick: Int? = none
+  var pressed_at: Instant? = none
 
   <button
+    // Each player gets a button of their own, so that the page drops a double tap's second half.
+    key={play.aimer}
     class="primary fan"
     autofocus
     aria-describedby={if play.is_match and play.is_aiming { "turn" }}
     aria-disabled={not play.is_aiming}
-    on.pointerdown={@pressed_at_tick = play.game.ticks}
+    on.pointerdown={@pressed_at = play.instant}
     on.keydown={
       if event.key is not " " | "Enter" { return }
-      if event.repeat { event.prevent_default() } else { @pressed_at_tick = play.game.ticks }
+      if event.repeat { event.prevent_default() } else { @pressed_at = play.instant }
     }
-    on.click={play.fan(@pressed_at_tick.take() else play.game.ticks)}
+    on.click={
+      began = @pressed_at.take() else play.instant
+      if not (play.is_match and event.click_count > 1) { play.fan(began) }
+    }
   >
     <Icon name={icons.wind}/>
     if play.is_setting { "Set" } else { "Fan" }

@@ -1,6 +1,6 @@
 // The keyboard's shortcuts.
 import widgets/shortcuts { Command, Listener }
-import ./play
+import ./play { Seat }
 
 pub type Shortcut = left | right | harder | softer | pepper | fan
 
@@ -14,9 +14,14 @@ pub const commands: List<Command<Shortcut>> = [
 ]
 
 var listener = Listener()
+var pressed_in = Map<Shortcut, Seat>()
 
 pub fn press(event: KeyEvent) {
   shortcut = @listener.press(event, commands) else return
+
+  // A key that one player is holding down mustn't go on to turn the other's aim.
+  if not event.repeat { @pressed_in[shortcut] = play.seat }
+  if play.is_match and @pressed_in.get(shortcut) != play.seat { return }
   match shortcut {
     :left => play.nudge_aim(-3.0, 0)
     :right => play.nudge_aim(3.0, 0)
@@ -26,6 +31,6 @@ pub fn press(event: KeyEvent) {
     // A key that's held down mustn't spend one turn after another.
     :pepper | :fan if event.repeat => return
     :pepper => play.toggle_pepper()
-    :fan => play.fan(play.game.ticks)
+    :fan => play.fan(play.instant)
   }
 }

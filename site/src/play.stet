@@ -35,6 +35,14 @@ pub live records = storage.slot("records", Records())
 // The cook whom the controls belong to.
 pub live aimer = @contest?.cook_to_aim(@game) else :player
 
+// Whose turn it is, and on which day. A press only counts for the seat that it began in.
+pub data Seat { day: Int, cook: Cook }
+pub live seat = Seat { day: @contest?.day() else 1, cook: @aimer }
+
+// When a press began.
+pub data Instant { seat: Seat, ticks: Int }
+pub live instant = Instant { seat: @seat, ticks: @game.ticks }
+
 // A mouse over the market takes over the aim, and when it leaves, the aim goes back to what it was.
 var held_aims = opening_aims
 var mouse: Vector? = none
@@ -139,10 +147,10 @@ pub fn toggle_pepper() {
   if @can_add_pepper { @wants_pepper = not @wants_pepper }
 }
 
-// The clock stands still while the cooks aim. So if it has moved since the press began, that was
-// held over from an earlier turn, and mustn't spend this one.
-pub fn fan(pressed_at_tick: Int) {
-  if not @is_aiming or pressed_at_tick != @game.ticks { return }
+// The clock stands still while a cook aims. So if it has moved since the press began, or the seat
+// has changed, that was held over from an earlier turn, and mustn't spend this one.
+pub fn fan(pressed_at: Instant) {
+  if not @is_aiming or pressed_at != @instant { return }
   sweep = @aim
   hold(sweep)
   if edit @contest is some(two_days) {

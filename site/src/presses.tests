@@ -1,6 +1,6 @@
 // A sweep can't be taken back, so it's only spent by a press that began while it was being aimed.
 import test_tabs { BrowserTab, css, wait }
-import ./steps { finish_turn, open_game }
+import ./steps { double_tap, finish_turn, open_game }
 
 with test_tabs
 
@@ -10,10 +10,10 @@ type Press = mouse_on_market | mouse_on_button | finger_on_button | space_on_but
 fn Press.begin(self, tab: BrowserTab) {
   match self {
     :mouse_on_market | :mouse_on_button => {
-      tab.hover(if self == :mouse_on_market { css("#market") } else { "Fan" })
+      tab.hover(if self == :mouse_on_market { css("#market") } else { css(".fan") })
       tab.pointer_down()
     }
-    :finger_on_button => tab.finger_down("Fan", 20.0, 20.0)
+    :finger_on_button => tab.finger_down(css(".fan"), 20.0, 20.0)
     :space_on_button => tab.key_down("space")
   }
 }
@@ -56,4 +56,67 @@ test "a press on Fan that was abandoned doesn't stop a later one" {
   finish_turn()
   tab.press_in("Fan", "enter")
   expect tab.is_visible("Sweep 2 of 8") and tab.is_disabled("Fan")
+}
+
+const a_match = "/?market=makola&crowd=2&players=2"
+
+// Orange's sweep is set, and nothing has blown.
+fn is_waiting_for_blue(tab: BrowserTab) -> Bool {
+  wait(1s)
+  tab.texts(css("#turn, .clock, .fan")) == ["Sweep 1 of 8 5:00 pm in Accra", "Blue's turn", "Fan"]
+}
+
+test "no double click, double tap or held key acts for both players" {
+  set_time_limit(3m)
+  tab = open_game(a_match)
+  match each("click the market", "click Set", "tap Set", "f", "enter", "space") {
+    "click the market" => tab.double_click(css("#market"))
+    "click Set" => tab.double_click("Set")
+    "tap Set" => double_tap(tab, css(".fan"))
+    key => {
+      tab.key_down(key)
+      for _ in 0..3 {
+        wait(600ms)
+        tab.key_repeat(key)
+      }
+
+      tab.key_up(key)
+    }
+  }
+
+  expect is_waiting_for_blue(tab)
+  tab.tap("Fan")
+  expect tab.is_disabled("Fan")
+}
+
+test "no press that began on one player's turn fans for the other, and a fresh one does" {
+  set_time_limit(3m)
+  tab = open_game(a_match)
+  press = each(Press.all)
+  press.begin(tab)
+  tab.press("f")
+  wait(1s)
+  press.end(tab)
+  expect is_waiting_for_blue(tab)
+
+  press.begin(tab)
+  press.end(tab)
+  expect tab.is_disabled("Fan")
+}
+
+test "a key or a finger that one player is holding down doesn't touch the other's aim" {
+  tab = open_game(a_match)
+  key = each("left", "right", "up", "down", "p")
+  tab.finger_down(css("#market"), 200.0, 100.0)
+  tab.key_down(key)
+  tab.press("f")
+  tab.key_repeat(key)
+  tab.finger_move(css("#market"), 300.0, 400.0)
+  expect tab.texts(css("#turn, .aim")) == ["Blue's turn", "Strength 50 straight ahead"]
+  expect tab.attribute("Pepper ×2", "aria-pressed") == "false"
+
+  tab.key_up(key)
+  tab.key_down("up")
+  tab.key_repeat("up")
+  expect tab.is_visible("Strength 60")
 }

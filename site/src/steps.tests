@@ -54,3 +54,13 @@ pub fn point_at(tab: BrowserTab, place: Vector) {
   pixel = pixel_of(tab, place)
   tab.point_at(css("#market"), pixel.x, pixel.y)
 }
+
+// Taps the middle of the target, and then whatever has come to be there.
+pub fn double_tap(tab: BrowserTab, target: Str) {
+  box = tab.bounding_box(target)
+  for _ in 0..2 {
+    tab.finger_down(css("html"), box.x + box.width / 2.0, box.y + box.height / 2.0)
+    tab.finger_up()
+    wait(150ms)
+  }
+}
