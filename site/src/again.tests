@@ -1,13 +1,9 @@
 // Where the result leads: to the same crowd, a new one or the next market.
-import test_tabs { BrowserTab, css, role, wait }
+import test_tabs { css, role, wait }
 import ./rules/floors { at }
-import ./steps { crowd_in_address, finish_day, finish_turn, open_game, point_at }
+import ./steps { crowd_in_address, finish_day, finish_turn, has_main_button, open_game, point_at }
 
 with test_tabs
-
-fn has_main_button(tab: BrowserTab, label: Str) -> Bool {
-  tab.texts(css("dialog .primary")) == [label] and tab.is_focused(label)
-}
 
 test "a lost crowd can be tried again with the same sales, or changed for a new one" {
   set_time_limit(15m)

@@ -1,4 +1,4 @@
-// The result, which is shown when the market closes.
+// The card that's shown when the market closes: a result, or a match's half time.
 import browser
 import widgets/dialog { Dialog }
 import widgets/toasts
@@ -7,11 +7,20 @@ import ./rules/arrivals { crowd_size }
 import ./rules/cook { Cook }
 import ./rules/game { turns_in_a_day }
 import ./rules/market { Market }
-import ./rules/player { usual_ends }
+import ./rules/matches { Score }
+import ./rules/player { Player, usual_ends }
 import ./stars { Stars }
 import ./words
 
 pub view Closing(on.close) {
+  if play.contest is some(contest) {
+    <HalfTime score={contest.today(play.game)} on.close={on.close()}/>
+  } else {
+    <SoloResult on.close={on.close()}/>
+  }
+}
+
+view SoloResult(on.close) {
   live mine = play.game.crowd.plates_sold(:player)
   live theirs = play.game.crowd.plates_sold(:rival)
 
@@ -77,8 +86,38 @@ view WhatNext() {
   </div>
 }
 
+view HalfTime(score: Score, on.close) {
+  <Dialog class="closing" aria-label="Half time" on.close={on.close()}>
+    <div class="outcome">
+      <h2>"Half time"</h2>
+      <Tally score={score}/>
+    </div>
+    <p>"Day 1 is over, with {words.hungry(score)}."</p>
+    <p class="footnote">"Day 2 has the same crowd, and each of you takes the other's end."</p>
+    <div class="choices">
+      <Choice is_main={true} on.choose={play.swap_ends()}>"Swap ends"</Choice>
+    </div>
+  </Dialog>
+}
+
+view Tally(score: Score) {
+  <p class="tally">
+    {Player.orange.title} " " <b class="orange">"{score.orange}"</b>
+    " to "
+    <b class="blue">"{score.blue}"</b> " " {Player.blue.title}
+  </p>
+}
+
 view Choice(is_main: Bool, children: view(), on.choose) {
-  <button class.primary={is_main} autofocus={is_main} on.click={on.choose()}>children()</button>
+  <button
+    class.primary={is_main}
+    autofocus={is_main}
+    // A key that has been held since before the card opened mustn't begin the next day.
+    on.keydown={if event.repeat and event.key is " " | "Enter" { event.prevent_default() }}
+    on.click={on.choose()}
+  >
+    children()
+  </button>
 }
 
 action copy_challenge() {

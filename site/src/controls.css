@@ -58,7 +58,7 @@ button { min-height: 2.9rem; font-weight: 700 }
   footer { display: grid; grid-template-columns: 4.8rem 1fr auto auto; column-gap: 0.4rem }
   small { font-size: 0.72rem }
   button { padding-inline: 0.45rem }
-  .fan { min-width: 18vw }
+  .fan { grid-column: 4; min-width: 18vw }
   .clock { grid-area: 1 / 1 }
   .commentary { grid-area: 1 / 2 / 2 / 5; margin-left: 1rem; text-align: right }
   button :global(svg) { display: none }

@@ -9,7 +9,7 @@ pub view Controls(on.show_result) {
   live player = play.player_at(play.aimer)
   live sweep = play.sweeps.of(play.aimer)
 
-  <footer class={@player.name}>
+  <footer class={if not play.is_closed { @player.name }}>
     <div class="clock">
       <div><b>{words.turn_title(play.game.turns_taken())}</b></div>
       <small>"{words.time_of_day(play.game.ticks)} in {play.game.market.city}"</small>
@@ -25,20 +25,25 @@ pub view Controls(on.show_result) {
         <small>{words.bearing(play.aimer, @sweep.angle)}</small>
       }
     </div>
-    <Energy/>
-    <button
-      class="pepper"
-      data-tip="Makes this sweep smell {pepper_boost} times as strong"
-      data-tip-keys="P"
-      aria-pressed={@sweep.has_pepper}
-      aria-disabled={not play.can_add_pepper}
-      on.click={play.toggle_pepper()}
-    >
-      <Icon name={icons.flame}/>
-      "Pepper ×{play.reserves.peppers}"
-    </button>
+    // After closing it's nobody's turn, so in a match these would have no owner.
+    if not (play.is_match and play.is_closed) {
+      <Energy/>
+      <button
+        class="pepper"
+        data-tip="Makes this sweep smell {pepper_boost} times as strong"
+        data-tip-keys="P"
+        aria-pressed={@sweep.has_pepper}
+        aria-disabled={not play.can_add_pepper}
+        on.click={play.toggle_pepper()}
+      >
+        <Icon name={icons.flame}/>
+        "Pepper ×{play.reserves.peppers}"
+      </button>
+    }
     if play.is_closed {
-      <button class="primary fan" on.click={on.show_result()}>"Result"</button>
+      <button class="primary fan" on.click={on.show_result()}>
+        if play.is_half_time { "Half time" } else { "Result" }
+      </button>
     } else {
       <FanButton/>
     }

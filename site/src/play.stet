@@ -55,6 +55,7 @@ pub live is_aiming = @game.phase is :aiming and not @is_demo
 pub live is_fanning = @game.phase is :fanning(_) and not @is_demo
 pub live is_closed = @game.phase is :closed
 pub live is_setting = @contest?.is_setting(@game) == true
+pub live is_half_time = @contest?.is_half_time(@game) == true
 pub live is_under_way = match @contest {
   some(two_days) => two_days.is_under_way(@game)
   none => @is_fanning or (@is_aiming and @game.ticks > 0)
@@ -113,6 +114,16 @@ fn begin(take new_game: Game) {
   @game = new_game
   @contest = if @is_match { Match() } else { none }
   @is_demo = false
+  reset_aims()
+}
+
+pub fn swap_ends() {
+  if not @is_half_time { return }
+  if edit @contest is some(two_days) { two_days.swap_ends(edit @game) }
+  reset_aims()
+}
+
+fn reset_aims() {
   @held_aims = opening_aims
   @wants_pepper = false
 }

@@ -49,6 +49,9 @@
 .sold { background: var(--cook) }
 .following { background: repeating-linear-gradient(120deg, var(--cook) 0 2px, transparent 2px 6px) }
 
+.day { grid-area: 3 / 1 / 4 / 3; margin: 0; font-size: 0.85rem; line-height: 1; text-align: center }
+.day b { color: var(--cook) }
+
 @keyframes bounce {
   from { transform: scale(1.35) }
 }

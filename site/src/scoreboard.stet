@@ -18,6 +18,15 @@ pub view Scoreboard() {
       }
     </div>
     <Score player={:blue}/>
+    if play.contest is some(contest) {
+      totals = contest.totals(play.game)
+      <p class="day">
+        "Day {contest.day()} of 2"
+        if contest.day() == 2 {
+          " · Totals " <b class="orange">"{totals.orange}"</b> " to " <b class="blue">"{totals.blue}"</b>
+        }
+      </p>
+    }
   </section>
 }
 

@@ -24,27 +24,28 @@ task hear_the_fan {
   whoosh(F64(play.sweeps.of(play.aimer).power))
 }
 
-live players_sales = play.game.crowd.plates_sold(:player)
-live rivals_sales = play.game.crowd.plates_sold(:rival)
+live oranges_sales = play.game.crowd.plates_sold(play.end_of(:orange))
+live blues_sales = play.game.crowd.plates_sold(play.end_of(:blue))
 
-task hear_the_players_sales {
-  restart on @players_sales
+task hear_oranges_sales {
+  restart on @oranges_sales
 
-  if @players_sales > 0 { strike(523.25 * pentatonic[@players_sales % 5], 0.16) }
+  if @oranges_sales > 0 { strike(523.25 * pentatonic[@oranges_sales % 5], 0.16) }
 }
 
-task hear_the_rivals_sales {
-  restart on @rivals_sales
+task hear_blues_sales {
+  restart on @blues_sales
 
-  if @rivals_sales > 0 { strike(130.81 * pentatonic[@rivals_sales % 5], 0.12) }
+  if @blues_sales > 0 { strike(130.81 * pentatonic[@blues_sales % 5], 0.12) }
 }
 
-// A run up the scale for a win, and otherwise down it.
+// A run up the scale for a win or a day of a match, and otherwise down it.
 task hear_closing_time {
   run while play.is_closed
 
+  is_cheerful = play.is_match or play.game.leader() == :player
   for i, ratio in pentatonic {
-    beat = if play.game.leader() == :player { i } else { pentatonic.size - 1 - i }
+    beat = if is_cheerful { i } else { pentatonic.size - 1 - i }
     strike(392.0 * ratio, 0.16, delay: 0.6 + 0.13 * F64(beat))
   }
 }

@@ -1,6 +1,8 @@
 // What the page's tests have in common.
 import test_tabs { BrowserTab, TestColor, css, open_tab, wait }
 import ./picture/camera { Camera }
+import ./rules/fan { reach }
+import ./rules/floors { at }
 import ./rules/market { Market }
 import ./rules/vector { Vector }
 
@@ -62,5 +64,28 @@ pub fn double_tap(tab: BrowserTab, target: Str) {
     tab.finger_down(css("html"), box.x + box.width / 2.0, box.y + box.height / 2.0)
     tab.finger_up()
     wait(150ms)
+  }
+}
+
+pub fn has_main_button(tab: BrowserTab, label: Str) -> Bool {
+  tab.texts(css("dialog .primary")) == [label] and tab.is_focused(label)
+}
+
+pub const near_pot = at(10.5, 25.5)
+pub const far_pot = at(76.5, 25.5)
+
+pub fn controls(tab: BrowserTab) -> Text {
+  tab.texts(css("#turn, .aim, .energy, footer button")).join(", ")
+}
+
+// The color of the arrowhead that this sweep would have, if it's there. Angles are clockwise from
+// east.
+pub fn arrow(tab: BrowserTab, pot: Vector, degrees: F64, power: Int) -> Text {
+  wait(200ms)
+  color = color_of(tab, pot + Vector.at_angle(degrees.to_radians()) * (reach(power) - 1.2))
+  match (color.r, color.g, color.b) {
+    (0xff, 0x9a, 0x2e) => "orange"
+    (0x3f, 0xd6, 0xe0) => "blue"
+    else => "none"
   }
 }

@@ -1,31 +1,12 @@
 // Two players take turns at one set of controls.
-import math { pi }
 import test_tabs { BrowserTab, css, role, wait }
-import ./rules/fan { reach }
 import ./rules/floors { at }
 import ./rules/vector { Vector }
-import ./steps { color_of, finish_turn, open_game, play_sweeps, point_at }
+import ./steps {
+  arrow, color_of, controls, far_pot, finish_turn, near_pot, open_game, play_sweeps, point_at,
+}
 
 with test_tabs
-
-const near_pot = at(10.5, 25.5)
-const far_pot = at(76.5, 25.5)
-
-fn controls(tab: BrowserTab) -> Text {
-  tab.texts(css("#turn, .aim, .energy, footer button")).join(", ")
-}
-
-// The color of the arrowhead that this sweep would have, if it's there. Angles are clockwise from
-// east.
-fn arrow(tab: BrowserTab, pot: Vector, degrees: F64, power: Int) -> Text {
-  wait(200ms)
-  color = color_of(tab, pot + Vector.at_angle(degrees * pi / 180.0) * (reach(power) - 1.2))
-  match (color.r, color.g, color.b) {
-    (0xff, 0x9a, 0x2e) => "orange"
-    (0x3f, 0xd6, 0xe0) => "blue"
-    else => "none"
-  }
-}
 
 fn has_pepper(tab: BrowserTab, pot: Vector) -> Bool {
   color = color_of(tab, pot - at(0.0, 4.0))

@@ -3,7 +3,7 @@ import ./rules/cook { Cook }
 import ./rules/fan { Sweep, sweep_ticks }
 import ./rules/game { Game, turns_in_a_day }
 import ./rules/market { Market }
-import ./rules/matches { Match }
+import ./rules/matches { Match, Score }
 import ./rules/player { Player }
 import ./rules/records { star_leads }
 import ./rules/vector { Vector }
@@ -59,6 +59,10 @@ pub fn verdict(winner: Cook?, market: Market) -> Text {
     some(:rival) => "{market.rival} wins"
     none => "It's a draw"
   }
+}
+
+pub fn hungry(day: Score) -> Text {
+  if day.hungry() == 0 { "nobody hungry" } else { "{day.hungry()} hungry" }
 }
 
 // What the rival says at closing time.
