@@ -20,6 +20,9 @@ p, figure { margin: 0.6rem 0 0 }
 .bar { width: min(0.95rem, 3.3vw); color: var(--cook); font-size: 0.75rem }
 .bar i { display: block; border-radius: 3px 3px 0 0; background: var(--cook) }
 
+.days { margin: 0.6rem 0 0; padding: 0; list-style: none }
+.days b { color: var(--cook) }
+
 .choices { display: flex; flex-wrap: wrap; gap: 0.5rem; justify-content: center; margin-top: 1rem }
 
 /* A short window opens scrolled down to the buttons, so the outcome is pinned above them. */

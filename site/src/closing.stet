@@ -14,7 +14,12 @@ import ./words
 
 pub view Closing(on.close) {
   if play.contest is some(contest) {
-    <HalfTime score={contest.today(play.game)} on.close={on.close()}/>
+    today = contest.today(play.game)
+    if contest.first_day is some(first_day) {
+      <MatchResult days={[first_day, today]} totals={contest.totals(play.game)} on.close={on.close()}/>
+    } else {
+      <HalfTime score={today} on.close={on.close()}/>
+    }
   } else {
     <SoloResult on.close={on.close()}/>
   }
@@ -96,6 +101,28 @@ view HalfTime(score: Score, on.close) {
     <p class="footnote">"Day 2 has the same crowd, and each of you takes the other's end."</p>
     <div class="choices">
       <Choice is_main={true} on.choose={play.swap_ends()}>"Swap ends"</Choice>
+    </div>
+  </Dialog>
+}
+
+view MatchResult(days: [Score], totals: Score, on.close) {
+  <Dialog class="closing" aria-label="The match is over" on.close={on.close()}>
+    <div class="outcome">
+      <h2>{words.match_verdict(totals.leader())}</h2>
+      <Tally score={totals}/>
+    </div>
+    <ol class="days">
+      for i, day in days key i {
+        <li>
+          "Day {i + 1}: "
+          <b class="orange">"{day.orange}"</b> " to " <b class="blue">"{day.blue}"</b>
+          ", with {words.hungry(day)}"
+        </li>
+      }
+    </ol>
+    <div class="choices">
+      <Choice is_main={false} on.choose={play.try_crowd_again()}>"Try this crowd again"</Choice>
+      <Choice is_main={true} on.choose={play.start(play.game.market)}>"Rematch"</Choice>
     </div>
   </Dialog>
 }

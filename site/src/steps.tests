@@ -36,9 +36,9 @@ pub fn play_sweeps(tab: BrowserTab, count: Int) {
   }
 }
 
-// This is none unless the address has just that market and a crowd's number.
-pub fn crowd_in_address(tab: BrowserTab, market: Market) -> Int? {
-  tab.address().strip_prefix("/?market={market.name}&crowd=")?.to_int()
+// This is none unless the address has just that market and a crowd's number, and then `rest`.
+pub fn crowd_in_address(tab: BrowserTab, market: Market, rest: Str = "") -> Int? {
+  tab.address().strip_prefix("/?market={market.name}&crowd=")?.strip_suffix(rest)?.to_int()
 }
 
 pub fn pixel_of(tab: BrowserTab, place: Vector) -> Vector {

@@ -61,6 +61,10 @@ pub fn verdict(winner: Cook?, market: Market) -> Text {
   }
 }
 
+pub fn match_verdict(winner: Player?) -> Text {
+  if winner is some(player) { "{player.title} wins the match" } else { "It's a draw" }
+}
+
 pub fn hungry(day: Score) -> Text {
   if day.hungry() == 0 { "nobody hungry" } else { "{day.hungry()} hungry" }
 }

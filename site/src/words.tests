@@ -9,3 +9,4 @@ expect [3.141, -3.141, 2.5, -2.5].map(angle => bearing(:rival, angle))
 
 expect verdict(:rival, :balogun) == "Chef Tunde wins" and verdict(none, :makola) == "It's a draw"
 expect next_star(0) == "A win earns a star." and next_star(6) == "Win by 12 for another star."
+expect match_verdict(:orange) == "Orange wins the match"

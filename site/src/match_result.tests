@@ -1,0 +1,123 @@
+// Whole matches, and where their results lead.
+import test_tabs { BrowserTab, css, wait }
+import ./rules/fan { Sweep }
+import ./rules/floors { at }
+import ./rules/game { Game, play_turn }
+import ./rules/vector { Vector }
+import ./steps {
+  color_of, controls, crowd_in_address, far_pot, finish_turn, has_main_button, near_pot, open_game,
+  play_sweeps,
+}
+
+with test_tabs
+
+// On the first sweep, Orange fans at 65 with a pepper, and Blue 15° to the left.
+const oranges_keys: List<Text> = ["up", "up", "up", "p", "f"]
+const blues_keys: List<Text> = ["left", "left", "left", "left", "left", "f"]
+
+fn is_blue(tab: BrowserTab, place: Vector) -> Bool {
+  color = color_of(tab, place)
+  color.b > color.r
+}
+
+// The cook, the pot's rim and the aroma beside it, and then the hearts of those on each scent.
+fn expect_blue_at_the_near_end(tab: BrowserTab) {
+  for (near, far) in [
+    ((-3.4, 0.2), (3.4, 0.2)), ((0.0, 1.77), (0.0, 1.77)), ((8.0, -1.8), (-8.0, 1.8)),
+  ] {
+    expect is_blue(tab, near_pot + at(near.0, near.1))
+    expect not is_blue(tab, far_pot + at(far.0, far.1))
+  }
+
+  var game = Game(:balogun, 6)
+  play_turn(
+    edit game,
+    Sweep { angle: (-15.0).to_radians(), power: 50 },
+    Sweep { angle: 180.0.to_radians(), power: 65, has_pepper: true },
+  )
+
+  shoppers = game.crowd.visitors.map(visitor => visitor.shopper)
+  in_view = shoppers.filter(one => {
+    shoppers.count(other => other.position.distance_to(one.position) < 4.0) == 1
+  })
+
+  expect in_view.any(shopper => shopper.craving is not none)
+  for shopper in in_view {
+    cook = shopper.craving else continue
+    heart = color_of(tab, shopper.position + at(0.0, -3.55))
+    expect (heart.r, heart.b) == (if cook == :player { (0x3f, 0xe0) } else { (0xff, 0x2e) })
+  }
+
+  sold = (game.crowd.plates_sold(:rival), game.crowd.plates_sold(:player))
+  expect sold.0 != sold.1 and tab.texts(css(".score b")) == ["{sold.0}", "{sold.1}"]
+  expect tab.texts(css(".commentary"))
+    == ["Orange's turn Orange just sold {sold.0}, to Blue's {sold.1}."]
+  expect tab.texts(css(".day")) == ["Day 2 of 2 · Totals {25 + sold.0} to {23 + sold.1}"]
+}
+
+test "whoever sells more over both days wins, and the crowd can be tried again from day 1" {
+  set_time_limit(15m)
+  address = "/?market=balogun&crowd=6&players=2"
+  tab = open_game(address)
+  opening = tab.screen()
+  for key in oranges_keys + blues_keys { tab.press(key) }
+  finish_turn()
+  play_sweeps(tab, 7)
+  wait(1s)
+  expect tab.texts(css(".tally")) == ["Orange 25 to 23 Blue"]
+  expect tab.is_visible("Day 1 is over, with 12 hungry.")
+
+  tab.press("enter")
+  expect controls(tab) == "Blue's turn, Strength 50 straight ahead, Energy 150, Pepper ×2, Set"
+  for key in blues_keys { tab.press(key) }
+  expect controls(tab) == "Orange's turn, Strength 50 straight ahead, Energy 150, Pepper ×2, Fan"
+  for key in oranges_keys { tab.press(key) }
+  finish_turn()
+  expect_blue_at_the_near_end(tab)
+  play_sweeps(tab, 7)
+  wait(1s)
+
+  // This is every word of the card, so there are no stars, remarks or challenge.
+  expect tab.texts(css("dialog")) == [
+    "Blue wins the match Orange 46 to 50 Blue "
+      + "Day 1: 25 to 23, with 12 hungry Day 2: 21 to 27, with 12 hungry "
+      + "Try this crowd again Rematch",
+  ]
+
+  expect has_main_button(tab, "Rematch") and tab.count(css(".stars")) == 0
+  tab.press("escape")
+  expect not tab.screen().contains("You") and not tab.screen().contains("Tunde")
+  tab.click("Result")
+  tab.double_click("Try this crowd again")
+  tab.hover("Markets")
+  expect tab.screen() == opening and tab.address() == address
+}
+
+test "a drawn match changes no best win, and a rematch has a new crowd in the same market" {
+  set_time_limit(15m)
+  tab = open_game("/?market=makola&crowd=2&players=2")
+  play_sweeps(tab, 8)
+  wait(1s)
+  tab.click("Swap ends")
+  tab.hover("Markets")
+  play_sweeps(tab, 8)
+  wait(1s)
+  expect tab.texts(css("dialog h2, .tally, .days li")) == [
+    "It's a draw",
+    "Orange 60 to 60 Blue",
+    "Day 1: 32 to 28, with nobody hungry",
+    "Day 2: 28 to 32, with nobody hungry",
+  ]
+
+  tab.press("escape")
+  tab.click("Markets")
+  expect tab.texts(css(".makola .best")) == ["Not won yet"] and not tab.is_visible(css(".caution"))
+  expect tab.stored(:local, "records") is none
+  tab.click("Close")
+
+  tab.click("Result")
+  tab.click("Rematch")
+  expect tab.texts(css(".day, .clock, #turn"))
+    == ["Day 1 of 2", "Sweep 1 of 8 5:00 pm in Accra", "Orange's turn"]
+  expect crowd_in_address(tab, :makola, rest: "&players=2") is some(crowd) and crowd != 2
+}
