@@ -122,7 +122,7 @@ view MatchResult(days: [Score], totals: Score, on.close) {
     </ol>
     <div class="choices">
       <Choice is_main={false} on.choose={play.try_crowd_again()}>"Try this crowd again"</Choice>
-      <Choice is_main={true} on.choose={play.start(play.game.market)}>"Rematch"</Choice>
+      <Choice is_main={true} on.choose={play.start(play.game.market, as_match: true)}>"Rematch"</Choice>
     </div>
   </Dialog>
 }

@@ -2,6 +2,8 @@
 header { display: flex; align-items: center; justify-content: space-between }
 h2, p { margin: 0 }
 .caution { color: var(--orange) }
+fieldset { display: flex; flex-flow: row wrap; gap: 0 1.5rem; margin: 0.25rem 0 0; padding: 0; border: 0 }
+fieldset label { margin: 0; padding-block: 0.4rem }
 
 ul {
   display: grid;
@@ -30,6 +32,9 @@ li button {
 li button:hover { border-color: var(--orange) }
 canvas { width: 100%; height: auto; border-radius: 6px }
 small { color: var(--dim) }
+
+/* This keeps its room, so that choosing the players moves nothing. */
+.unseen { visibility: hidden }
 .best { display: flex; flex-wrap: wrap; gap: 0 0.5rem; align-items: center }
 
 @media (max-width: 44rem) {

@@ -8,6 +8,8 @@ import ./stars { Stars }
 import ./words
 
 pub view Markets(on.close) {
+  var as_match = play.is_match
+
   <Dialog class="markets" aria-label="Choose a market" on.close={on.close()}>
     <header>
       <h2>"Choose a market"</h2>
@@ -16,13 +18,27 @@ pub view Markets(on.close) {
     if play.is_under_way {
       <p class="caution">"Choosing one ends the game that you're playing."</p>
     }
+    <fieldset aria-label="Players">
+      for (is_match, label) in [(false, "One player"), (true, "Two players")] key label {
+        <label>
+          <input
+            type="radio"
+            name="players"
+            checked={@as_match == is_match}
+            on.change={@as_match = is_match}
+          />
+          {label}
+        </label>
+      }
+    </fieldset>
     <ul>
       for market in Market.all {
         <li>
           <MarketCard
             market={market}
+            has_rival={not @as_match}
             on.choose={
-              play.start(market)
+              play.start(market, as_match: @as_match)
               on.close()
             }
           />
@@ -32,13 +48,16 @@ pub view Markets(on.close) {
   </Dialog>
 }
 
-view MarketCard(market: Market, on.choose) {
+view MarketCard(market: Market, has_rival: Bool, on.choose) {
   live best_lead = play.records.value.best_lead(market)
 
   <button class="plain {market.name}" on.click={on.choose()}>
     <canvas aria-hidden="true" on.mount={draw_thumbnail(element, market)}></canvas>
     <b>"{market.title}, {market.city}"</b>
-    <small>{words.introduction(market)}</small>
+    <small>
+      {words.introduction(market)} " "
+      <span class.unseen={not has_rival}>{words.rivals_way(market)}</span>
+    </small>
     <small class="best">
       <Stars lead={@best_lead}/>
       if @best_lead > 0 { "Won by {@best_lead}" } else { "Not won yet" }

@@ -1,5 +1,10 @@
-import test_tabs { css, role }
-import ./steps { finish_turn, open_game }
+import test_tabs { css, role, wait }
+import ./rules/fan { Sweep }
+import ./rules/game { Game, play_turn }
+import ./rules/rival { next_sweep }
+import ./steps {
+  arrow, crowd_in_address, finish_day, finish_turn, near_pot, open_game, play_sweeps,
+}
 
 with test_tabs
 
@@ -39,4 +44,67 @@ test "a mangled address or record falls back on the first market, with nothing w
   expect tab.texts(css(".best")) == List.filled(4, "Not won yet")
   tab.click("Close")
   expect tab.is_visible("Auntie Efua")
+}
+
+test "two players can be chosen, and a choice that isn't used is forgotten" {
+  tab = open_game()
+  tab.click("Markets")
+  expect tab.is_checked("One player") and tab.has_text(css(".albert"), "Uncle Lamin")
+  tab.click("Two players")
+  expect not tab.has_text(css(".albert"), "Uncle Lamin")
+  tab.click("Close")
+  expect tab.is_visible("You")
+
+  tab.click("Markets")
+  expect tab.is_checked("One player")
+  tab.click("Two players")
+  tab.double_click(css(".albert"))
+  expect tab.is_visible("Orange's turn") and tab.is_enabled("Set")
+  expect crowd_in_address(tab, :albert, rest: "&players=2") is not none
+}
+
+test "a new match forgets a sweep that was set, and both aims" {
+  tab = open_game("/?market=makola&crowd=2&players=2")
+  tab.click("Markets")
+  expect tab.is_checked("Two players") and not tab.is_visible(css(".caution"))
+  for key in ["escape", "up", "p", "f", "left", "p"] { tab.press(key) }
+  tab.click("Markets")
+  expect tab.is_visible(css(".caution"))
+  tab.click(css(".sandaga"))
+  tab.hover("Markets")
+  for turn in ["Orange's turn", "Blue's turn"] {
+    expect tab.texts(css("#turn, .aim")) == [turn, "Strength 50 straight ahead"]
+    expect tab.attribute("Pepper ×2", "aria-pressed") == "false"
+    tab.press("f")
+  }
+}
+
+test "a solo game that's chosen during day 2 is just as its link would be" {
+  set_time_limit(15m)
+  tab = open_game("/?market=makola&crowd=2&players=2")
+  play_sweeps(tab, 8)
+  wait(1s)
+  for key in ["enter", "up", "p", "f", "left"] { tab.press(key) }
+  tab.click("Markets")
+  expect tab.is_visible(css(".caution")) and tab.is_checked("Two players")
+  tab.click("One player")
+  tab.click(css(".balogun"))
+  tab.hover("Markets")
+  expect tab.texts(css(".score.orange")) == ["0 You 0 on the scent"]
+    and tab.is_visible("Chef Tunde")
+  expect arrow(tab, near_pot, 0.0, 50) == "orange" and not tab.is_visible(css(".day, #turn"))
+
+  var game = Game(:balogun, crowd_in_address(tab, :balogun) else panic("it's a solo address"))
+  for _ in 0..8 {
+    play_turn(edit game, Sweep { angle: 0.0, power: 50 }, next_sweep(game))
+  }
+
+  finish_day(tab)
+  expect tab.texts(css(".tally"))
+    == ["{game.crowd.plates_sold(:player)} to {game.crowd.plates_sold(:rival)}"]
+
+  tab.visit("/?market=balogun&crowd=7&players=3")
+  expect tab.address() == "/?market=balogun&crowd=7"
+  finish_day(tab)
+  expect tab.texts(css(".tally")) == ["18 to 33"]
 }

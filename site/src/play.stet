@@ -105,14 +105,16 @@ task keep_address_true {
 
 fn random_seed() -> Int { Random.below(1_000_000) }
 
-pub fn start(market: Market) { begin(Game(market, random_seed())) }
+pub fn start(market: Market, as_match: Bool = false) {
+  begin(Game(market, random_seed()), as_match)
+}
 
-pub fn try_crowd_again() { begin(Game(@game.market, @game.seed)) }
+pub fn try_crowd_again() { begin(Game(@game.market, @game.seed), @is_match) }
 
 // Leaves everything as this game's link would.
-fn begin(take new_game: Game) {
+fn begin(take new_game: Game, as_match: Bool) {
   @game = new_game
-  @contest = if @is_match { Match() } else { none }
+  @contest = if as_match { Match() } else { none }
   @is_demo = false
   reset_aims()
 }

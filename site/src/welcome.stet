@@ -8,8 +8,11 @@ pub view Welcome() {
       "Fan the smell of your jollof rice down the alleys, and shoppers will follow their noses. "
       "Sell more plates than your rival before closing."
     </p>
-    <button class="primary" autofocus on.click={play.start(play.game.market)}>
-      "Start cooking"
-    </button>
+    <div class="ways-in">
+      <button class="primary" autofocus on.click={play.start(play.game.market)}>
+        "Start cooking"
+      </button>
+      <button on.click={play.start(play.game.market, as_match: true)}>"Two players"</button>
+    </div>
   </footer>
 }

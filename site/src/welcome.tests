@@ -37,3 +37,14 @@ test "it waits quietly for someone who has asked for less motion" {
   wait(4s)
   expect tab.texts(css(".score small")) == ["0 on the scent", "0 on the scent"]
 }
+
+test "two players can start from the welcome, and their match begins from nothing" {
+  set_time_limit(3m)
+  tab = open_game("/?market=albert")
+  wait(2s)
+  tab.double_click("Two players")
+  wait(1s)
+  expect tab.texts(css(".score")) == ["0 Orange 0 on the scent", "0 Blue 0 on the scent"]
+  expect tab.texts(css(".clock, #turn")) == ["Sweep 1 of 8 5:00 pm in Banjul", "Orange's turn"]
+  expect crowd_in_address(tab, :albert, rest: "&players=2") is not none
+}

@@ -89,8 +89,15 @@ pub fn next_star(lead: Int) -> Text {
 }
 
 pub table introduction(market: Market) -> Str {
-  :makola  => "An open square. Auntie Efua fans gently, and chats while she aims."
-  :balogun => "Long alleys of stalls. Chef Tunde fans flat out, until his arm tires."
-  :albert  => "One wall with two doorways. Uncle Lamin seldom misses."
-  :sandaga => "A hall in the way of everything. Tata Coumba's aim is true."
+  :makola  => "An open square."
+  :balogun => "Long alleys of stalls."
+  :albert  => "One wall with two doorways."
+  :sandaga => "A hall in the way of everything."
+}
+
+pub table rivals_way(market: Market) -> Str {
+  :makola  => "Auntie Efua fans gently, and chats while she aims."
+  :balogun => "Chef Tunde fans flat out, until his arm tires."
+  :albert  => "Uncle Lamin seldom misses."
+  :sandaga => "Tata Coumba's aim is true."
 }
