@@ -4,6 +4,8 @@ p, figure { margin: 0.6rem 0 0 }
 
 .prize { font-size: 2rem; line-height: 1.2 }
 .tally b { margin-inline: 0.3rem; color: var(--cook); font: 700 3rem / 1 var(--font-heading) }
+.tally span { display: inline-block; color: var(--cook) }
+.tally span b { display: block }
 .remark { color: var(--teal); font-style: italic }
 .footnote, figcaption { color: var(--dim); font-size: 0.85rem }
 
@@ -31,6 +33,7 @@ p, figure { margin: 0.6rem 0 0 }
   .prize, h2 { font-size: 1.25rem }
   .tally { margin: 0 }
   .tally b { font-size: 1.75rem }
+  .tally span b { display: inline }
 
   .outcome {
     position: sticky;

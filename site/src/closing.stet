@@ -129,9 +129,9 @@ view MatchResult(days: [Score], totals: Score, on.close) {
 
 view Tally(score: Score) {
   <p class="tally">
-    {Player.orange.title} " " <b class="orange">"{score.orange}"</b>
+    <span class="orange">{Player.orange.title} " " <b>"{score.orange}"</b></span>
     " to "
-    <b class="blue">"{score.blue}"</b> " " {Player.blue.title}
+    <span class="blue">{Player.blue.title} " " <b>"{score.blue}"</b></span>
   </p>
 }
 

@@ -17,7 +17,7 @@ test "half time can be dismissed and brought back, and Markets warns of leaving 
   expect tab.texts(css(".day")) == ["Day 1 of 2"]
   play_sweeps(tab, 8)
   wait(1s)
-  expect tab.texts(css(".tally")) == ["Orange 32 to 28 Blue"] and has_main_button(tab, "Swap ends")
+  expect tab.texts(css(".tally")) == ["Orange 32 to Blue 28"] and has_main_button(tab, "Swap ends")
   expect tab.is_visible("Day 1 is over, with nobody hungry.")
 
   for key in ["escape", "f", "f"] { tab.press(key) }

@@ -1,6 +1,6 @@
 // All that the player needs is in the window without scrolling, whatever its shape.
 import test_tabs { BoundingBox, BrowserTab, css, open_blank_tab, wait }
-import ./steps { finish_day, finish_turn, open_game }
+import ./steps { finish_day, finish_turn, open_game, play_sweeps }
 
 with test_tabs
 
@@ -23,7 +23,7 @@ fn in_every_window(tab: BrowserTab, look: fn(Int, Int)) {
 fn misfits(tab: BrowserTab) -> List<(Int, Int)> {
   var found = List<(Int, Int)>()
   in_every_window(tab, (width, height) => {
-    parts = tab.bounding_boxes(css("header button, .score, #market, footer > *"))
+    parts = tab.bounding_boxes(css("header button, .score, .day, #market, footer > *"))
     is_cut_off =
       parts.any(box => box.x + box.width > F64(width) or box.y + box.height > F64(height))
     if is_cut_off or tab.overflows_horizontally(css("html, .scoreboard")) {
@@ -67,6 +67,8 @@ test "the result opens with the stars, the winner and the score in view, in ever
   expect misfits(tab) == []
 }
 
+const phones = [(320, 480), (320, 513), (320, 568), (360, 640), (390, 844), (280, 800)]
+
 // The tallest result has three buttons, at a touch screen's size, and a remark of two lines. A
 // height of 513 is the least at which the outcome isn't pinned.
 test "on a phone held either way, the tallest result shows the winner and every choice" {
@@ -78,7 +80,7 @@ test "on a phone held either way, the tallest result shows the winner and every 
   finish_day(tab)
   expect tab.count(css(".choices button")) == 3
   var hidden_in = List<(Int, Int)>()
-  for (short, long) in [(320, 480), (320, 513), (320, 568), (360, 640), (390, 844), (280, 800)] {
+  for (short, long) in phones {
     for (width, height) in [(short, long), (long, short)] {
       tab.press("escape")
       tab.resize(width, height)
@@ -104,4 +106,52 @@ test "a double click on a choice that lies over Fan spends no sweep" {
   tab.point_at("On to Lagos", x, y)
   tab.double_click("On to Lagos")
   expect tab.is_visible("Chef Tunde") and tab.is_enabled("Fan")
+}
+
+// The phones on which some of the card that this button brings back is out of view.
+fn cut_cards(tab: BrowserTab, opener: Str) -> List<(Int, Int)> {
+  var found = List<(Int, Int)>()
+  for (short, long) in phones {
+    for (width, height) in [(short, long), (long, short)] {
+      tab.resize(width, height)
+      tab.press_in(opener, "enter")
+      is_whole = shows_all(tab, "dialog :is(h2, p, li, button)")
+      if not is_whole or tab.overflows_horizontally(css("dialog")) { found.push((width, height)) }
+      tab.press("escape")
+    }
+  }
+
+  found
+}
+
+test "a match's controls fit every window, and both of its cards fit a phone held either way" {
+  set_time_limit(15m)
+  tab = open_blank_tab()
+  tab.add_touch_screen()
+  tab.visit("/?market=albert&crowd=7&players=2")
+  tab.set_frame_rate(10)
+  expect misfits(tab) == []
+  play_sweeps(tab, 8)
+  wait(1s)
+  tab.press("escape")
+  expect misfits(tab) == [] and cut_cards(tab, "Half time") == []
+
+  tab.press_in("Half time", "enter")
+  tab.press("enter")
+  play_sweeps(tab, 4)
+  expect misfits(tab) == []
+  for key in ["p", "f"] { tab.press(key) }
+  expect tab.has_text(css(".commentary"), "Mind their pepper!") and misfits(tab) == []
+
+  tab.resize(320, 568)
+  tab.press("f")
+  finish_turn()
+  play_sweeps(tab, 3)
+  wait(1s)
+  tab.press("escape")
+  expect misfits(tab) == [] and cut_cards(tab, "Result") == []
+
+  // There's no longer a match to lose.
+  tab.reload()
+  expect tab.browser_messages() == []
 }

@@ -64,7 +64,7 @@ test "whoever sells more over both days wins, and the crowd can be tried again f
   finish_turn()
   play_sweeps(tab, 7)
   wait(1s)
-  expect tab.texts(css(".tally")) == ["Orange 25 to 23 Blue"]
+  expect tab.texts(css(".tally")) == ["Orange 25 to Blue 23"]
   expect tab.is_visible("Day 1 is over, with 12 hungry.")
 
   tab.press("enter")
@@ -79,7 +79,7 @@ test "whoever sells more over both days wins, and the crowd can be tried again f
 
   // This is every word of the card, so there are no stars, remarks or challenge.
   expect tab.texts(css("dialog")) == [
-    "Blue wins the match Orange 46 to 50 Blue "
+    "Blue wins the match Orange 46 to Blue 50 "
       + "Day 1: 25 to 23, with 12 hungry Day 2: 21 to 27, with 12 hungry "
       + "Try this crowd again Rematch",
   ]
@@ -104,7 +104,7 @@ test "a drawn match changes no best win, and a rematch has a new crowd in the sa
   wait(1s)
   expect tab.texts(css("dialog h2, .tally, .days li")) == [
     "It's a draw",
-    "Orange 60 to 60 Blue",
+    "Orange 60 to Blue 60",
     "Day 1: 32 to 28, with nobody hungry",
     "Day 2: 28 to 32, with nobody hungry",
   ]

@@ -1,4 +1,5 @@
 .scoreboard {
+  container-type: inline-size;
   display: grid;
   grid-template-columns: 1fr 1fr;
   gap: 0.25rem 0.5rem;
@@ -51,6 +52,13 @@
 
 .day { grid-area: 3 / 1 / 4 / 3; margin: 0; font-size: 0.85rem; line-height: 1; text-align: center }
 .day b { color: var(--cook) }
+
+/* There has to be room for two digits in every figure. */
+@container (max-width: 21rem) {
+  .score { column-gap: 0.4rem }
+  .score b { font-size: 1.8rem }
+  .score small { font-size: 0.75rem }
+}
 
 @keyframes bounce {
   from { transform: scale(1.35) }
