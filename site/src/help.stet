@@ -30,7 +30,7 @@ pub view Help(on.close) {
       </li>
       <li>
         <b>"Watch the blue arrow. "</b>
-        "It's your rival's next sweep. Your gusts can push each other aside."
+        "In a solo game it's your rival's next sweep. Your gusts can push each other aside."
       </li>
       <li>
         <b>"Pace yourself. "</b>
@@ -39,6 +39,13 @@ pub view Help(on.close) {
       <li>
         <b>"Bring the heat. "</b>
         "Each of your {peppers_per_day} peppers makes one sweep smell {pepper_boost} times as strong."
+      </li>
+      <li>
+        <b>"Play a friend. "</b>
+        "Choose two players in Markets, and pass the mouse or phone between you. One of you aims "
+        "and presses Set, and then the other aims and presses Fan. Both fans blow together, and "
+        "next time the other goes first. After day 1, Orange and Blue swap ends and meet the same "
+        "crowd again. Whoever sells more over both days wins. A match earns no stars."
       </li>
     </ul>
     <shortcuts.Sheet commands={keys.commands}/>

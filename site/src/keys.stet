@@ -10,7 +10,7 @@ pub const commands: List<Command<Shortcut>> = [
   Command { id: :harder, label: "Harder", keys: "up" },
   Command { id: :softer, label: "Softer", keys: "down" },
   Command { id: :pepper, label: "Add a pepper", keys: "p" },
-  Command { id: :fan, label: "Sweep the fan", keys: "f" },
+  Command { id: :fan, label: "Set or sweep the fan", keys: "f" },
 ]
 
 var listener = Listener()
