@@ -16,7 +16,11 @@ pub view Closing(on.close) {
   if play.contest is some(contest) {
     today = contest.today(play.game)
     if contest.first_day is some(first_day) {
-      <MatchResult days={[first_day, today]} totals={contest.totals(play.game)} on.close={on.close()}/>
+      <MatchResult
+        days={[first_day, today]}
+        totals={contest.totals(play.game)}
+        on.close={on.close()}
+      />
     } else {
       <HalfTime score={today} on.close={on.close()}/>
     }
@@ -122,7 +126,9 @@ view MatchResult(days: [Score], totals: Score, on.close) {
     </ol>
     <div class="choices">
       <Choice is_main={false} on.choose={play.try_crowd_again()}>"Try this crowd again"</Choice>
-      <Choice is_main={true} on.choose={play.start(play.game.market, as_match: true)}>"Rematch"</Choice>
+      <Choice is_main={true} on.choose={play.start(play.game.market, as_match: true)}>
+        "Rematch"
+      </Choice>
     </div>
   </Dialog>
 }

@@ -22,12 +22,18 @@ pub var game = game_in_address()
 pub var is_demo = router.query("crowd") is none
 
 // This is none in a solo game, and in the demo.
-pub var contest: Match? = if not @is_demo and router.query("players") == "2" { Match() } else { none }
+pub var contest: Match? = if not @is_demo and router.query("players") == "2" {
+  Match()
+} else {
+  none
+}
+
 pub live is_match = @contest is not none
 
 // Outside the demo, the address opens the game that's on the screen.
 tested claim @is_demo
   or (router.query("market") == @game.market.name and router.query("crowd")?.to_int() == @game.seed)
+
 tested claim @is_demo or router.query("players") == (if @is_match { some("2") } else { none })
 
 pub live records = storage.slot("records", Records())
@@ -56,6 +62,7 @@ pub live is_fanning = @game.phase is :fanning(_) and not @is_demo
 pub live is_closed = @game.phase is :closed
 pub live is_setting = @contest?.is_setting(@game) == true
 pub live is_half_time = @contest?.is_half_time(@game) == true
+
 pub live is_under_way = match @contest {
   some(two_days) => two_days.is_under_way(@game)
   none => @is_fanning or (@is_aiming and @game.ticks > 0)
@@ -68,7 +75,10 @@ pub live sweeps = match @game.phase {
 }
 
 fn next_sweep(cook: Cook) -> Sweep {
-  if cook == @aimer { return if @is_demo { demo_sweep() } else { @aim } }
+  if cook == @aimer {
+    return if @is_demo { demo_sweep() } else { @aim }
+  }
+
   if not @is_match { return rival.next_sweep(@game) }
   @contest?.set_sweep else Sweep { ..@held_aims.of(cook), has_pepper: false }
 }

@@ -23,7 +23,10 @@ pub view Scoreboard() {
       <p class="day">
         "Day {contest.day()} of 2"
         if contest.day() == 2 {
-          " · Totals " <b class="orange">"{totals.orange}"</b> " to " <b class="blue">"{totals.blue}"</b>
+          " · Totals "
+          <b class="orange">"{totals.orange}"</b>
+          " to "
+          <b class="blue">"{totals.blue}"</b>
         }
       </p>
     }

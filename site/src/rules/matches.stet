@@ -126,6 +126,11 @@ pub fn Match.swap_ends(edit self, edit game: Game) {
 }
 
 pub fn Match.today(self, game: Game) -> Score {
+  spec near = game.crowd.plates_sold(:player)
+  spec far = game.crowd.plates_sold(:rival)
+  claim (result.orange, result.blue) == (if @day() == 1 { (near, far) } else { (far, near) })
+  claim result.hungry() == crowd_size - near - far >= 0
+
   Score {
     orange: game.crowd.plates_sold(@end_of(:orange)),
     blue: game.crowd.plates_sold(@end_of(:blue)),
@@ -134,6 +139,9 @@ pub fn Match.today(self, game: Game) -> Score {
 
 // Both days' sales so far.
 pub fn Match.totals(self, game: Game) -> Score {
+  claim result.orange == (@first_day?.orange else 0) + @today(game).orange
+  claim result.blue == (@first_day?.blue else 0) + @today(game).blue
+
   today = @today(game)
   first = @first_day else return today
   Score { orange: first.orange + today.orange, blue: first.blue + today.blue }
