@@ -3,7 +3,7 @@
 Two cooks sell jollof rice at opposite ends of an evening market. On each turn you aim one sweep of
 your fan, and a fluid simulation carries your pot's aroma round the stalls and through the doorways.
 Your rival fans too, and the gusts push each other about. Shoppers follow their noses, and whoever
-has sold more plates after eight sweeps wins.
+has sold more plates after eight sweeps wins. Two people can also play a match on one screen.
 
 It's a web page that draws on a 2D canvas, written in Stet. Stet's pages are experimental, and this
 one has only been tried in Chromium.
@@ -118,6 +118,20 @@ shoppers who hold a plate.
   own paces and ways of wandering. The first wave comes by the north gate if the crowd's number is
   even, and otherwise by the south, which in Makola is worth about three plates to one cook.
 
+**A match is fair** (matches.stet, fairness.stet). Each day is an ordinary `Game`, so all of the
+above holds on both.
+
+- Proved: if day 2 repeats day 1's sweeps from each end, the match is a draw, in every market and
+  crowd. Ends are swapped only at half time, and day 2 opens exactly as day 1 did.
+- Proved: the near end aims first on odd sweeps, and the far end on even ones. Setting a sweep
+  changes nothing in the market, and the second player's Fan starts just the two sweeps that were
+  chosen, each from its own cook's end.
+- Proved: a player's score is what was sold at their end on that day, and the totals add up the two
+  days. Whoever's total is higher wins, and equal totals are a draw.
+- Only tested: that the page hands those rules the aim that it shows, each player's colors, that one
+  press never acts for two, when the page asks before you leave, and that a match changes neither
+  your best wins nor the next solo game.
+
 It's also proved that the market closes after exactly eight turns, that a sweep can't be changed
 once it has begun, that fanning changes nothing after closing, that the leader is whoever has sold
 more, and that noting a result keeps the better lead for that market and changes no other's.
@@ -137,5 +151,5 @@ site/test/pen.py compares a pen with a finger. No test listens to the sound.
 ## Stet's parts
 
 The page uses the starter's look, icons, and the widgets for dialogs, shortcuts, toasts and
-tooltips. It leaves extra/data_table, since its only figures in rows, the sales on each sweep, read
-better as a small bar chart.
+tooltips. It leaves extra/data_table, since the sales on each sweep read better as a small bar
+chart, and a match's two days as a line each.

@@ -56,7 +56,7 @@ var wants_pepper = false
 
 live pointed = if @mouse is some(place) { sweep_toward(place) } else { @held_aims.of(@aimer) }
 pub live reserves = @game.reserves.of(@aimer)
-pub live aim = @reserves.limit(Sweep { ..@pointed, has_pepper: @wants_pepper })
+live aim = @reserves.limit(Sweep { ..@pointed, has_pepper: @wants_pepper })
 pub live is_aiming = @game.phase is :aiming and not @is_demo
 pub live is_fanning = @game.phase is :fanning(_) and not @is_demo
 pub live is_closed = @game.phase is :closed

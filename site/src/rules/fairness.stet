@@ -22,6 +22,7 @@ pub proof fn a_repeated_day_is_a_draw(market: Market, seed: Int, moves: [Move]) 
   if opening(market, seed) is some(day_one) and played(day_one, moves) is some(half_time) {
     keeps_the_day(day_one, moves)
     if half_time.game.phase is :closed and swapped(half_time) is some(day_two) {
+      // Day 2 leaves day 1's score alone, and sells the same at each end.
       keeps_the_day(day_two, moves)
       goes_alike(day_one, day_two, moves)
     }
