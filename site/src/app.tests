@@ -91,5 +91,5 @@ test "a reload asks nothing during the demo, or before the first sweep" {
 
 test "random clicks and keys break nothing" {
   set_time_limit(5m)
-  open_game().run_random_steps(40)
+  open_game(each("/?crowd=1", "/?crowd=1&players=2")).run_random_steps(40)
 }

@@ -55,7 +55,7 @@ fn expect_blue_at_the_near_end(tab: BrowserTab) {
   expect tab.texts(css(".day")) == ["Day 2 of 2 · Totals {25 + sold.0} to {23 + sold.1}"]
 }
 
-test "whoever sells more over both days wins, and the crowd can be tried again from day 1" {
+test "whoever sells more over both days wins, and both choices lead to day 1 in that market" {
   set_time_limit(15m)
   address = "/?market=balogun&crowd=6&players=2"
   tab = open_game(address)
@@ -88,9 +88,12 @@ test "whoever sells more over both days wins, and the crowd can be tried again f
   tab.press("escape")
   expect not tab.screen().contains("You") and not tab.screen().contains("Tunde")
   tab.click("Result")
-  tab.double_click("Try this crowd again")
+  choice = each("Try this crowd again", "Rematch")
+  tab.double_click(choice)
   tab.hover("Markets")
-  expect tab.screen() == opening and tab.address() == address
+  crowd = crowd_in_address(tab, :balogun, rest: "&players=2") else panic("it's a match in Lagos")
+  expect (crowd == 6) == (choice != "Rematch")
+  expect tab.screen() == opening.replace("crowd=6", "crowd={crowd}")
 }
 
 test "a drawn match changes no best win, and a rematch has a new crowd in the same market" {
