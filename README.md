@@ -59,8 +59,8 @@ solo game, and is dropped.
   for both players or for the next day. Two separate presses of a key both count, however quick.
 - **Half time** shows day 1's score, and "Swap ends" begins day 2. If the card is dismissed, "Half
   time" brings it back.
-- **The result.** Whoever sold more over both days wins, and equal totals are a draw. "Rematch" draws
-  a new crowd in that market, and "Try this crowd again" goes back to day 1.
+- **The result.** Whoever sold more over both days wins, and equal totals are a draw. "Rematch"
+  draws a new crowd in that market, and "Try this crowd again" goes back to day 1.
 
 A match earns no stars, never changes your best wins, and isn't saved. The page asks before you
 leave, from the first Set until day 2 closes, and a reload returns to the first sweep of day 1.
