@@ -22,6 +22,14 @@ one has only been tried in Chromium.
   soon they lose it. A cook serves whoever their own scent brings to the pot.
 - **Pace yourself.** A sweep costs its strength in energy. You get 55 back after each, up to 150.
 - **Bring the heat.** Each of your two peppers (P) makes one sweep smell five times as strong.
+- **Last orders.** Once the eighth sweep's ordinary sales are made, every hungry shopper who can
+  smell a cook's jollof, where they then stand, buys a plate from that cook, however far off the pot
+  is. As ever, a scent has to be strong enough to notice, the stronger of two wins, and an exact tie
+  tempts nobody. It happens at once and costs nothing, for both cooks and on each day of a match.
+
+Last orders are sales of the eighth sweep, and count wherever those do. The commentary mentions them
+while that sweep is being aimed, and the solo result and half time say how many each cook took.
+Whoever is still hungry after them is on nobody's scent, and has no heart.
 
 Thirty shoppers are there at opening, and five more come in by a gate on each of the first six
 turns. Equal sales are a draw. There are four markets, each with its own rival, and winning by 1, 6
