@@ -10,7 +10,7 @@ test "a lost crowd can be tried again with the same sales, or changed for a new 
   tab = open_game("/?market=balogun&crowd=7")
   opening = tab.screen()
   finish_day(tab)
-  expect tab.texts(css(".tally")) == ["18 to 33"] and has_main_button(tab, "Try this crowd again")
+  expect tab.texts(css(".tally")) == ["19 to 36"] and has_main_button(tab, "Try this crowd again")
   takings = tab.texts(css(".takings li"))
   tab.press("escape")
   tab.click("Result")
@@ -20,7 +20,7 @@ test "a lost crowd can be tried again with the same sales, or changed for a new 
   tab.hover("Markets")
   expect tab.screen() == opening and tab.address() == "/?market=balogun&crowd=7"
   finish_day(tab)
-  expect tab.texts(css(".tally")) == ["18 to 33"] and tab.texts(css(".takings li")) == takings
+  expect tab.texts(css(".tally")) == ["19 to 36"] and tab.texts(css(".takings li")) == takings
 
   tab.click("New crowd")
   expect tab.texts(css(".clock")) == ["Sweep 1 of 8 5:00 pm in Lagos"]
@@ -34,22 +34,22 @@ test "a win leads on to the next market, and a better one on a second try earns 
   set_time_limit(15m)
   tab = open_game("/?market=makola&crowd=2")
   finish_day(tab)
-  expect tab.texts(css(".tally")) == ["31 to 22"] and tab.is_visible(role(:img, "2 of 3 stars"))
+  expect tab.texts(css(".tally")) == ["31 to 25"] and tab.is_visible(role(:img, "2 of 3 stars"))
   expect tab.texts(css(".choices button")) == ["Try this crowd again", "New crowd", "On to Lagos"]
   expect has_main_button(tab, "On to Lagos")
 
   tab.click("Try this crowd again")
   for _ in 0..3 { tab.press("up") }
   finish_day(tab)
-  expect tab.texts(css(".tally")) == ["39 to 17"] and tab.is_visible(role(:img, "3 of 3 stars"))
+  expect tab.texts(css(".tally")) == ["39 to 18"] and tab.is_visible(role(:img, "3 of 3 stars"))
   tab.press("escape")
   tab.click("Markets")
-  expect tab.texts(css(".makola .best")) == ["Won by 22"]
+  expect tab.texts(css(".makola .best")) == ["Won by 21"]
 }
 
 test "after a draw the main button tries the crowd again" {
   set_time_limit(10m)
-  tab = open_game("/?market=makola&crowd=20")
+  tab = open_game("/?market=makola&crowd=3")
   finish_day(tab)
   expect tab.is_visible("It's a draw") and has_main_button(tab, "Try this crowd again")
   expect tab.texts(css(".choices button")) == ["Try this crowd again", "New crowd"]

@@ -97,9 +97,9 @@ test "a closed market shows the plates sold and the energy left, and nothing tha
   set_time_limit(10m)
   tab = open_game("/?market=balogun&crowd=7")
   finish_day(tab)
-  expect tab.is_visible("Chef Tunde wins") and tab.texts(css(".tally")) == ["18 to 33"]
+  expect tab.is_visible("Chef Tunde wins") and tab.texts(css(".tally")) == ["19 to 36"]
   tab.press("escape")
-  expect tab.texts(css(".score")) == ["18 You", "33 Chef Tunde"] and tab.is_visible("Energy 150")
+  expect tab.texts(css(".score")) == ["19 You", "36 Chef Tunde"] and tab.is_visible("Energy 150")
   expect tab.count(css(".following, .spent, .aim *")) == 0
 }
 
@@ -114,11 +114,11 @@ test "all that a closed market shows is how the day ended, wherever the player a
     point_at(tab, place)
     tab.press(key)
     expect tab.texts(css("main > header, main > footer")) == [
-      "Follow the Jollof 39 You 17 Auntie Efua Markets",
-      "Closed 9:00 pm in Accra You just sold 1, to your rival's 1. Energy 70 Pepper ×2 Result",
+      "Follow the Jollof 39 You 18 Auntie Efua Markets",
+      "Closed 9:00 pm in Accra You just sold 1, to your rival's 2. Energy 70 Pepper ×2 Result",
     ]
     expect tab.count(css("main i")) == 3 and tab.attribute(css(".energy"), "data-tip") is none
     expect [".orange .sold", ".blue .sold", ".kept"].map(bar => tab.attribute(css(bar), "style"))
-      == ["width: 65%;", "width: 28.3%;", "width: 46%;"]
+      == ["width: 65%;", "width: 30%;", "width: 46%;"]
   }
 }

@@ -106,5 +106,5 @@ test "a solo game that's chosen during day 2 is just as its link would be" {
   tab.visit("/?market=balogun&crowd=7&players=3")
   expect tab.address() == "/?market=balogun&crowd=7"
   finish_day(tab)
-  expect tab.texts(css(".tally")) == ["18 to 33"]
+  expect tab.texts(css(".tally")) == ["19 to 36"]
 }

@@ -52,7 +52,7 @@ fn expect_blue_at_the_near_end(tab: BrowserTab) {
   expect sold.0 != sold.1 and tab.texts(css(".score b")) == ["{sold.0}", "{sold.1}"]
   expect tab.texts(css(".commentary"))
     == ["Orange's turn Orange just sold {sold.0}, to Blue's {sold.1}."]
-  expect tab.texts(css(".day")) == ["Day 2 of 2 · Totals {25 + sold.0} to {23 + sold.1}"]
+  expect tab.texts(css(".day")) == ["Day 2 of 2 · Totals {25 + sold.0} to {24 + sold.1}"]
 }
 
 test "whoever sells more over both days wins, and both choices lead to day 1 in that market" {
@@ -64,8 +64,8 @@ test "whoever sells more over both days wins, and both choices lead to day 1 in 
   finish_turn()
   play_sweeps(tab, 7)
   wait(1s)
-  expect tab.texts(css(".tally")) == ["Orange 25 to Blue 23"]
-  expect tab.is_visible("Day 1 is over, with 12 hungry.")
+  expect tab.texts(css(".tally")) == ["Orange 25 to Blue 24"]
+  expect tab.is_visible("Day 1 is over, with 11 hungry.")
 
   tab.press("enter")
   expect controls(tab) == "Blue's turn, Strength 50 straight ahead, Energy 150, Pepper ×2, Set"
@@ -79,8 +79,8 @@ test "whoever sells more over both days wins, and both choices lead to day 1 in 
 
   // This is every word of the card, so there are no stars, remarks or challenge.
   expect tab.texts(css("dialog")) == [
-    "Blue wins the match Orange 46 to Blue 50 "
-      + "Day 1: 25 to 23, with 12 hungry Day 2: 21 to 27, with 12 hungry "
+    "Blue wins the match Orange 46 to Blue 53 "
+      + "Day 1: 25 to 24, with 11 hungry Day 2: 21 to 29, with 10 hungry "
       + "Try this crowd again Rematch",
   ]
 

@@ -8,12 +8,16 @@ import ./vector { Vector }
 // A cook can hand a plate to someone this many cells from the pot.
 pub const serving_reach = 4.0
 
-pub data Plate { cook: Cook, sold_at_tick: Int }
+pub data Plate { cook: Cook, sold_at_tick: Int, is_last_order: Bool = false }
 
 // There's room here for just one plate, and a sale is recorded nowhere else.
 pub data Visitor { shopper: Shopper, arrived_at_tick: Int, plate: Plate? = none }
 
 pub fn Visitor.bought_from(self, cook: Cook) -> Bool { @plate?.cook == cook }
+
+pub fn Visitor.ordered_last_from(self, cook: Cook) -> Bool {
+  @plate is some(plate) and plate.cook == cook and plate.is_last_order
+}
 
 // Their own decision, if they're hungry, and then one step. Only the decision is given the air.
 pub spec fn Visitor.walked(self, aromas: Both<Aroma>, floor: Floor) -> Visitor {
@@ -43,6 +47,11 @@ pub fn Crowd.new() -> Crowd { Crowd { visitors: [] } }
 
 pub fn Crowd.plates_sold(self, cook: Cook) -> Int {
   @visitors.count(visitor => visitor.bought_from(cook))
+}
+
+// How many of a cook's plates were sold as last orders.
+pub fn Crowd.last_orders(self, cook: Cook) -> Int {
+  @visitors.count(visitor => visitor.ordered_last_from(cook))
 }
 
 // How many hungry people are on the trail of a cook's scent.
@@ -112,5 +121,17 @@ pub fn Crowd.serve(edit self, cook: Cook, pot: Vector, tick: Int) {
     visitor.plate = Plate { cook, sold_at_tick: tick }
     visitor.shopper.craving = none
     visitor.shopper.heading = from_pot.angle()
+  }
+}
+
+// Sells a plate to each hungry person whom a scent tempts, however far off its pot is. Anyone who
+// lost their scent with their last step buys nothing, and is no longer on its trail.
+pub fn Crowd.take_last_orders(edit self, aromas: Both<Aroma>, tick: Int) {
+  for edit visitor in @visitors {
+    if visitor.plate is not none { continue }
+    visitor.shopper.craving = none
+    if visitor.shopper.tempted_by(aromas) is some(cook) {
+      visitor.plate = Plate { cook, sold_at_tick: tick, is_last_order: true }
+    }
   }
 }

@@ -1,5 +1,6 @@
 import ./floor { cell_at }
 import ./floors { at, empty_floor }
+import ./shopper { faintest_scent }
 
 const pot = at(20.5, 20.5)
 
@@ -37,4 +38,46 @@ test "someone who has eaten buys no more, however good it smells" {
   crowd.serve(tempter, pot, 8)
   expect crowd.followers(tempter) == 0
   expect crowd.visitors[0].plate == Plate { cook: :player, sold_at_tick: 7 }
+}
+
+// Each cook's aroma is this strong in the five cells round `pot`, and there's none anywhere else.
+fn scents(mine: Size, theirs: Size) -> Both<Aroma> {
+  aroma = Aroma(empty_floor(), cell_at(pot))
+  var aromas = Both { player: aroma, rival: aroma }
+  aromas.player.simmer(mine)
+  aromas.rival.simmer(theirs)
+  aromas
+}
+
+test "a last order goes to the stronger scent that can be noticed, whichever was being followed" {
+  for (mine, theirs, seller) in [
+    (0, 0, none),
+    (faintest_scent - 1, faintest_scent - 2, none),
+    (faintest_scent, 0, some(Cook.player)),
+    (faintest_scent - 1, faintest_scent, some(Cook.rival)),
+    (90_001, 90_000, some(Cook.player)),
+    (90_000, 90_000, none),
+  ] {
+    for craving in [none, some(Cook.player), some(Cook.rival)] {
+      var crowd = one_shopper(0.0, craving)
+      crowd.take_last_orders(scents(mine, theirs), 7)
+      expect crowd.visitors[0].plate
+        == seller.map(cook => Plate { cook, sold_at_tick: 7, is_last_order: true })
+      expect crowd.visitors[0].shopper.craving is none
+    }
+  }
+}
+
+test "someone who has just stepped off the edge of a scent places no last order" {
+  var crowd = one_shopper(2.0, :player)
+  crowd.take_last_orders(scents(1_000_000, 0), 7)
+  expect crowd.visitors[0].plate is none and crowd.followers(:player) == 0
+}
+
+test "a plate that's sold at the pot on the last tick stays, and isn't a last order" {
+  var crowd = one_shopper(0.0, :player)
+  crowd.serve(:player, pot, 7)
+  crowd.take_last_orders(scents(0, 1_000_000), 7)
+  expect crowd.visitors[0].plate == Plate { cook: :player, sold_at_tick: 7 }
+  expect Cook.all.map(cook => crowd.last_orders(cook)) == [0, 0]
 }

@@ -180,12 +180,14 @@ pub fn Game.advance(edit self) {
   @crowd.walk(@air.aromas, @floor)
   @crowd.serve(:player, @air.pot(:player), @ticks)
   @crowd.serve(:rival, @air.pot(:rival), @ticks)
+  is_last_tick = @ticks + 1 == turns_in_a_day * sweep_ticks
+  if is_last_tick { @crowd.take_last_orders(@air.aromas, @ticks) }
 
   @ticks += 1
   if @ticks % sweep_ticks == 0 {
     @reserves.player.pay_for(sweeps.player)
     @reserves.rival.pay_for(sweeps.rival)
-    @phase = if @ticks == turns_in_a_day * sweep_ticks { :closed } else { :aiming }
+    @phase = if is_last_tick { :closed } else { :aiming }
   }
 
   prove @has_moved_the_crowd_of(old self)

@@ -2,7 +2,8 @@ import math { pi }
 import ./arrivals { crowd_size }
 import ./floor { columns, rows }
 import ./floors { at }
-import ./shopper { Shopper }
+import ./rival { next_sweep }
+import ./shopper { Shopper, faintest_scent }
 import ./vector { Vector }
 
 pub fn play_turn(edit game: Game, player: Sweep, rival: Sweep) {
@@ -151,4 +152,44 @@ test "if the cooks swap ends, the same shoppers buy from the same cooks" {
     expect game.crowd.visitors.map(visitor => visitor.bought_from(cook))
       == swapped.crowd.visitors.map(visitor => visitor.bought_from(cook.opponent()))
   }
+}
+
+fn plain_day(market: Market, seed: Int) -> Game {
+  var game = Game(market, seed)
+  for _ in 0..turns_in_a_day {
+    expect Cook.all.all(cook => game.crowd.last_orders(cook) == 0)
+    play_turn(edit game, Sweep { angle: 0.0, power: 50 }, next_sweep(game))
+  }
+
+  game
+}
+
+test "last orders add to what was sold at the pots" {
+  set_time_limit(2m)
+  (market, seed, at_the_pots, last_orders) = each(
+    (Market.balogun, 7, [18, 33], [1, 3]),
+    (Market.makola, 7, [26, 22], [0, 5]),
+    (Market.makola, 3, [27, 23], [0, 4]),
+    (Market.makola, 20, [28, 28], [0, 1]),
+    (Market.albert, 3, [25, 33], [0, 0]),
+  )
+
+  game = plain_day(market, seed)
+  for i, cook in Cook.all {
+    expect game.crowd.last_orders(cook) == last_orders[i]
+    expect game.crowd.plates_sold(cook) == at_the_pots[i] + last_orders[i]
+    expect List.filled_by(turns_in_a_day, turn => game.plates_sold_on_turn(cook, turn)).sum()
+      == game.crowd.plates_sold(cook)
+  }
+}
+
+test "someone who stands in aroma that's too faint to notice goes home hungry" {
+  set_time_limit(2m)
+  game = plain_day(:makola, 1)
+  expect Cook.all.map(cook => game.crowd.plates_sold(cook)) == [29, 26]
+  expect Cook.all.map(cook => game.crowd.last_orders(cook)) == [0, 4]
+  hungry = game.crowd.visitors.filter(visitor => visitor.plate is none)
+  scents = hungry.map(visitor => game.air.aromas.rival.at(cell_at(visitor.shopper.position)))
+  expect scents.size == 5 and scents.any(scent => scent > 0)
+  expect scents.all(scent => scent < faintest_scent)
 }

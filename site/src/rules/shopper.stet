@@ -35,12 +35,19 @@ pub fn Shopper.decide(edit self, aromas: Both<Aroma>) {
       == is_tempting(aromas.of(cook), aromas.of(cook.opponent()), cell_at(@position))
   }
 
-  whiffs = Both { player: sniff(aromas.player, @position), rival: sniff(aromas.rival, @position) }
+  whiffs = @whiffs(aromas)
   @craving = more_tempting(whiffs)
   match @craving {
     some(cook) => @turn_toward(whiffs.of(cook).rise)
     none => @heading += 0.004 * (@distance_walked * 0.6).sin()
   }
+}
+
+// Whose scent tempts them just where they stand, which may be a step on from where they decided.
+pub fn Shopper.tempted_by(self, aromas: Both<Aroma>) -> Cook? { more_tempting(@whiffs(aromas)) }
+
+fn Shopper.whiffs(self, aromas: Both<Aroma>) -> Both<Whiff> {
+  Both { player: sniff(aromas.player, @position), rival: sniff(aromas.rival, @position) }
 }
 
 spec fn is_tempting(aroma: Aroma, other: Aroma, cell: Cell) -> Bool {
