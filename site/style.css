@@ -107,5 +107,8 @@ dialog::backdrop { background: #0d0612a0 }
 @media (max-height: 30rem) {
   main { gap: 0.3rem; padding-block: 0.25rem }
   .hint { margin: 0; padding-block: 0; font-size: 0.7rem }
+}
+
+@media (orientation: landscape) and ((max-height: 30rem) or (max-width: 44rem)) {
   h1 em { font-size: 1.4rem }
 }

@@ -39,7 +39,7 @@ button { min-height: 2.9rem; font-weight: 700 }
 .fan { min-width: 8rem; font-size: 1.15rem }
 .blue .fan { border-color: var(--cook); outline-color: var(--cook); background: var(--cook) }
 
-@media (max-width: 56rem) {
+@media (max-width: 56rem), (max-height: 30rem) {
   footer { gap: 0.35rem 0.5rem; font-size: 0.8rem }
   .clock { width: 6.6rem }
   .aim { width: 5.2rem }
@@ -48,10 +48,14 @@ button { min-height: 2.9rem; font-weight: 700 }
   .fan { min-width: 4.8rem }
 }
 
+/* The commentary needs the icons' room. */
+@media (max-width: 44rem) {
+  button :global(svg) { display: none }
+}
+
 @media (max-width: 39rem) and (orientation: landscape) {
   footer { flex-wrap: wrap; justify-content: space-between; gap: 0.1rem 0.25rem }
   .commentary { flex-basis: 100%; order: -1; text-align: center }
-  button :global(svg) { display: none }
 }
 
 @media (max-width: 44rem) and (orientation: portrait) {
@@ -61,5 +65,4 @@ button { min-height: 2.9rem; font-weight: 700 }
   .fan { grid-column: 4; min-width: 18vw }
   .clock { grid-area: 1 / 1 }
   .commentary { grid-area: 1 / 2 / 2 / 5; margin-left: 1rem; text-align: right }
-  button :global(svg) { display: none }
 }

@@ -6,7 +6,7 @@ with test_tabs
 
 // These run from a small phone, or a window that's zoomed in, to a desktop.
 const widths = [320, 390, 480, 568, 640, 720, 844, 900, 1280]
-const heights = [260, 300, 345, 400, 450, 500, 600, 900]
+const heights = [260, 300, 345, 400, 450, 480, 500, 600, 900]
 
 fn in_every_window(tab: BrowserTab, look: fn(Int, Int)) {
   for width in widths {
@@ -69,14 +69,31 @@ test "the result opens with the stars, the winner and the score in view, in ever
 
 const phones = [(320, 480), (320, 513), (320, 568), (360, 640), (390, 844), (280, 800)]
 
+fn open_on_a_phone(address: Str) -> BrowserTab {
+  tab = open_blank_tab()
+  tab.add_touch_screen()
+  tab.visit(address)
+  tab.set_frame_rate(10)
+  tab
+}
+
+// Chef Tunde saves a pepper for the last sweep, which makes the longest commentary.
+test "the controls fit every window while the last sweep is being aimed" {
+  set_time_limit(10m)
+  tab = open_on_a_phone(each("/?market=albert&crowd=3", "/?market=balogun&crowd=7"))
+  for _ in 0..7 {
+    tab.press("f")
+    finish_turn()
+  }
+
+  expect tab.has_text(css(".commentary"), "Last orders at closing.") and misfits(tab) == []
+}
+
 // The tallest result has three buttons, at a touch screen's size, and a remark of two lines. A
 // height of 513 is the least at which the outcome isn't pinned.
 test "on a phone held either way, the tallest result shows the winner and every choice" {
   set_time_limit(10m)
-  tab = open_blank_tab()
-  tab.add_touch_screen()
-  tab.visit("/?market=albert&crowd=7")
-  tab.set_frame_rate(10)
+  tab = open_on_a_phone("/?market=albert&crowd=7")
   finish_day(tab)
   expect tab.count(css(".choices button")) == 3
   var hidden_in = List<(Int, Int)>()
@@ -126,10 +143,7 @@ fn cut_cards(tab: BrowserTab, opener: Str) -> List<(Int, Int)> {
 
 test "a match's controls fit every window, and both of its cards fit a phone held either way" {
   set_time_limit(15m)
-  tab = open_blank_tab()
-  tab.add_touch_screen()
-  tab.visit("/?market=albert&crowd=7&players=2")
-  tab.set_frame_rate(10)
+  tab = open_on_a_phone("/?market=albert&crowd=7&players=2")
   expect misfits(tab) == []
   play_sweeps(tab, 8)
   wait(1s)
@@ -146,7 +160,14 @@ test "a match's controls fit every window, and both of its cards fit a phone hel
   tab.resize(320, 568)
   tab.press("f")
   finish_turn()
-  play_sweeps(tab, 3)
+  play_sweeps(tab, 2)
+  expect tab.has_text(css(".commentary"), "Last orders at closing.") and misfits(tab) == []
+  for key in ["p", "f"] { tab.press(key) }
+  expect tab.has_text(css(".commentary"), "pepper! Last orders") and misfits(tab) == []
+
+  tab.resize(320, 568)
+  tab.press("f")
+  finish_turn()
   wait(1s)
   tab.press("escape")
   expect misfits(tab) == [] and cut_cards(tab, "Result") == []

@@ -33,11 +33,13 @@ pub fn bearing(cook: Cook, angle: F64) -> Text {
 pub fn commentary(game: Game, contest: Match?, others_sweep: Sweep) -> Text {
   if game.phase is :fanning(_) { return "Noses up…" }
   warning = if others_sweep.has_pepper { " Mind their pepper!" } else { "" }
+  reminder = if game.turns_taken() == turns_in_a_day - 1 { " Last orders at closing." } else { "" }
   if contest is some(two_days) and two_days.set_sweep is not none {
-    return "{two_days.player_at(two_days.cook_to_aim(game).opponent()).title} has set.{warning}"
+    setter = two_days.player_at(two_days.cook_to_aim(game).opponent())
+    return "{setter.title} has set.{warning}{reminder}"
   }
 
-  last_turn(game, contest) + warning
+  last_turn(game, contest) + warning + reminder
 }
 
 fn last_turn(game: Game, contest: Match?) -> Text {
