@@ -52,6 +52,8 @@ test "after a draw the main button tries the crowd again" {
   tab = open_game("/?market=makola&crowd=3")
   finish_day(tab)
   expect tab.is_visible("It's a draw") and has_main_button(tab, "Try this crowd again")
+  expect tab.texts(css(".tally, .last-orders, .footnote"))
+    == ["27 to 27", "Last orders: 0 to 4.", "6 of 60 went home hungry. A win earns a star."]
   expect tab.texts(css(".choices button")) == ["Try this crowd again", "New crowd"]
 }
 

@@ -27,7 +27,16 @@ p, figure { margin: 0.6rem 0 0 }
 
 .choices { display: flex; flex-wrap: wrap; gap: 0.5rem; justify-content: center; margin-top: 1rem }
 
-/* A short window opens scrolled down to the buttons, so the outcome is pinned above them. */
+/* On a phone, the card gives up its spacing so that it needn't scroll. */
+@media (max-height: 40rem) {
+  .closing { max-height: calc(100dvh - 0.5rem); padding: 0.5rem 0.75rem }
+  p, figure { margin-top: 0.25rem; line-height: 1.3 }
+  .takings { margin-block: 0 0.15rem }
+  .choices { margin-top: 0.5rem }
+  .choices button { padding-inline: 0.75rem }
+}
+
+/* A very short window opens scrolled down to the buttons, so the outcome is pinned above them. */
 @media (max-height: 32rem) {
   .closing { width: min(36rem, 100vw - 1.5rem); padding-block: 0 0.5rem }
   .prize, h2 { font-size: 1.25rem }

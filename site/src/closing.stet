@@ -41,6 +41,7 @@ view SoloResult(on.close) {
     </div>
     <p class="remark">"“{words.parting_words(play.game.market, play.game.leader())}”"</p>
     <Takings/>
+    <LastOrders/>
     <p class="footnote">
       "{crowd_size - @mine - @theirs} of {crowd_size} went home hungry. "
       {words.next_star(play.game.lead())}
@@ -77,6 +78,12 @@ view Takings() {
   </figure>
 }
 
+view LastOrders() {
+  live orders = Player.all.map(player => play.game.crowd.last_orders(play.end_of(player)))
+
+  <p class="last-orders">{words.last_orders(@orders[0], @orders[1])}</p>
+}
+
 view WhatNext() {
   live market = play.game.market
   live has_won = play.game.leader() == :player
@@ -101,6 +108,7 @@ view HalfTime(score: Score, on.close) {
       <h2>"Half time"</h2>
       <Tally score={score}/>
     </div>
+    <LastOrders/>
     <p>"Day 1 is over, with {words.hungry(score)}."</p>
     <p class="footnote">"Day 2 has the same crowd, and each of you takes the other's end."</p>
     <div class="choices">

@@ -67,7 +67,7 @@ test "the result opens with the stars, the winner and the score in view, in ever
   expect misfits(tab) == []
 }
 
-const phones = [(320, 480), (320, 513), (320, 568), (360, 640), (390, 844), (280, 800)]
+const phones = [(320, 480), (320, 513), (320, 568), (320, 641), (360, 640), (390, 844), (280, 800)]
 
 fn open_on_a_phone(address: Str) -> BrowserTab {
   tab = open_blank_tab()
@@ -78,19 +78,34 @@ fn open_on_a_phone(address: Str) -> BrowserTab {
 }
 
 // Chef Tunde saves a pepper for the last sweep, which makes the longest commentary.
-test "the controls fit every window while the last sweep is being aimed" {
+test "the last sweep's controls fit every window, and all of the result fits a phone" {
   set_time_limit(10m)
-  tab = open_on_a_phone(each("/?market=albert&crowd=3", "/?market=balogun&crowd=7"))
+  (address, score, last_orders, footnote) = each(
+    ("/?market=albert&crowd=3", "25 to 33", "No last orders.", "2 of 60 went home hungry."),
+    ("/?market=balogun&crowd=7", "19 to 36", "Last orders: 1 to 3.", "5 of 60 went home hungry."),
+  )
+
+  tab = open_on_a_phone(address)
   for _ in 0..7 {
     tab.press("f")
     finish_turn()
   }
 
   expect tab.has_text(css(".commentary"), "Last orders at closing.") and misfits(tab) == []
+
+  tab.resize(320, 568)
+  tab.press("f")
+  finish_turn()
+  wait(1s)
+  expect tab.texts(css(".tally, .last-orders, .footnote"))
+    == [score, last_orders, "{footnote} A win earns a star."]
+  tab.press("escape")
+  expect cut_cards(tab, "Result", narrowest: 320) == []
 }
 
 // The tallest result has three buttons, at a touch screen's size, and a remark of two lines. A
-// height of 513 is the least at which the outcome isn't pinned.
+// height of 513 is the least at which the outcome isn't pinned, and 641 the least with full
+// spacing.
 test "on a phone held either way, the tallest result shows the winner and every choice" {
   set_time_limit(10m)
   tab = open_on_a_phone("/?market=albert&crowd=7")
@@ -102,19 +117,21 @@ test "on a phone held either way, the tallest result shows the winner and every 
       tab.press("escape")
       tab.resize(width, height)
       tab.press_in("Result", "enter")
-      if not shows_all(tab, ".prize, dialog h2, .tally, .choices button") {
+      if not shows_all(tab, ".prize, dialog h2, .tally, .last-orders, .choices button") {
         hidden_in.push((width, height))
       }
     }
   }
 
   expect hidden_in == []
+  tab.press("escape")
+  expect cut_cards(tab, "Result", narrowest: 320) == []
 }
 
 test "a double click on a choice that lies over Fan spends no sweep" {
   set_time_limit(10m)
   tab = open_game()
-  tab.resize(480, 300)
+  tab.resize(480, 280)
   fan = tab.bounding_box("Fan")
   finish_day(tab)
   choice = tab.bounding_box("On to Lagos")
@@ -126,9 +143,9 @@ test "a double click on a choice that lies over Fan spends no sweep" {
 }
 
 // The phones on which some of the card that this button brings back is out of view.
-fn cut_cards(tab: BrowserTab, opener: Str) -> List<(Int, Int)> {
+fn cut_cards(tab: BrowserTab, opener: Str, narrowest: Int = 0) -> List<(Int, Int)> {
   var found = List<(Int, Int)>()
-  for (short, long) in phones {
+  for (short, long) in phones.filter(phone => phone.0 >= narrowest) {
     for (width, height) in [(short, long), (long, short)] {
       tab.resize(width, height)
       tab.press_in(opener, "enter")

@@ -65,7 +65,7 @@ test "whoever sells more over both days wins, and both choices lead to day 1 in 
   play_sweeps(tab, 7)
   wait(1s)
   expect tab.texts(css(".tally")) == ["Orange 25 to Blue 24"]
-  expect tab.is_visible("Day 1 is over, with 11 hungry.")
+  expect tab.is_visible("Day 1 is over, with 11 hungry.") and tab.is_visible("Last orders: 0 to 1.")
 
   tab.press("enter")
   expect controls(tab) == "Blue's turn, Strength 50 straight ahead, Energy 150, Pepper ×2, Set"

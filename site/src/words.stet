@@ -67,6 +67,10 @@ pub fn match_verdict(winner: Player?) -> Text {
   if winner is some(player) { "{player.title} wins the match" } else { "It's a draw" }
 }
 
+pub fn last_orders(oranges: Int, blues: Int) -> Text {
+  if oranges + blues == 0 { "No last orders." } else { "Last orders: {oranges} to {blues}." }
+}
+
 pub fn hungry(day: Score) -> Text {
   if day.hungry() == 0 { "nobody hungry" } else { "{day.hungry()} hungry" }
 }

@@ -10,3 +10,5 @@ expect [3.141, -3.141, 2.5, -2.5].map(angle => bearing(:rival, angle))
 expect verdict(:rival, :balogun) == "Chef Tunde wins" and verdict(none, :makola) == "It's a draw"
 expect next_star(0) == "A win earns a star." and next_star(6) == "Win by 12 for another star."
 expect match_verdict(:orange) == "Orange wins the match"
+expect last_orders(0, 5) == "Last orders: 0 to 5." and last_orders(2, 0) == "Last orders: 2 to 0."
+expect last_orders(0, 0) == "No last orders."
