@@ -1,6 +1,12 @@
 // What the page says and shows of last orders.
-import test_tabs { BrowserTab, css, role, wait }
-import ./steps { finish_day, finish_turn, has_main_button, open_game, play_sweeps }
+import test_tabs { BrowserTab, becomes_true, css, role, wait }
+import ./rules/fan { Sweep }
+import ./rules/floors { at }
+import ./rules/game { Game, play_turn }
+import ./rules/market { Market }
+import ./rules/rival { next_sweep }
+import ./rules/vector { Vector }
+import ./steps { color_of, finish_day, finish_turn, has_main_button, open_game, play_sweeps }
 
 with test_tabs
 
@@ -39,6 +45,47 @@ test "only the eighth sweep's commentary mentions last orders, and they count as
   expect tab.texts(css(".takings li"))[7] == "2 10"
 }
 
+// Plays seven plain sweeps, and then presses `keys` and fans. Returns as the market closes.
+fn play_to_closing(tab: BrowserTab, keys: [Text]) {
+  for _ in 0..7 {
+    tab.press("f")
+    finish_turn()
+  }
+
+  for key in keys { tab.press(key) }
+  tab.press("f")
+  expect becomes_true(6s, () => tab.is_visible("Closed"))
+  wait(200ms)
+}
+
+// Where the last orders are placed, in that game as the rules alone play it.
+fn last_buyers(market: Market, seed: Int, last_sweep: Sweep) -> List<Vector> {
+  var game = Game(market, seed)
+  for _ in 0..7 {
+    play_turn(edit game, Sweep { angle: 0.0, power: 50 }, next_sweep(game))
+  }
+
+  play_turn(edit game, last_sweep, next_sweep(game))
+  buyers = game.crowd.visitors.filter(visitor => visitor.plate?.is_last_order == true)
+  buyers.map(visitor => visitor.shopper.position)
+}
+
+fn has_plate(tab: BrowserTab, buyer: Vector) -> Bool {
+  rice = color_of(tab, buyer + at(-0.3, -0.76))
+  (rice.r, rice.g, rice.b) == (0xe2, 0x54, 0x1c)
+}
+
+// The color of the "+1" over a buyer, however far it has risen.
+fn plus_one(tab: BrowserTab, buyer: Vector) -> Text {
+  for step in 0..6 {
+    color = color_of(tab, buyer + at(0.0, -3.4 - 0.4 * F64(step)))
+    if (color.r, color.g, color.b) == (0xff, 0x9a, 0x2e) { return "orange" }
+    if (color.r, color.g, color.b) == (0x3f, 0xd6, 0xe0) { return "blue" }
+  }
+
+  "none"
+}
+
 test "last orders can lose a day, and a good last sweep can win it" {
   set_time_limit(15m)
   tab = open_game("/?market=makola&crowd=7")
@@ -49,17 +96,29 @@ test "last orders can lose a day, and a good last sweep can win it" {
 
   tab.press_in("Try this crowd again", "enter")
   tab.hover("Markets")
-  for _ in 0..7 {
-    tab.press("f")
-    finish_turn()
-  }
+  play_to_closing(tab, List<Text>.filled(10, "up") + ["p"])
+  buyers = last_buyers(:makola, 7, Sweep { angle: 0.0, power: 100, has_pepper: true })
 
-  for _ in 0..10 { tab.press("up") }
-  for key in ["p", "f"] { tab.press(key) }
-  finish_turn()
+  // The ninth plate is behind a neighbor's "+1".
+  expect buyers.size == 9 and buyers.count(buyer => has_plate(tab, buyer)) == 8
+  colors = buyers.map(buyer => plus_one(tab, buyer))
+  expect colors.count(color => color == "orange") == 6
+  expect colors.count(color => color == "blue") == 3
+
   wait(1s)
   expect outcome(tab) == "Your jollof wins!, 31 to 26, Last orders: 6 to 3., 3 hungry"
   expect tab.is_visible(role(:img, "1 of 3 stars")) and best_win_at_makola(tab) == "Won by 5"
+}
+
+test "a last order's +1 doesn't rise out of the picture" {
+  set_time_limit(10m)
+  tab = open_game("/?market=balogun&crowd=22")
+  buyers = last_buyers(:balogun, 22, Sweep { angle: 0.0, power: 50 })
+  buyer = buyers.first_where(place => place.y < 5.5) else panic("one is by the top wall")
+  play_to_closing(tab, [])
+  wait(400ms)
+  foot_of_badge = color_of(tab, at(buyer.x, 2.0))
+  expect (foot_of_badge.r, foot_of_badge.g, foot_of_badge.b) == (0x3f, 0xd6, 0xe0)
 }
 
 test "a best win from before there were last orders stays until it's beaten" {

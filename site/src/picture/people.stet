@@ -44,7 +44,10 @@ pub fn draw_crowd(pen: Pen, game: Game, players: Both<Player>, seconds: F64, sec
     pen.faded(min(arriving, 3.0 * (1.0 - leaving)), () => {
       pen.upright_at(visitor.shopper.position, () => {
         draw_visitor(pen, visitor, outfits[number % outfits.size], players, seconds + F64(number))
-        if visitor.plate is some(plate) { draw_plate(pen, players.of(plate.cook), leaving) }
+        if visitor.plate is some(plate) {
+          headroom = pen.camera.on_screen(visitor.shopper.position).y
+          draw_plate(pen, players.of(plate.cook), leaving, headroom)
+        }
       })
     })
   }
