@@ -69,6 +69,7 @@ test "the keys don't play while the help is open" {
   tab.click("How to play")
   expect tab.has_text(css("dialog"), "You have 8 sweeps")
   expect tab.has_text(css("dialog"), "Orange and Blue swap ends")
+  expect tab.has_text(css("dialog"), "Last orders. At closing, every hungry shopper who can smell")
   for key in ["up", "f", "escape"] { tab.press(key) }
   expect tab.is_visible("Strength 50") and tab.is_enabled("Fan")
 }

@@ -41,6 +41,11 @@ pub view Help(on.close) {
         "Each of your {peppers_per_day} peppers makes one sweep smell {pepper_boost} times as strong."
       </li>
       <li>
+        <b>"Last orders. "</b>
+        "At closing, every hungry shopper who can smell a cook's jollof buys a plate, however far "
+        "off the pot is. If they can smell both, the stronger scent wins."
+      </li>
+      <li>
         <b>"Play a friend. "</b>
         "Choose two players in Markets, and pass the mouse or phone between you. One of you aims "
         "and presses Set, and then the other aims and presses Fan. Both fans blow together, and "
