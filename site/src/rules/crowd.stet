@@ -1,8 +1,8 @@
 // Everyone who has come to the market, and what they've bought.
 import ./aroma { Aroma }
 import ./cook { Both, Cook }
-import ./floor { Floor }
-import ./shopper { Shopper, decided, stepped }
+import ./floor { Floor, cell_at }
+import ./shopper { Shopper, decided, faintest_scent, is_tempting, stepped }
 import ./vector { Vector }
 
 // A cook can hand a plate to someone this many cells from the pot.
@@ -36,6 +36,26 @@ pub spec fn Visitor.is_ready_to_buy(self, cook: Cook, pot: Vector) -> Bool {
 pub spec fn Visitor.served(self, cook: Cook, pot: Vector, tick: Int) -> Visitor {
   shopper = Shopper { ..@shopper, craving: none, heading: (@shopper.position - pot).angle() }
   Visitor { ..self, shopper, plate: Plate { cook, sold_at_tick: tick } }
+}
+
+// Whether this cook's aroma is strong enough to notice, just where they stand.
+pub spec fn Visitor.can_smell(self, cook: Cook, aromas: Both<Aroma>) -> Bool {
+  aromas.of(cook).at(cell_at(@shopper.position)) >= faintest_scent
+}
+
+// All that last orders do to someone. Only the one cell that they stand in comes into it.
+pub spec fn Visitor.after_last_orders(self, aromas: Both<Aroma>, tick: Int) -> Visitor {
+  if @plate is not none { return self }
+  cell = cell_at(@shopper.position)
+  plate: Plate? = if is_tempting(aromas.player, aromas.rival, cell) {
+    Plate { cook: :player, sold_at_tick: tick, is_last_order: true }
+  } else if is_tempting(aromas.rival, aromas.player, cell) {
+    Plate { cook: :rival, sold_at_tick: tick, is_last_order: true }
+  } else {
+    none
+  }
+
+  Visitor { ..self, shopper: Shopper { ..@shopper, craving: none }, plate }
 }
 
 pub type Crowd { pub readonly visitors: List<Visitor> }
@@ -127,6 +147,22 @@ pub fn Crowd.serve(edit self, cook: Cook, pot: Vector, tick: Int) {
 // Sells a plate to each hungry person whom a scent tempts, however far off its pot is. Anyone who
 // lost their scent with their last step buys nothing, and is no longer on its trail.
 pub fn Crowd.take_last_orders(edit self, aromas: Both<Aroma>, tick: Int) {
+  claim @visitors.size == old @visitors.size
+  claim every i, before in old @visitors {
+    identical(@visitors[i], before.after_last_orders(aromas, tick))
+  }
+
+  // Nobody buys from a cook whom they can't smell, so someone who can smell nothing buys nothing.
+  claim every i, visitor in @visitors {
+    visitor.plate == (old @visitors)[i].plate
+      or (visitor.plate is some(plate) and visitor.can_smell(plate.cook, aromas))
+  }
+
+  // A score only grows, and by just the number of last orders that's reported.
+  claim every cook: Cook {
+    @plates_sold(cook) - old @plates_sold(cook) == @last_orders(cook) - old @last_orders(cook) >= 0
+  }
+
   for edit visitor in @visitors {
     if visitor.plate is not none { continue }
     visitor.shopper.craving = none

@@ -36,6 +36,15 @@ pub type Game {
   claim (@phase is :closed) == (@ticks == turns_in_a_day * sweep_ticks)
   claim if @phase is :aiming { @ticks % sweep_ticks == 0 }
   claim @crowd.visitors.size == arrived_before(@ticks / sweep_ticks, @ticks % sweep_ticks)
+  // There's no last order before closing. Each is a sale of the last turn, to someone who can smell
+  // that cook's jollof.
+  claim every visitor in @crowd.visitors {
+    if visitor.plate is some(plate) and plate.is_last_order {
+      @phase is :closed
+        and plate.sold_at_tick / sweep_ticks == turns_in_a_day - 1
+        and visitor.can_smell(plate.cook, @air.aromas)
+    }
+  }
   // Time passes a tick at a time. Between ticks, all that can happen is that a turn begins.
   claim every method {
     if @ticks == old @ticks {
@@ -106,8 +115,15 @@ spec fn Game.has_moved_the_crowd_of(self, earlier: Game) -> Bool {
     })
 }
 
-// All that happens to someone in a tick. They've moved before a pot's position comes into it.
+// All that happens to someone in a tick. On the day's last, that ends with last orders.
 spec fn a_tick_later(visitor: Visitor, air: Air, floor: Floor, tick: Int) -> Visitor {
+  as_usual = after_an_ordinary_tick(visitor, air, floor, tick)
+  is_closing = tick == turns_in_a_day * sweep_ticks - 1
+  if is_closing { as_usual.after_last_orders(air.aromas, tick) } else { as_usual }
+}
+
+// They've moved before a pot's position comes into it.
+spec fn after_an_ordinary_tick(visitor: Visitor, air: Air, floor: Floor, tick: Int) -> Visitor {
   walker = visitor.walked(air.aromas, floor)
   cook = walker.shopper.craving else return walker
   pot = air.pot(cook)
@@ -180,6 +196,9 @@ pub fn Game.advance(edit self) {
   @crowd.walk(@air.aromas, @floor)
   @crowd.serve(:player, @air.pot(:player), @ticks)
   @crowd.serve(:rival, @air.pot(:rival), @ticks)
+
+  // Those were ordinary sales, so any last order comes from the line below.
+  prove every visitor in @crowd.visitors { visitor.plate?.is_last_order != true }
   is_last_tick = @ticks + 1 == turns_in_a_day * sweep_ticks
   if is_last_tick { @crowd.take_last_orders(@air.aromas, @ticks) }
 

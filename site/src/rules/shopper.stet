@@ -44,13 +44,19 @@ pub fn Shopper.decide(edit self, aromas: Both<Aroma>) {
 }
 
 // Whose scent tempts them just where they stand, which may be a step on from where they decided.
-pub fn Shopper.tempted_by(self, aromas: Both<Aroma>) -> Cook? { more_tempting(@whiffs(aromas)) }
+pub fn Shopper.tempted_by(self, aromas: Both<Aroma>) -> Cook? {
+  claim every cook: Cook {
+    (result == cook) == is_tempting(aromas.of(cook), aromas.of(cook.opponent()), cell_at(@position))
+  }
+
+  more_tempting(@whiffs(aromas))
+}
 
 fn Shopper.whiffs(self, aromas: Both<Aroma>) -> Both<Whiff> {
   Both { player: sniff(aromas.player, @position), rival: sniff(aromas.rival, @position) }
 }
 
-spec fn is_tempting(aroma: Aroma, other: Aroma, cell: Cell) -> Bool {
+pub spec fn is_tempting(aroma: Aroma, other: Aroma, cell: Cell) -> Bool {
   aroma.at(cell) >= faintest_scent and aroma.at(cell) > other.at(cell)
 }
 
