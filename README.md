@@ -97,9 +97,9 @@ game.stet). A shopper smells the cell that they're centered on and the four that
 - Proved: they decide just the same if the pots are moved and the air is changed everywhere else, or
   if they're put down anywhere else that smells the same. Of two scents they pick the stronger,
   unless it's too faint to notice, and in a tie they pick neither.
-- Proved: a tick does nothing to a shopper but that decision, one step and perhaps a sale. The step
-  goes the way that they face, unless a wall is in the way. A pot's position counts only for the
-  sale, after which the buyer turns away from it.
+- Proved: apart from last orders, a tick does nothing to a shopper but that decision, one step and
+  perhaps a sale. The step goes the way that they face, unless a wall is in the way. A pot's
+  position counts only for that sale, after which the buyer turns away from it.
 - Only tested: that they turn toward where the scent is stronger, and that they don't arrive already
   facing a pot.
 
@@ -109,8 +109,21 @@ shoppers who hold a plate.
 - Proved: a plate that someone has bought is never replaced or taken away, and the two scores
   together never exceed the number of people who have come. By closing, that's exactly 60.
 - Proved: on each tick, a cook serves everyone who is hungry, on that cook's scent and within four
-  cells of their pot, and nobody else. Each sale adds one to that cook's score alone.
+  cells of their pot, and until last orders nobody else. Each sale adds one to that cook's score
+  alone.
 - Only tested: that no wall stands within reach of a pot.
+
+**Last orders go by smell, and only add to a score** (crowd.stet, game.stet).
+
+- Proved: they're taken only on the day's last tick, after its ordinary steps and sales, which
+  follow the same rules as on any other tick. They move nobody, and change no aroma, energy or
+  peppers.
+- Proved: each hungry shopper then buys from the cook whose scent is noticeable, and the stronger,
+  in the cell where they stand. Someone who can smell nothing, or both cooks exactly alike, buys
+  nothing.
+- Proved: no plate is taken back, each score grows by just that cook's count of last orders, and
+  each one is recorded as a sale of the eighth sweep.
+- Only tested: that the page shows those counts, plates and bars, and when it mentions last orders.
 
 **Both cooks play by the same rules** (air.stet, reserves.stet, shopper.stet, game.stet).
 
