@@ -62,9 +62,11 @@ solo game, and is dropped.
 - **Whose turn.** The controls name that player, take their color, and show their aim, energy and
   peppers. Left, right and straight ahead are as that cook sees them. Each aim is kept between its
   player's sweeps, so a mouse that was left on the market doesn't take over the next player's until
-  it moves. Once a day has closed it's nobody's turn, and no energy or peppers are shown.
+  it's moved or clicked. Once a day has closed it's nobody's turn, and no energy or peppers are
+  shown.
 - **One press, one player.** A double click or tap, or a key or finger that's held down, never acts
-  for both players or for the next day. Two separate presses of a key both count, however quick.
+  for both players or for the next day. Two separate presses of a key both count, however quick,
+  and the second half of a double tap can move an aim.
 - **Half time** shows day 1's score, and "Swap ends" begins day 2. If the card is dismissed, "Half
   time" brings it back.
 - **The result.** Whoever sold more over both days wins, and equal totals are a draw. "Rematch"
@@ -77,29 +79,28 @@ leave, from the first Set until day 2 closes, and a reload returns to the first 
 
 The rules are in site/src/rules, which has no vars or views. The drawing is in site/src/picture.
 
-What's said here of a tick is proved of every method that changes a `Game`, for any wind and any
-sweeps.
+The market is a grid of small squares, called cells, and a shopper is three cells wide. Time passes
+in ticks, 360 to a sweep. What's proved holds in every market and crowd, however the cooks fan.
 
 **Aroma never passes through a solid wall** (aroma.stet, air.stet, game.stet).
 
 - Proved: there's never aroma inside a wall or a stall, nor anywhere that's walled off from its pot,
   though none of the four markets has such a place.
-- Proved: aroma never hops a stall, or a wall that has a doorway. After a tick, a cell has no more
-  than could have reached it by one step along a row and one along a column, through open cells.
-  Every speck that drifts crosses one edge between open cells, and none is made or lost on the way.
-  New aroma appears only in the pot's cell and the four beside it.
+- Proved: aroma never hops over a stall or a wall, even one that has a way round. In a tick it moves
+  at most one cell along a row and one along a column, and only through open cells. Drifting neither
+  makes nor loses any, and new aroma appears only in the pot's cell and the four beside it.
 - Only tested: that the solid cells are the ones in the market's plan, that aroma moves with the
   wind at all, and how fast it fades.
 
 **Shoppers decide only from the scent where they stand** (nose.stet, shopper.stet, crowd.stet,
 game.stet). A shopper smells the cell that they're centered on and the four that touch it.
 
-- Proved: they decide just the same if the pots are moved and the air is changed everywhere else, or
-  if they're put down anywhere else that smells the same. Of two scents they pick the stronger,
-  unless it's too faint to notice, and in a tie they pick neither.
-- Proved: apart from last orders, a tick does nothing to a shopper but that decision, one step and
-  perhaps a sale. The step goes the way that they face, unless a wall is in the way. A pot's
-  position counts only for that sale, after which the buyer turns away from it.
+- Proved: what a shopper decides doesn't depend on where they are, where the pots are, or the air
+  outside those five cells. Of two scents they pick the stronger, unless it's too faint to notice,
+  and in a tie they pick neither.
+- Proved: on each tick, a shopper only decides, takes one step and perhaps buys a plate. They step
+  the way that they face, unless a wall is in the way. Where a pot stands matters only for a sale,
+  after which the buyer turns away from it.
 - Only tested: that they turn toward where the scent is stronger, and that they don't arrive already
   facing a pot.
 
@@ -118,8 +119,8 @@ shoppers who hold a plate.
 - Proved: they're taken only on the day's last tick, after its ordinary steps and sales, which
   follow the same rules as on any other tick. They move nobody, and change no aroma, energy or
   peppers.
-- Proved: each hungry shopper then buys from the cook whose scent is noticeable, and the stronger,
-  in the cell where they stand. Someone who can smell nothing, or both cooks exactly alike, buys
+- Proved: each hungry shopper then buys from the cook whose scent is stronger in the cell where they
+  stand. If both scents are too faint to notice, or they're exactly equal, that shopper buys
   nothing.
 - Proved: no plate is taken back, each score grows by just that cook's count of last orders, and
   each one is recorded as a sale of the eighth sweep.
@@ -129,39 +130,38 @@ shoppers who hold a plate.
 
 - Proved: they start with the same energy and peppers, and with no aroma or sales. Their pots and
   peppers are equally strong, their aromas drift and fade by the same rule, and shoppers follow
-  either alike. Each fan blows once a tick, with no more energy or peppers than its cook has, and
-  each cook pays the same for the same sweep.
-- Only tested: that neither end of a market is better. Each plan is the same from both ends, and
-  when the cooks swap ends for two turns, with the crowd turned round too, each shopper buys from
-  the same cook as before. Over many days, arrivals lean to neither side. A wind that emptied a cell
-  both ways would favor the west and the north, but the fans haven't been seen to make one.
-- Not even on any one day: each early shopper has a twin at the other end, but the two have their
-  own paces and ways of wandering. The first wave comes by the north gate if the crowd's number is
-  even, and otherwise by the south, which in Makola is worth about three plates to one cook.
+  either alike. Neither can use more energy or peppers than they have, and each pays the same for
+  the same sweep.
+- Only tested: that a fan blows the way that it's aimed, as hard from one end as from the other, and
+  that neither end is better over many days. Aroma would drift a little more to the west and the
+  north in a wind that blew hard out of both sides of a cell, but no fan has been seen to make one.
+- A single day can favor one end. The first newcomers use the north gate if the crowd's number is
+  even, and otherwise the south, which in Makola is worth about three plates to one cook. The
+  shoppers who are there at opening stand alike at both ends, but each walks in their own way.
 
 **A match is fair** (matches.stet, fairness.stet). Each day is an ordinary `Game`, so all of the
 above holds on both.
 
-- Proved: if day 2 repeats day 1's sweeps from each end, the match is a draw, in every market and
-  crowd. Ends are swapped only at half time, and day 2 opens exactly as day 1 did.
+- Proved: day 2 opens exactly as day 1 did, with the ends swapped. If each player then makes the
+  sweeps that the other made on day 1, the match is a draw.
 - Proved: the near end aims first on odd sweeps, and the far end on even ones. Setting a sweep
   changes nothing in the market, and the second player's Fan starts just the two sweeps that were
   chosen, each from its own cook's end.
 - Proved: a player's score is what was sold at their end on that day, and the totals add up the two
   days. Whoever's total is higher wins, and equal totals are a draw.
-- Only tested: that the page hands those rules the aim that it shows, each player's colors, that one
-  press never acts for two, when the page asks before you leave, and that a match changes neither
-  your best wins nor the next solo game.
+- Only tested: that the ends can't be swapped before day 1 has closed, that the aim on the screen is
+  the one that's used, each player's colors, that one press never acts for two, when the page asks
+  before you leave, and that a match changes neither your best wins nor the next solo game.
 
 It's also proved that the market closes after exactly eight turns, that a sweep can't be changed
 once it has begun, that fanning changes nothing after closing, that the leader is whoever has sold
-more, and that noting a result keeps the better lead for that market and changes no other's.
+more, and that a result never lowers a market's best win or changes another market's.
 
-**Where the proofs stop.** They're about calls that return. Overflow and some indexes are checked at
-run time, and nothing proves that a tick never panics. The claims take their numbers, such as the
-eight turns and the four cells, from the code's constants, and share its helpers for distances and
-for finding a point's cell or a market's pots. Those are only tested. `stet prove --list-claims`
-prints every claim.
+**Where the proofs stop.** Nothing proves that the game never hangs or stops with an error, such as
+a number that overflows. The proofs also take some things on trust from the code: its numbers, such
+as the eight turns, the four cells and the faintest scent that's noticed, and how it measures
+distances and finds a point's cell or a market's pots. Those are only tested.
+`stet prove --list-claims` prints every claim.
 
 The rest is only tested too: that the wind behaves as a fluid and gusts deflect each other, how
 rivals aim, the size of a lead and the stars that it earns, and what the page shows, does and saves.
