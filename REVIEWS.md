@@ -45,3 +45,44 @@ random days did.
 README.md's other gaps that a player could meet are ones that the owner has already accepted: the
 first gate's advantage, a pointer's weak sweep at a near wall, and a game that isn't saved. So is a
 double tap that moves an aim. At 390x664, one on "Swap ends" left Blue at strength 20 on day 2.
+
+## 2027-01-08, at a160c8d
+
+I looked where the review above didn't, and found one more bug. Its Pepper bug is still there.
+
+### What I tried
+
+All but the last were on the built page, in Chromium.
+
+- **Interruptions:** the browser's graphics restarting, a tab frozen during a sweep, and the help
+  open at closing. I also left during a last sweep, won by more on another page, and came Back to
+  finish the first game. The better win stayed.
+- **Fair matches:** one in each market, with random mouse aims, keys and peppers that day 2 repeated
+  from each end. All four were draws. A mouse left on the market at half time took nobody's aim.
+- **Stray presses:** double taps and clicks on the welcome's buttons, double taps on Markets where
+  it lies over Pepper, Set or the sound, and keys with Caps Lock, Shift, Ctrl or Alt.
+- **Other ways of using it:** the names and turns that a screen reader is given, Tab, high contrast,
+  larger text on a phone, and which sounds start in the demo, in a match and when muted.
+- **Time and memory:** a sped-up demo didn't grow in two minutes, and saved nothing. With the
+  processor slowed six times, a sweep took 15 seconds.
+- **The rules alone:** 128 days of flat-out and gentle sweeps in eight directions, some reversing on
+  each turn. On no tick was a shopper in a wall, or the wind one that README.md says would favor the
+  west and the north.
+
+I tried no real phone, screen reader or other browser, and didn't listen to the sound.
+
+### Bugs
+
+**1. Once the browser's graphics have restarted, the market is a tiny patch in a blank canvas.**
+
+- Input: open `?market=makola&crowd=7` in a 900x640 window, and press F. When the sweep is over,
+  restart Chromium's GPU process, as DevTools' `Browser.crashGpuProcess` does. The canvas gets
+  `contextlost` and then `contextrestored`. I forced this, but a player can meet it when a graphics
+  driver resets, or a phone takes back memory while they're in another app.
+- Right answer: the market is drawn as it was, since the browser has given the canvas back and the
+  game is still going. It can't be aimed without its picture, and a reload throws it away.
+- What it did: with no message, the 850x498 canvas went blank but for 87x51 pixels in its top left
+  corner. That patch had the aromas and the people, and no ground, walls or stalls. The controls and
+  scores went on working. It stayed so for the other seven sweeps, after "Try this crowd again", and
+  after choosing Makola in Markets. A match at 390x664 did the same. Turning that phone put it
+  right, and on the desktop so did choosing a different market.
