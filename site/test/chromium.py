@@ -16,6 +16,7 @@ class Tab:
 
     def __init__(self, chromium, profile, origin):
         flags = ["--headless", "--remote-debugging-pipe", f"--user-data-dir={profile}"]
+        flags.append("--disable-gpu-process-crash-limit")  # Otherwise it quits at the sixth.
         if os.geteuid() == 0:
             flags.append("--no-sandbox")  # Chromium has no sandbox for root.
         self.process = subprocess.Popen(
@@ -26,10 +27,7 @@ class Tab:
         self.origin, self.session, self.last_id = origin, {}, 0
         target = self.call("Target.createTarget", url="about:blank")
         self.session = self.call("Target.attachToTarget", flatten=True, **target)
-        self.call(
-            "Emulation.setDeviceMetricsOverride",
-            width=900, height=640, deviceScaleFactor=1, mobile=False,
-        )
+        self.resize(900, 640)
 
     def call(self, method, **params):
         self.last_id += 1
@@ -56,9 +54,15 @@ class Tab:
             assert time.monotonic() < deadline, f"waited in vain for {condition}"
             time.sleep(0.05)
 
-    def open_game(self):
-        self.call("Page.navigate", url=f"{self.origin}/?market=makola&crowd=2")
-        self.wait_until("document.querySelector('.hint')")
+    def resize(self, width, height):
+        self.call(
+            "Emulation.setDeviceMetricsOverride",
+            width=width, height=height, deviceScaleFactor=1, mobile=False,
+        )
+
+    def open_game(self, address="/?market=makola&crowd=2"):
+        self.call("Page.navigate", url=self.origin + address)
+        self.wait_until("document.querySelector('footer')")
 
     def place(self, selector, across, down):
         """A point of an element, given as shares of its width and its height."""

@@ -1,0 +1,152 @@
+#!/usr/bin/env python3
+"""Restarts Chromium's graphics under the built site, $SITE, which test_tabs can't do."""
+import contextlib
+
+from chromium import expect, open_tab
+
+# This runs before the page does. It has a sweep take about a second, and keeps hold of every canvas
+# that the page draws on, whether or not that's on the screen.
+PRELUDE = """
+  const nextFrame = requestAnimationFrame
+  window.requestAnimationFrame = draw => nextFrame(now => draw(10 * now))
+
+  window.contexts = new Set()
+  window.losses = 0
+  const getContext = HTMLCanvasElement.prototype.getContext
+  HTMLCanvasElement.prototype.getContext = function (...options) {
+    const context = getContext.apply(this, options)
+    if (!contexts.has(context)) this.addEventListener('contextlost', () => losses++)
+    contexts.add(context)
+    return context
+  }
+"""
+
+# It reads a copy, since Chromium takes a canvas off the GPU if it's often read.
+READ_PICTURES = """Promise.all([...document.querySelectorAll('canvas')].map(async canvas => {
+  const {width, height} = canvas
+  const copy = new OffscreenCanvas(width, height).getContext('2d', {willReadFrequently: true})
+  copy.drawImage(canvas, 0, 0)
+  const pixels = copy.getImageData(0, 0, width, height).data
+  let painted = 0
+  for (let alpha = 3; alpha < pixels.length; alpha += 4) painted += pixels[alpha] > 0
+  const digest = new Uint32Array(await crypto.subtle.digest('SHA-1', pixels))[0]
+  return {width, height, painted: painted / (width * height), digest}
+}))"""
+
+
+@contextlib.contextmanager
+def open_page(address, is_still=True):
+    """With less motion, a game that's waiting for its player looks the same on every frame."""
+    with open_tab() as tab:
+        tab.call("Page.enable")
+        tab.call("Page.addScriptToEvaluateOnNewDocument", source=PRELUDE)
+        motion = {"name": "prefers-reduced-motion", "value": "reduce" if is_still else ""}
+        tab.call("Emulation.setEmulatedMedia", features=[motion])
+        tab.open_game(address)
+        yield tab
+
+
+def wait_frames(tab, count):
+    tab.evaluate(f"""(async () => {{
+      for (let frame = 0; frame < {count}; frame++) await new Promise(requestAnimationFrame)
+    }})()""")
+
+
+def press(tab, *keys):
+    for key in keys:
+        for type in ["keyDown", "keyUp"]:
+            tab.call("Input.dispatchKeyEvent", type=type, key=key)
+    wait_frames(tab, 2)
+
+
+def click(tab, selector):
+    tab.evaluate(f"document.querySelector('{selector}').click()")
+    wait_frames(tab, 2)
+
+
+def texts(tab, selector):
+    return tab.evaluate(f"[...document.querySelectorAll('{selector}')].map(it => it.innerText)")
+
+
+def finish_sweep(tab):
+    tab.wait_until("document.querySelector('.fan').ariaDisabled != 'true'")
+
+
+def pictures(tab):
+    """Each canvas's size, the share of it that's painted, and a digest of its pixels."""
+    # A sale takes under 1.5 s of the page's time to fade, and these frames take more than that.
+    wait_frames(tab, 12)
+    return tab.evaluate(READ_PICTURES)
+
+
+def crash_graphics(tab):
+    """Returns once the page has lost its canvases, which Chromium gives back in half a second."""
+    tab.evaluate("losses = 0")
+    tab.call("Browser.crashGpuProcess")
+    tab.wait_until("losses > 0")
+
+
+def wait_for_graphics(tab):
+    tab.wait_until("[...contexts].every(context => !context.isContextLost())")
+
+
+def restart_graphics(tab):
+    crash_graphics(tab)
+    wait_for_graphics(tab)
+
+
+def expect_a_restart_to_change_nothing(tab):
+    before = pictures(tab), texts(tab, "main")
+    expect({picture["painted"] for picture in before[0]}, {1})
+    restart_graphics(tab)
+    expect((pictures(tab), texts(tab, "main")), before)
+
+
+def test_a_solo_game_goes_on_through_restarts():
+    with open_page("/?market=makola&crowd=7") as tab:
+        press(tab, "f")
+        finish_sweep(tab)
+        expect_a_restart_to_change_nothing(tab)
+        expect(texts(tab, ".score b, .clock b"), ["2", "0", "Sweep 2 of 8"])
+        for sweep in range(2, 9):
+            press(tab, "f")
+            if sweep == 3:
+                restart_graphics(tab)
+                expect(pictures(tab)[0]["painted"], 1)
+            finish_sweep(tab)
+        tab.wait_until("document.querySelector('.tally')")
+        expect_a_restart_to_change_nothing(tab)
+        expect(texts(tab, ".tally"), ["26 to 27"])
+
+
+def test_a_match_on_a_phone_keeps_the_sweep_that_was_set():
+    with open_page("/?market=makola&crowd=2&players=2") as tab:
+        tab.resize(390, 664)
+        press(tab, "p", "f")
+        expect_a_restart_to_change_nothing(tab)
+        expect(texts(tab, "#turn"), ["Blue's turn"])
+        press(tab, "f")
+        finish_sweep(tab)
+        expect(texts(tab, ".score b, #turn, .pepper"), ["3", "3", "Blue's turn", "Pepper ×2"])
+        press(tab, "f")
+        expect(texts(tab, "#turn, .pepper"), ["Orange's turn", "Pepper ×1"])
+
+
+def test_the_demo_returns():
+    with open_page("/", is_still=False) as tab:
+        pictures(tab)
+        restart_graphics(tab)
+        expect(pictures(tab)[0]["painted"], 1)
+
+
+def test_every_picture_in_markets_returns():
+    with open_page("/?market=makola&crowd=7") as tab:
+        click(tab, ".toolbar button")
+        expect(len(pictures(tab)), 5)
+        expect_a_restart_to_change_nothing(tab)
+
+
+test_a_solo_game_goes_on_through_restarts()
+test_a_match_on_a_phone_keeps_the_sweep_that_was_set()
+test_the_demo_returns()
+test_every_picture_in_markets_returns()
