@@ -1,14 +1,21 @@
 #!/usr/bin/env python3
 """Restarts Chromium's graphics under the built site, $SITE, which test_tabs can't do."""
 import contextlib
+import random
 
 from chromium import expect, open_tab
 
-# This runs before the page does. It has a sweep take about a second, and keeps hold of every canvas
-# that the page draws on, whether or not that's on the screen.
+# This runs before the page does. It has a sweep take about a second, draws the same new crowds
+# every time, and keeps hold of each canvas that the page draws on, even one that's off the screen.
 PRELUDE = """
   const nextFrame = requestAnimationFrame
   window.requestAnimationFrame = draw => nextFrame(now => draw(10 * now))
+
+  let seed = 1
+  crypto.getRandomValues = numbers => {
+    numbers.forEach((_, i) => numbers[i] = seed = seed * 48271 % 2147483647)
+    return numbers
+  }
 
   window.contexts = new Set()
   window.losses = 0
@@ -146,7 +153,106 @@ def test_every_picture_in_markets_returns():
         expect_a_restart_to_change_nothing(tab)
 
 
+def test_no_canvas_that_is_wiped_by_itself_spoils_a_picture():
+    """A browser that's short of memory needn't take them all, or give them all back at once."""
+    with open_page("/?market=albert&crowd=7") as tab:
+        click(tab, ".toolbar button")
+        before = pictures(tab)
+        for index in range(tab.evaluate("contexts.size")):
+            # After one is wiped, the page may stop using the others, so it starts afresh.
+            tab.open_game("/?market=albert&crowd=7")
+            click(tab, ".toolbar button")
+            tab.evaluate(f"""{{
+              const context = [...contexts][{index}]
+              context.canvas.dispatchEvent(new Event('contextlost'))
+              context.reset()
+              context.canvas.dispatchEvent(new Event('contextrestored'))
+            }}""")
+            expect(pictures(tab), before)
+
+
+def choose_market(tab, name):
+    if not texts(tab, "dialog"):
+        click(tab, ".toolbar button")
+    click(tab, f"dialog .{name}")
+
+
+def toggle_markets(tab):
+    click(tab, "dialog .ghost" if texts(tab, "dialog") else ".toolbar button")
+
+
+def turn_the_window(tab):
+    tab.resize(*tab.evaluate("[innerHeight, innerWidth]"))
+
+
+def sweep(tab):
+    if texts(tab, "dialog"):
+        toggle_markets(tab)
+    press(tab, "p", "f", "f")
+
+
+STEPS = [
+    sweep,
+    toggle_markets,
+    turn_the_window,
+    lambda tab: choose_market(tab, "balogun"),
+    lambda tab: choose_market(tab, "sandaga"),
+]
+
+
+def restart_before(tab, step):
+    restart_graphics(tab)
+    step(tab)
+
+
+def restart_around(tab, step):
+    crash_graphics(tab)
+    step(tab)
+    wait_for_graphics(tab)
+
+
+def restart_after(tab, step):
+    step(tab)
+    restart_graphics(tab)
+
+
+def restart_unseen(tab, step):
+    """Chromium only tells a hidden page what it has lost once it's shown again."""
+    step(tab)
+    other_tab = tab.call("Target.createTarget", url="about:blank")
+    tab.wait_until("document.hidden")
+    tab.evaluate("losses = 0")
+    tab.call("Browser.crashGpuProcess")
+    tab.call("Target.closeTarget", **other_tab)
+    tab.wait_until("losses > 0")
+    wait_for_graphics(tab)
+
+
+def play(moves):
+    """Returns all that the page shows after each move."""
+    with open_page("/?market=makola&crowd=2&players=2") as tab:
+        tab.resize(640, 400)
+        seen = []
+        for take, step in moves:
+            take(tab, step)
+            finish_sweep(tab)
+            seen.append((pictures(tab), texts(tab, "main")))
+        return seen
+
+
+def test_a_session_with_restarts_shows_just_what_one_without_does():
+    """Each kind of step meets each timing of a restart, in an order that's the same every time."""
+    timings = [restart_before, restart_around, restart_after, restart_unseen]
+    moves = [(take, step) for take in timings for step in STEPS]
+    random.Random(1).shuffle(moves)
+    undisturbed = play([(lambda tab, step: step(tab), step) for _, step in moves])
+    for found, expected in zip(play(moves), undisturbed):
+        expect(found, expected)
+
+
 test_a_solo_game_goes_on_through_restarts()
 test_a_match_on_a_phone_keeps_the_sweep_that_was_set()
 test_the_demo_returns()
 test_every_picture_in_markets_returns()
+test_no_canvas_that_is_wiped_by_itself_spoils_a_picture()
+test_a_session_with_restarts_shows_just_what_one_without_does()
