@@ -1,7 +1,7 @@
 // The list of markets to choose from.
 import browser
 import widgets/dialog { Dialog }
-import ./picture/scene { draw_thumbnail }
+import ./picture/scene { keep_thumbnail }
 import ./play
 import ./rules/market { Market }
 import ./stars { Stars }
@@ -52,7 +52,7 @@ view MarketCard(market: Market, has_rival: Bool, on.choose) {
   live best_lead = play.records.value.best_lead(market)
 
   <button class="plain {market.name}" on.click={on.choose()}>
-    <canvas aria-hidden="true" on.mount={draw_thumbnail(element, market)}></canvas>
+    <canvas aria-hidden="true" on.mount={await keep_thumbnail(element, market)}></canvas>
     <b>"{market.title}, {market.city}"</b>
     <small>
       {words.introduction(market)} " "

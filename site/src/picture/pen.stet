@@ -7,11 +7,12 @@ import ./camera { Camera }
 pub data Pen { context: CanvasRenderingContext2D, camera: Camera }
 
 // Gives the canvas the camera's size, which wipes it, and returns a pen that draws the market on
-// it.
+// it. That's none while the browser can't draw there.
 pub fn pen_for(canvas: HTMLCanvasElement, camera: Camera) -> Pen? {
   canvas.width = camera.width
   canvas.height = camera.height
   context = try canvas.get_context("2d")
+  if is_lost(context) { return none }
   if camera.is_turned() { context.translate(0, camera.height) }
   context.rotate(camera.rotation())
   context.scale(camera.pixels_per_cell(), camera.pixels_per_cell())
@@ -19,6 +20,15 @@ pub fn pen_for(canvas: HTMLCanvasElement, camera: Camera) -> Pen? {
   context.line_join = :round
   Pen { context, camera }
 }
+
+// A browser that can't be asked doesn't take its canvases away.
+fn is_lost(context: CanvasRenderingContext2D) -> Bool {
+  context.is_context_lost() catch _ { false }
+}
+
+// Whether the canvas still has all that this pen has drawn. When the browser's graphics restart, it
+// takes each canvas away, and gives it back blank and without the settings that `pen_for` made.
+pub fn Pen.is_intact(self) -> Bool { not is_lost(@context) and @context.line_cap == :round }
 
 // Draws something that lies flat in the market, with its origin at `place`.
 pub fn Pen.at(self, place: Vector, angle: F64, draw: fn()) {
@@ -39,11 +49,11 @@ pub fn Pen.faded(self, opacity: F64, draw: fn()) {
   @context.global_alpha = before
 }
 
-// Copies another canvas of the same size onto this one.
-pub fn Pen.paste(self, layer: HTMLCanvasElement) {
+// Copies another pen's canvas, which is the same size, onto this one.
+pub fn Pen.paste(self, layer: Pen) {
   @context.save()
   @context.reset_transform()
-  @context.draw_image(layer, 0, 0)
+  @context.draw_image(layer.context.canvas, 0, 0)
   @context.restore()
 }
 

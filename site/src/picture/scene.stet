@@ -17,18 +17,22 @@ import ./pitch { Pitch }
 import ./scenery { draw_ground, draw_obstacles }
 
 // A canvas that's set up for one market at one size, with what never moves painted in advance.
-pub type Scene { pen: Pen, market: Market, ground: HTMLCanvasElement, obstacles: HTMLCanvasElement }
+pub type Scene { pen: Pen, market: Market, ground: Pen, obstacles: Pen }
 
 pub fn scene_for(canvas: HTMLCanvasElement, camera: Camera, market: Market) -> Scene? {
   if min(camera.width, camera.height) < 1.0 { return none }
-  (ground, obstacles) = (document.create_element("canvas"), document.create_element("canvas"))
-  draw_ground(try pen_for(ground, camera), market)
-  draw_obstacles(try pen_for(obstacles, camera), market)
-  Scene { pen: try pen_for(canvas, camera), market, ground, obstacles }
+  pen = try pen_for(canvas, camera)
+  ground = try pen_for(document.create_element("canvas"), camera)
+  obstacles = try pen_for(document.create_element("canvas"), camera)
+  draw_ground(ground, market)
+  draw_obstacles(obstacles, market)
+  Scene { pen, market, ground, obstacles }
 }
 
+// Whether it can still show this market at this size. The browser can wipe any of its canvases.
 pub fn Scene.suits(self, camera: Camera, market: Market) -> Bool {
-  @pen.camera == camera and @market == market
+  is_intact = [@pen, @ground, @obstacles].all(pen => pen.is_intact())
+  is_intact and @pen.camera == camera and @market == market
 }
 
 // `seconds` drives the decorations, and `seconds_paused` is the time since the last turn ended.
@@ -56,9 +60,21 @@ fn draw_dusk(pen: Pen, game: Game) {
   pen.faded(0.6 * evening_gone, () => pen.box(0.0, 0.0, F64(columns), F64(rows), "#140c2c"))
 }
 
+// Draws a market's thumbnail, and draws it again whenever the browser has wiped it.
+pub fn keep_thumbnail(canvas: HTMLCanvasElement, market: Market) {
+  camera = Camera { width: F64(5 * columns), height: F64(5 * rows) }
+  loop {
+    if pen_for(canvas, camera) is some(pen) {
+      draw_thumbnail(pen, market)
+      while pen.is_intact() { _ = await Window.next_frame() }
+    }
+
+    _ = await Window.next_frame()
+  }
+}
+
 // A small picture of an empty market, with a dot for each pot.
-pub fn draw_thumbnail(canvas: HTMLCanvasElement, market: Market) {
-  pen = pen_for(canvas, Camera { width: F64(5 * columns), height: F64(5 * rows) }) else return
+fn draw_thumbnail(pen: Pen, market: Market) {
   draw_ground(pen, market)
   draw_obstacles(pen, market)
   for cook in Cook.all {
