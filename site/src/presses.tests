@@ -120,3 +120,38 @@ test "a key or a finger that one player is holding down doesn't touch the other'
   tab.key_repeat("up")
   expect tab.is_visible("Strength 60")
 }
+
+test "Orange's press on Pepper doesn't switch on Blue's, and Blue's own does" {
+  set_time_limit(3m)
+  tab = open_game(a_match)
+  is_finger = each(false, true)
+  if is_finger {
+    tab.finger_down("Pepper ×2", 20.0, 20.0)
+  } else {
+    tab.hover("Pepper ×2")
+    tab.pointer_down()
+  }
+
+  tab.press("f")
+  if is_finger { tab.finger_up() } else { tab.pointer_up() }
+  expect is_waiting_for_blue(tab) and tab.attribute("Pepper ×2", "aria-pressed") == "false"
+
+  tab.press("f")
+  finish_turn()
+  expect tab.texts(css(".score b, #turn, .pepper")) == ["0", "3", "Blue's turn", "Pepper ×2"]
+  if is_finger { tab.tap("Pepper ×2") } else { tab.click("Pepper ×2") }
+  expect tab.attribute("Pepper ×2", "aria-pressed") == "true"
+  tab.press("f")
+  expect tab.texts(css("#turn, .pepper")) == ["Orange's turn", "Pepper ×2"]
+}
+
+test "a press on Pepper that's held through a sweep doesn't switch on the next one's" {
+  set_time_limit(3m)
+  tab = open_game("/?market=makola&crowd=2")
+  tab.hover("Pepper ×2")
+  tab.pointer_down()
+  tab.press("f")
+  finish_turn()
+  tab.pointer_up()
+  expect tab.is_visible("Sweep 2 of 8") and tab.attribute("Pepper ×2", "aria-pressed") == "false"
+}
