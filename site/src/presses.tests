@@ -1,31 +1,62 @@
-// A sweep can't be taken back, so it's only spent by a press that began while it was being aimed.
+// A sweep or a pepper is only spent by a press that began on the same turn.
 import test_tabs { BrowserTab, css, wait }
 import ./steps { double_tap, finish_turn, open_game }
 
 with test_tabs
 
-// Every way of fanning that acts when it's let go.
-type Press = mouse_on_market | mouse_on_button | finger_on_button | space_on_button
+const a_match = "/?market=makola&crowd=2&players=2"
+
+type Device = mouse | finger | space
+
+// Every way of spending a sweep or a pepper that acts when it's let go.
+table Press        | device: Device | selector: Str {
+  mouse_on_market  | :mouse         | "#market"
+  mouse_on_fan     | :mouse         | ".fan"
+  finger_on_fan    | :finger        | ".fan"
+  space_on_fan     | :space         | ".fan"
+  mouse_on_pepper  | :mouse         | ".pepper"
+  finger_on_pepper | :finger        | ".pepper"
+  space_on_pepper  | :space         | ".pepper"
+}
 
 fn Press.begin(self, tab: BrowserTab) {
-  match self {
-    :mouse_on_market | :mouse_on_button => {
-      tab.hover(if self == :mouse_on_market { css("#market") } else { css(".fan") })
+  match @device {
+    :mouse => {
+      tab.hover(css(@selector))
       tab.pointer_down()
     }
-    :finger_on_button => tab.finger_down(css(".fan"), 20.0, 20.0)
-    :space_on_button => tab.key_down("space")
+    :finger => tab.finger_down(css(@selector), 20.0, 20.0)
+    :space => {
+      tab.focus(css(@selector))
+      tab.key_down("space")
+    }
   }
 }
 
 fn Press.end(self, tab: BrowserTab) {
-  match self {
-    :mouse_on_market | :mouse_on_button => tab.pointer_up()
-    :finger_on_button => tab.finger_up()
-    :space_on_button => {
+  match @device {
+    :mouse => tab.pointer_up()
+    :finger => tab.finger_up()
+    :space => {
       tab.key_repeat("space")
       tab.key_up("space")
     }
+  }
+}
+
+// Letting go changes nothing that the page shows, and then the same press, made afresh, counts.
+fn Press.expect_to_be_held_over(self, tab: BrowserTab) {
+  before = tab.screen()
+  @end(tab)
+  wait(1s)
+  expect tab.screen() == before and tab.is_enabled(css(".fan"))
+
+  @begin(tab)
+  @end(tab)
+  if @selector == ".pepper" {
+    expect tab.attribute(css(".pepper"), "aria-pressed") == "true"
+  } else {
+    expect tab.is_disabled("Fan")
   }
 }
 
@@ -37,19 +68,43 @@ test "no press that outlasts a turn spends the next, and a fresh one does" {
   tab.press("f")
   if not begins_first { press.begin(tab) }
   finish_turn()
-  press.end(tab)
+  expect tab.is_visible("Sweep 2 of 8")
+  press.expect_to_be_held_over(tab)
+}
+
+// Both turns are the first sweep of a game, so the clock can't tell them apart.
+test "no press that began in one game acts in the next, and a fresh one does" {
+  set_time_limit(5m)
+  tab = open_game()
+  press = each(Press.all.filter(one => one.device != :space))
+  press.begin(tab)
+  tab.press_in("Markets", "enter")
+  tab.press_in(css(".albert"), "enter")
   wait(1s)
-  expect tab.is_visible("Sweep 2 of 8") and tab.is_enabled("Fan")
+  expect tab.is_visible("Uncle Lamin")
+  press.expect_to_be_held_over(tab)
+}
+
+test "a press that was held over isn't revived by another on the same button" {
+  set_time_limit(5m)
+  tab = open_game(a_match)
+  (press, other) = each(
+    (Press.mouse_on_pepper, Press.finger_on_pepper),
+    (Press.mouse_on_pepper, Press.space_on_pepper),
+    (Press.finger_on_pepper, Press.space_on_pepper),
+  )
 
   press.begin(tab)
+  tab.press("f")
+  other.begin(tab)
   press.end(tab)
-  expect tab.is_disabled("Fan")
+  expect is_waiting_for_blue(tab) and tab.attribute("Pepper ×2", "aria-pressed") == "false"
 }
 
 test "a press on Fan that was abandoned doesn't stop a later one" {
   set_time_limit(3m)
   tab = open_game()
-  Press.mouse_on_button.begin(tab)
+  Press.mouse_on_fan.begin(tab)
   tab.point_at(css("h1"), 5.0, 5.0)
   tab.pointer_up()
   tab.press("f")
@@ -57,8 +112,6 @@ test "a press on Fan that was abandoned doesn't stop a later one" {
   tab.press_in("Fan", "enter")
   expect tab.is_visible("Sweep 2 of 8") and tab.is_disabled("Fan")
 }
-
-const a_match = "/?market=makola&crowd=2&players=2"
 
 // Orange's sweep is set, and nothing has blown.
 fn is_waiting_for_blue(tab: BrowserTab) -> Bool {
@@ -89,19 +142,14 @@ test "no double click, double tap or held key acts for both players" {
   expect tab.is_disabled("Fan")
 }
 
-test "no press that began on one player's turn fans for the other, and a fresh one does" {
-  set_time_limit(3m)
+test "no press that began on one player's turn acts for the other, and a fresh one does" {
+  set_time_limit(5m)
   tab = open_game(a_match)
   press = each(Press.all)
   press.begin(tab)
   tab.press("f")
-  wait(1s)
-  press.end(tab)
   expect is_waiting_for_blue(tab)
-
-  press.begin(tab)
-  press.end(tab)
-  expect tab.is_disabled("Fan")
+  press.expect_to_be_held_over(tab)
 }
 
 test "a key or a finger that one player is holding down doesn't touch the other's aim" {
