@@ -33,7 +33,7 @@ pub view Board() {
 
   fn release(event: PointerEvent) {
     is_inside = 0.0 <= event.x <= event.width and 0.0 <= event.y <= event.height
-    if is_mouse(event) and is_inside and @mouse_pressed_at is some(instant) { play.fan(instant) }
+    if is_mouse(event) and is_inside and @mouse_pressed_at == play.instant { play.fan() }
     end_press(event)
   }
 

@@ -2,6 +2,7 @@
 import icons { Icon }
 import ./play { Instant }
 import ./rules/air { pepper_boost }
+import ./rules/cook { Cook }
 import ./rules/reserves { energy_per_turn, full_energy }
 import ./words
 
@@ -28,17 +29,17 @@ pub view Controls(on.show_result) {
     // After closing it's nobody's turn, so in a match these would have no owner.
     if not (play.is_match and play.is_closed) {
       <Energy/>
-      <button
+      <TurnButton
         class="pepper"
         data-tip="Makes this sweep smell {pepper_boost} times as strong"
         data-tip-keys="P"
         aria-pressed={@sweep.has_pepper}
         aria-disabled={not play.can_add_pepper}
-        on.click={play.toggle_pepper()}
+        on.press={play.toggle_pepper()}
       >
         <Icon name={icons.flame}/>
         "Pepper ×{play.reserves.peppers}"
-      </button>
+      </TurnButton>
     }
     if play.is_closed {
       <button class="primary fan" on.click={on.show_result()}>
@@ -51,28 +52,57 @@ pub view Controls(on.show_result) {
 }
 
 view FanButton() {
-  // A screen reader can click without pressing first, which leaves this none.
-  var pressed_at: Instant? = none
-
-  <button
+  <TurnButton
     // Each player gets a button of their own, so that the page drops a double tap's second half.
-    key={play.aimer}
+    owner={play.aimer}
     class="primary fan"
     autofocus
     aria-describedby={if play.is_match and play.is_aiming { "turn" }}
     aria-disabled={not play.is_aiming}
-    on.pointerdown={@pressed_at = play.instant}
-    on.keydown={
-      if event.key is not " " | "Enter" { return }
-      if event.repeat { event.prevent_default() } else { @pressed_at = play.instant }
-    }
-    on.click={
-      began = @pressed_at.take() else play.instant
-      if not (play.is_match and event.click_count > 1) { play.fan(began) }
-    }
+    on.press={if not (play.is_match and value.click_count > 1) { play.fan() }}
   >
     <Icon name={icons.wind}/>
     if play.is_setting { "Set" } else { "Fan" }
+  </TurnButton>
+}
+
+// A button that ignores a press unless it begins and ends on the same turn. Each pointer is timed
+// apart from the others and the keys, so that a fresh press doesn't excuse one that's held over.
+// It's replaced by a new button when its `owner` changes.
+view TurnButton(owner: Cook? = none, children: view(), on.press: PointerEvent, ...button) {
+  var pointers_down_at = Map<Int, Instant>()
+
+  // A screen reader can click without pressing first, which leaves these none.
+  var last_pointer: Int? = none
+  var key_down_at: Instant? = none
+
+  fn click(event: PointerEvent) {
+    is_held_over = if event.click_count > 0 {
+      @last_pointer.take() is some(id) and @pointers_down_at.swap_remove(id) != play.instant
+    } else {
+      @key_down_at.take() is some(began) and began != play.instant
+    }
+
+    if not is_held_over { on.press(event) }
+  }
+
+  <button
+    ...
+    key={owner}
+    on.pointerdown={
+      @pointers_down_at[event.id] = play.instant
+      @last_pointer = event.id
+    }
+    on.pointerup={@last_pointer = event.id}
+    on.mouseleave={@last_pointer = none}
+    on.keydown={
+      if event.key is not " " | "Enter" { return }
+      if event.repeat { event.prevent_default() } else { @key_down_at = play.instant }
+    }
+    on.blur={@key_down_at = none}
+    on.click={click(event)}
+  >
+    children()
   </button>
 }
 

@@ -31,6 +31,6 @@ pub fn press(event: KeyEvent) {
     // A key that's held down mustn't spend one turn after another.
     :pepper | :fan if event.repeat => return
     :pepper => play.toggle_pepper()
-    :fan => play.fan(play.instant)
+    :fan => play.fan()
   }
 }

@@ -45,9 +45,11 @@ pub live aimer = @contest?.cook_to_aim(@game) else :player
 pub data Seat { day: Int, cook: Cook }
 pub live seat = Seat { day: @contest?.day() else 1, cook: @aimer }
 
-// When a press began.
-pub data Instant { seat: Seat, ticks: Int }
-pub live instant = Instant { seat: @seat, ticks: @game.ticks }
+var games_begun = 0
+
+// When a press began. The clock stands still while a cook aims, so each turn is a single instant.
+pub data Instant { game: Int, seat: Seat, ticks: Int }
+pub live instant = Instant { game: @games_begun, seat: @seat, ticks: @game.ticks }
 
 // A mouse over the market takes over the aim, and when it leaves, the aim goes back to what it was.
 var held_aims = opening_aims
@@ -124,6 +126,7 @@ pub fn try_crowd_again() { begin(Game(@game.market, @game.seed), @is_match) }
 // Leaves everything as this game's link would.
 fn begin(take new_game: Game, as_match: Bool) {
   @game = new_game
+  @games_begun += 1
   @contest = if as_match { Match() } else { none }
   @is_demo = false
   reset_aims()
@@ -170,10 +173,8 @@ pub fn toggle_pepper() {
   if @can_add_pepper { @wants_pepper = not @wants_pepper }
 }
 
-// The clock stands still while a cook aims. So if it has moved since the press began, or the seat
-// has changed, that was held over from an earlier turn, and mustn't spend this one.
-pub fn fan(pressed_at: Instant) {
-  if not @is_aiming or pressed_at != @instant { return }
+pub fn fan() {
+  if not @is_aiming { return }
   sweep = @aim
   hold(sweep)
   if edit @contest is some(two_days) {

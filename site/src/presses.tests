@@ -113,6 +113,17 @@ test "a press on Fan that was abandoned doesn't stop a later one" {
   expect tab.is_visible("Sweep 2 of 8") and tab.is_disabled("Fan")
 }
 
+test "a press on Pepper that was abandoned doesn't stop a screen reader's click on a later turn" {
+  tab = open_game(a_match)
+  press = each(Press.mouse_on_pepper, Press.space_on_pepper)
+  press.begin(tab)
+  tab.press("f")
+  tab.point_at(css("h1"), 5.0, 5.0)
+  press.end(tab)
+  tab.fire_event("Pepper ×2", "click")
+  expect is_waiting_for_blue(tab) and tab.attribute("Pepper ×2", "aria-pressed") == "true"
+}
+
 // Orange's sweep is set, and nothing has blown.
 fn is_waiting_for_blue(tab: BrowserTab) -> Bool {
   wait(1s)
