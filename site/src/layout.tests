@@ -1,6 +1,6 @@
 // All that the player needs is in the window without scrolling, whatever its shape.
-import test_tabs { BoundingBox, BrowserTab, css, open_blank_tab, wait }
-import ./steps { finish_day, finish_turn, open_game, play_sweeps }
+import test_tabs { BoundingBox, BrowserTab, css, wait }
+import ./steps { finish_day, finish_turn, open_game, open_on_a_phone, play_sweeps }
 
 with test_tabs
 
@@ -68,14 +68,6 @@ test "the result opens with the stars, the winner and the score in view, in ever
 }
 
 const phones = [(320, 480), (320, 513), (320, 568), (320, 641), (360, 640), (390, 844), (280, 800)]
-
-fn open_on_a_phone(address: Str) -> BrowserTab {
-  tab = open_blank_tab()
-  tab.add_touch_screen()
-  tab.visit(address)
-  tab.set_frame_rate(10)
-  tab
-}
 
 // Chef Tunde saves a pepper for the last sweep, which makes the longest commentary.
 test "the last sweep's controls fit every window, and all of the result fits a phone" {

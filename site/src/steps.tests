@@ -1,5 +1,5 @@
 // What the page's tests have in common.
-import test_tabs { BrowserTab, TestColor, css, open_tab, wait }
+import test_tabs { BrowserTab, TestColor, css, open_blank_tab, open_tab, wait }
 import ./picture/camera { Camera }
 import ./rules/fan { reach }
 import ./rules/floors { at }
@@ -13,6 +13,14 @@ pub fn open_game(address: Str = "/?crowd=1") -> BrowserTab {
   tab.resize(900, 640)
   tab.set_frame_rate(10)
   wait(200ms)
+  tab
+}
+
+pub fn open_on_a_phone(address: Str) -> BrowserTab {
+  tab = open_blank_tab()
+  tab.add_touch_screen()
+  tab.visit(address)
+  tab.set_frame_rate(10)
   tab
 }
 

@@ -54,6 +54,10 @@ class Tab:
             assert time.monotonic() < deadline, f"waited in vain for {condition}"
             time.sleep(0.05)
 
+    def before_each_page(self, code):
+        self.call("Page.enable")
+        self.call("Page.addScriptToEvaluateOnNewDocument", source=code)
+
     def resize(self, width, height):
         self.call(
             "Emulation.setDeviceMetricsOverride",

@@ -4,13 +4,11 @@ import contextlib
 import random
 
 from chromium import expect, open_tab
+from steps import click, finish_sweep, hurry, press, texts, wait_frames
 
-# This runs before the page does. It has a sweep take about a second, draws the same new crowds
-# every time, and keeps hold of each canvas that the page draws on, even one that's off the screen.
+# This draws the same new crowds every time, and keeps hold of each canvas that the page draws on,
+# even one that's off the screen.
 PRELUDE = """
-  const nextFrame = requestAnimationFrame
-  window.requestAnimationFrame = draw => nextFrame(now => draw(10 * now))
-
   let seed = 1
   crypto.getRandomValues = numbers => {
     numbers.forEach((_, i) => numbers[i] = seed = seed * 48271 % 2147483647)
@@ -45,38 +43,12 @@ READ_PICTURES = """Promise.all([...document.querySelectorAll('canvas')].map(asyn
 def open_page(address, is_still=True):
     """With less motion, a game that's waiting for its player looks the same on every frame."""
     with open_tab() as tab:
-        tab.call("Page.enable")
-        tab.call("Page.addScriptToEvaluateOnNewDocument", source=PRELUDE)
+        hurry(tab)
+        tab.before_each_page(PRELUDE)
         motion = {"name": "prefers-reduced-motion", "value": "reduce" if is_still else ""}
         tab.call("Emulation.setEmulatedMedia", features=[motion])
         tab.open_game(address)
         yield tab
-
-
-def wait_frames(tab, count):
-    tab.evaluate(f"""(async () => {{
-      for (let frame = 0; frame < {count}; frame++) await new Promise(requestAnimationFrame)
-    }})()""")
-
-
-def press(tab, *keys):
-    for key in keys:
-        for type in ["keyDown", "keyUp"]:
-            tab.call("Input.dispatchKeyEvent", type=type, key=key)
-    wait_frames(tab, 2)
-
-
-def click(tab, selector):
-    tab.evaluate(f"document.querySelector('{selector}').click()")
-    wait_frames(tab, 2)
-
-
-def texts(tab, selector):
-    return tab.evaluate(f"[...document.querySelectorAll('{selector}')].map(it => it.innerText)")
-
-
-def finish_sweep(tab):
-    tab.wait_until("document.querySelector('.fan').ariaDisabled != 'true'")
 
 
 def pictures(tab):
