@@ -59,7 +59,9 @@ def challenge(tab, answer):
     click(tab, "dialog .link")
 
 
+COPIED = "Promise.resolve()"
 REFUSED = "Promise.reject(new DOMException('', 'NotAllowedError'))"
+UNANSWERED = "new Promise((_, reject) => window.refuse = reject)"
 
 
 def expect_clear_controls(tab):
@@ -83,4 +85,26 @@ def test_a_link_that_was_refused_stays_on_the_result_and_not_on_the_next_game():
         expect_clear_controls(tab)
 
 
+def test_no_way_out_of_the_result_takes_anything_of_it_along():
+    """Every answer is given before each way out, and the last only comes once the result has gone."""
+    ways_out = [
+        [".choices :first-child"],
+        [".choices :nth-child(3)"],
+        [".choices :nth-child(2)"],
+        [".toolbar button", "dialog .albert"],
+    ]
+    with open_phone("/?market=makola&crowd=2") as tab:
+        for selectors in ways_out:
+            finish_day(tab)
+            expect(tab.evaluate(READABLE_NOTICE), None)
+            for answer in [COPIED, REFUSED, UNANSWERED]:
+                challenge(tab, answer)
+            for selector in selectors:
+                click(tab, selector)
+            tab.evaluate("refuse(new DOMException('', 'NotAllowedError'))")
+            expect(texts(tab, ".clock b"), ["Sweep 1 of 8"])
+            expect_clear_controls(tab)
+
+
 test_a_link_that_was_refused_stays_on_the_result_and_not_on_the_next_game()
+test_no_way_out_of_the_result_takes_anything_of_it_along()
