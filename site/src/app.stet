@@ -1,5 +1,4 @@
 import icons { Icon }
-import widgets/toasts { ToastList }
 import widgets/tooltips { Tooltips }
 import ./board { Board }
 import ./closing { Closing }
@@ -47,7 +46,6 @@ view Page() {
         :help => <Help on.close={@overlay = none}/>
       }
     }
-    <ToastList/>
     <Tooltips/>
   </main>
 }

@@ -4,12 +4,17 @@ import ./steps { finish_day, open_on_a_phone }
 
 with test_tabs
 
-test "a link that was copied doesn't block the next game" {
+test "the notice of a copied link goes by itself, and doesn't block the next game" {
   set_time_limit(10m)
   tab = open_on_a_phone("/?market=makola&crowd=7")
   (width, height) = each((390, 664), (664, 390))
   tab.resize(width, height)
   finish_day(tab)
+  tab.tap("Challenge a friend to this crowd")
+  choices = tab.bounding_box(css(".choices"))
+  wait(6s)
+  expect not tab.is_visible("Link copied.") and tab.bounding_box(css(".choices")) == choices
+
   tab.tap("Challenge a friend to this crowd")
   expect tab.is_visible("Link copied.")
   tab.tap("Try this crowd again")

@@ -27,6 +27,10 @@ p, figure { margin: 0.6rem 0 0 }
 
 .choices { display: flex; flex-wrap: wrap; gap: 0.5rem; justify-content: center; margin-top: 1rem }
 
+/* "Link copied." leaves its room behind, so that no button moves when it goes. */
+#notice { font-size: 0.85rem; overflow-wrap: anywhere; scroll-margin-bottom: 0.5rem }
+#notice.used { min-height: 1lh }
+
 /* On a phone, the card gives up its spacing so that it needn't scroll. */
 @media (max-height: 40rem) {
   .closing { max-height: calc(100dvh - 0.5rem); padding: 0.5rem 0.75rem }

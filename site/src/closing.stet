@@ -1,7 +1,6 @@
 // The card that's shown when the market closes: a result, or a match's half time.
 import browser
 import widgets/dialog { Dialog }
-import widgets/toasts
 import ./play
 import ./rules/arrivals { crowd_size }
 import ./rules/cook { Cook }
@@ -47,9 +46,7 @@ view SoloResult(on.close) {
       {words.next_star(play.game.lead())}
     </p>
     <WhatNext/>
-    <p>
-      <button class="link" on.click={copy_challenge()}>"Challenge a friend to this crowd"</button>
-    </p>
+    <Challenge/>
   </Dialog>
 }
 
@@ -161,13 +158,23 @@ view Choice(is_main: Bool, children: view(), on.choose) {
   </button>
 }
 
-action copy_challenge() {
-  skip if running
+// The notice is part of the card, so it can't outlast it and lie over the next game.
+view Challenge() {
+  var notice: Text? = none
 
-  link = "{window.location.origin}{window.location.pathname}{play.query}"
-  if await Clipboard.write(link) {
-    toasts.show("Link copied.", kind: :success)
-  } else {
-    toasts.show("Send them this link: {link}", duration: 0s)
+  action copy_link() {
+    restart if running
+
+    link = "{window.location.origin}{window.location.pathname}{play.query}"
+    is_copied = await Clipboard.write(link)
+    @notice = if is_copied { "Link copied." } else { "Send them this link: {link}" }
+    Window.scroll_into_view("notice")
+    if is_copied {
+      await sleep(5s)
+      @notice = ""
+    }
   }
+
+  <p><button class="link" on.click={copy_link()}>"Challenge a friend to this crowd"</button></p>
+  <div id="notice" role="status" class.used={@notice is not none}>{@notice else ""}</div>
 }
