@@ -44,6 +44,25 @@ pub fn play_sweeps(tab: BrowserTab, count: Int) {
   }
 }
 
+// Plays day 1 of a match at Balogun in which the players mirror each other's aims, and waits for half
+// time. It leaves someone who smells both cooks exactly alike.
+pub fn open_mirrored_half_time() -> BrowserTab {
+  tab = open_game("/?market=balogun&crowd=7&players=2")
+  for side in ["right", "left"] {
+    for key in List<Text>.filled(6, "down") + List<Text>.filled(5, side) + ["f"] { tab.press(key) }
+  }
+
+  finish_turn()
+  play_sweeps(tab, 6)
+  for _ in 0..2 {
+    for key in List<Text>.filled(16, "up") + ["p", "f"] { tab.press(key) }
+  }
+
+  finish_turn()
+  wait(1s)
+  tab
+}
+
 // This is none unless the address has just that market and a crowd's number, and then `rest`.
 pub fn crowd_in_address(tab: BrowserTab, market: Market, rest: Str = "") -> Int? {
   tab.address().strip_prefix("/?market={market.name}&crowd=")?.strip_suffix(rest)?.to_int()
