@@ -1,6 +1,8 @@
 // Dismissing a closing card leaves the focus on the button that brings it back.
-import test_tabs { css, role, wait }
-import ./steps { finish_day, has_main_button, open_game, open_mirrored_half_time }
+import test_tabs { BrowserTab, css, role, wait }
+import ./steps {
+  finish_day, finish_turn, has_main_button, open_game, open_mirrored_half_time, play_sweeps,
+}
 
 with test_tabs
 
@@ -27,4 +29,62 @@ test "Escape leaves the focus on Half time, and holding Enter there doesn't begi
 
   tab.key_up("enter")
   expect has_main_button(tab, "Swap ends") and tab.texts(css(".day")) == ["Day 1 of 2"]
+}
+
+type Dismissal = escape | click_outside | tap_outside
+
+fn Dismissal.perform(self, tab: BrowserTab) {
+  match self {
+    :escape => tab.press("escape")
+    :click_outside => {
+      tab.point_at(css("dialog"), -40.0, 100.0)
+      tab.pointer_down()
+      tab.pointer_up()
+    }
+    :tap_outside => {
+      tab.finger_down(css("dialog"), -40.0, 100.0)
+      tab.finger_up()
+    }
+  }
+
+  wait(1s)
+}
+
+// `first` meets the card that opened by itself, and then each meets one that was brought back.
+fn expect_enter_to_undo_every_dismissal(tab: BrowserTab, first: Dismissal, button: Str) {
+  card = tab.texts(role(:dialog))
+  expect card.size == 1
+  for dismissal in [first, :escape, :click_outside, :tap_outside] {
+    dismissal.perform(tab)
+    expect not tab.is_visible(role(:dialog)) and tab.is_focused(button)
+    tab.press("enter")
+    expect tab.texts(role(:dialog)) == card
+  }
+}
+
+test "however a result is dismissed, and wherever the focus was before, Enter brings it back" {
+  set_time_limit(10m)
+  tab = open_game()
+  (focus, first) =
+    each((".pepper", Dismissal.escape), (".toolbar > :first-child", Dismissal.click_outside))
+
+  tab.focus(css(focus))
+  for _ in 0..8 {
+    tab.press("f")
+    finish_turn()
+  }
+
+  wait(1s)
+  expect_enter_to_undo_every_dismissal(tab, first, "Result")
+}
+
+test "however either card of a match is dismissed, Enter brings it back" {
+  set_time_limit(15m)
+  tab = open_game("/?market=makola&crowd=2&players=2")
+  for (first, button) in [(Dismissal.tap_outside, "Half time"), (Dismissal.escape, "Result")] {
+    play_sweeps(tab, 8)
+    wait(1s)
+    expect_enter_to_undo_every_dismissal(tab, first, button)
+    tab.press("enter")
+  }
 }

@@ -44,8 +44,8 @@ pub fn play_sweeps(tab: BrowserTab, count: Int) {
   }
 }
 
-// Plays day 1 of a match at Balogun in which the players mirror each other's aims, and waits for half
-// time. It leaves someone who smells both cooks exactly alike.
+// Plays day 1 of a match at Balogun in which the players mirror each other's aims, and waits for
+// half time. It leaves someone who smells both cooks exactly alike.
 pub fn open_mirrored_half_time() -> BrowserTab {
   tab = open_game("/?market=balogun&crowd=7&players=2")
   for side in ["right", "left"] {
