@@ -27,6 +27,12 @@ task announce_result {
   }
 }
 
+// A dialog gives the focus back to where it was, but this one may have opened by itself.
+fn dismiss_result() {
+  @overlay = none
+  Window.focus("show-result")
+}
+
 view Page() {
   <main class="dark" on.keydown={keys.press(event)}>
     <header>
@@ -41,7 +47,7 @@ view Page() {
     if play.is_demo { <Welcome/> } else { <Controls on.show_result={@overlay = :result}/> }
     if @overlay is some(overlay) {
       match overlay {
-        :result => <Closing on.close={@overlay = none}/>
+        :result => <Closing on.close={dismiss_result()}/>
         :markets => <Markets on.close={@overlay = none}/>
         :help => <Help on.close={@overlay = none}/>
       }

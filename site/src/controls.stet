@@ -42,7 +42,7 @@ pub view Controls(on.show_result) {
       </TurnButton>
     }
     if play.is_closed {
-      <button class="primary fan" on.click={on.show_result()}>
+      <button id="show-result" class="primary fan" on.click={on.show_result()}>
         if play.is_half_time { "Half time" } else { "Result" }
       </button>
     } else {
