@@ -6,7 +6,10 @@ import ./rules/game { Game, play_turn }
 import ./rules/market { Market }
 import ./rules/rival { next_sweep }
 import ./rules/vector { Vector }
-import ./steps { color_of, finish_day, finish_turn, has_main_button, open_game, play_sweeps }
+import ./steps {
+  color_of, finish_day, finish_turn, has_main_button, open_game, open_mirrored_half_time,
+  play_sweeps,
+}
 
 with test_tabs
 
@@ -159,4 +162,15 @@ test "both players are told of last orders, and take them, on both days of a mat
 
   expect tab.texts(css("dialog h2, .tally")) == ["It's a draw", "Orange 53 to Blue 53"]
   expect not tab.is_visible(css(".last-orders"))
+}
+
+test "someone who smells both cooks exactly alike goes home hungry, as the help says" {
+  set_time_limit(10m)
+  tab = open_mirrored_half_time()
+  expect tab.texts(css(".tally, .last-orders"))
+    == ["Orange 25 to Blue 31", "Last orders: 10 to 15."]
+  expect tab.is_visible("Day 1 is over, with 4 hungry.")
+  tab.press("escape")
+  tab.click("How to play")
+  expect tab.has_text(css("dialog"), "someone who smells both exactly alike buys nothing")
 }
