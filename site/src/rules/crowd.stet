@@ -158,6 +158,14 @@ pub fn Crowd.take_last_orders(edit self, aromas: Both<Aroma>, tick: Int) {
       or (visitor.plate is some(plate) and visitor.can_smell(plate.cook, aromas))
   }
 
+  // The help promises a plate to everyone who can smell a cook, and makes only this exception.
+  claim every visitor in @visitors, cook: Cook {
+    if visitor.plate is none and visitor.can_smell(cook, aromas) {
+      aromas.player.at(cell_at(visitor.shopper.position))
+        == aromas.rival.at(cell_at(visitor.shopper.position))
+    }
+  }
+
   // A score only grows, and by just the number of last orders that's reported.
   claim every cook: Cook {
     @plates_sold(cook) - old @plates_sold(cook) == @last_orders(cook) - old @last_orders(cook) >= 0
