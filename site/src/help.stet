@@ -43,7 +43,8 @@ pub view Help(on.close) {
       <li>
         <b>"Last orders. "</b>
         "At closing, every hungry shopper who can smell a cook's jollof buys a plate, however far "
-        "off the pot is. If they can smell both, the stronger scent wins."
+        "off the pot is. If they can smell both, the stronger scent wins, but someone who smells "
+        "both exactly alike buys nothing."
       </li>
       <li>
         <b>"Play a friend. "</b>
