@@ -9,7 +9,7 @@ It's a web page that draws on a 2D canvas, written in Stet. Stet's pages are exp
 one has only been tried in Chromium.
 
     stet run --watch    # serves the page, and needs Node 22.15 or later
-    stet test           # the page's tests need Chromium, and --scripts adds the pen's, in Python
+    stet test           # the page's tests need Chromium, and --scripts adds those in Python
     stet prove
     stet release        # writes the site to site/dist
 
@@ -27,6 +27,9 @@ one has only been tried in Chromium.
   is. As ever, a scent has to be strong enough to notice, the stronger of two wins, and an exact tie
   tempts nobody. It happens at once and costs nothing, for both cooks and on each day of a match.
 
+A press on Fan, on Pepper or on the market counts only if it begins and ends while the same player
+is aiming the same sweep of the same game.
+
 Last orders are sales of the eighth sweep, and count wherever those do. The commentary mentions them
 while that sweep is being aimed, and the solo result and half time say how many each cook took.
 Whoever is still hungry after them is on nobody's scent, and has no heart.
@@ -39,13 +42,20 @@ energy left, but no count of who's on the scent, and no aim or cost.
 The result offers "Try this crowd again", which starts the same game just as its link would, and
 "New crowd". The first is the main button after a loss or a draw. After a win, the main one leads on
 to the next market, and at Sandaga, the last, it's "New crowd". A win on any try earns stars. Only
-your best wins and your sound setting carry over from one game to the next.
+your best wins and your sound setting carry over from one game to the next. Dismissing a result or
+half time leaves the focus on the button that brings it back.
 
 An address such as `?market=balogun&crowd=7` always opens the same game, and the result offers you
 one to send to a friend. Outside the demo, the address names the game that's on the screen, even if
 the link that opened it had a bad market or crowd. Starting a game adds nothing to the browser's
 history. The browser saves your best wins, but not a game in progress, so it asks before you leave
 one, and a reload returns to the first sweep of the same crowd.
+
+The result itself says "Link copied." for five seconds, or shows the link if the browser wouldn't
+copy it, until the result is closed. Neither notice outlasts the result.
+
+If the browser's graphics restart, the game goes on, and the market and the pictures in Markets
+return by themselves as soon as the browser can draw again.
 
 ## Two players
 
@@ -121,7 +131,7 @@ shoppers who hold a plate.
   peppers.
 - Proved: each hungry shopper then buys from the cook whose scent is stronger in the cell where they
   stand. If both scents are too faint to notice, or they're exactly equal, that shopper buys
-  nothing.
+  nothing. So such a tie is the only way to smell a cook's jollof and still go home hungry.
 - Proved: no plate is taken back, each score grows by just that cook's count of last orders, and
   each one is recorded as a sale of the eighth sweep.
 - Only tested: that the page shows those counts, plates and bars, and when it mentions last orders.
@@ -167,10 +177,13 @@ The rest is only tested too: that the wind behaves as a fluid and gusts deflect 
 rivals aim, the size of a lead and the stars that it earns, and what the page shows, does and saves.
 The page's tests play in Chromium, compare its figures with the same game played by the rules alone,
 and read pixels back from the canvas. After every event, they check that the address names the game.
-site/test/pen.py compares a pen with a finger. No test listens to the sound.
+The scripts in site/test do what those tests can't. pen.py compares a pen with a finger, graphics.py
+restarts Chromium's graphics and compares the pictures with undisturbed ones, and challenge.py
+has the clipboard refuse or answer late. No test listens to the sound.
 
 ## Stet's parts
 
-The page uses the starter's look, icons, and the widgets for dialogs, shortcuts, toasts and
-tooltips. It leaves extra/data_table, since the sales on each sweep read better as a small bar
-chart, and a match's two days as a line each.
+The page uses the starter's look, icons, and the widgets for dialogs, shortcuts and tooltips. It
+leaves extra/data_table, since the sales on each sweep read better as a small bar chart, and a
+match's two days as a line each. It leaves toasts, since a plain one can't be taken down when the
+result closes, and on a phone it lies over the next game's controls.
