@@ -27,12 +27,12 @@ one has only been tried in Chromium.
   is. As ever, a scent has to be strong enough to notice, the stronger of two wins, and an exact tie
   tempts nobody. It happens at once and costs nothing, for both cooks and on each day of a match.
 
-A press on Fan, on Pepper or on the market counts only if it begins and ends while the same player
-is aiming the same sweep of the same game.
-
 Last orders are sales of the eighth sweep, and count wherever those do. The commentary mentions them
 while that sweep is being aimed, and the solo result and half time say how many each cook took.
 Whoever is still hungry after them is on nobody's scent, and has no heart.
+
+A press on Fan or Pepper, or a mouse's click on the market, counts only if it begins and ends while
+the same player is aiming the same sweep of the same game.
 
 Thirty shoppers are there at opening, and five more come in by a gate on each of the first six
 turns. Equal sales are a draw. There are four markets, each with its own rival, and winning by 1, 6
@@ -51,8 +51,8 @@ the link that opened it had a bad market or crowd. Starting a game adds nothing 
 history. The browser saves your best wins, but not a game in progress, so it asks before you leave
 one, and a reload returns to the first sweep of the same crowd.
 
-The result itself says "Link copied." for five seconds, or shows the link if the browser wouldn't
-copy it, until the result is closed. Neither notice outlasts the result.
+The result's own card says "Link copied." for five seconds. If the browser won't copy the link, the
+card shows it for as long as it stays open. Neither notice outlasts the card.
 
 If the browser's graphics restart, the game goes on, and the market and the pictures in Markets
 return by themselves as soon as the browser can draw again.

@@ -86,7 +86,7 @@ def test_a_link_that_was_refused_stays_on_the_result_and_not_on_the_next_game():
 
 
 def test_no_way_out_of_the_result_takes_anything_of_it_along():
-    """Every answer is given before each way out, and the last only comes once the result has gone."""
+    """Each way out follows every answer, and the last only comes once the result has gone."""
     ways_out = [
         [".choices :first-child"],
         [".choices :nth-child(3)"],
