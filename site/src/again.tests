@@ -1,7 +1,9 @@
 // Where the result leads: to the same crowd, a new one or the next market.
 import test_tabs { css, role, wait }
 import ./rules/floors { at }
-import ./steps { crowd_in_address, finish_day, finish_turn, has_main_button, open_game, point_at }
+import ./steps {
+  crowd_in_address, finish_day, has_main_button, open_game, play_solo_sweeps, point_at,
+}
 
 with test_tabs
 
@@ -72,11 +74,7 @@ test "a second try opens as its link does, whatever was aimed and spent on the f
   opening = tab.screen()
   for key in ["left", "up", "p"] { tab.press(key) }
   point_at(tab, at(60.0, 10.0))
-  for _ in 0..8 {
-    tab.press("f")
-    finish_turn()
-  }
-
+  play_solo_sweeps(tab, 8)
   wait(1s)
   tab.press_in("Try this crowd again", "enter")
   expect tab.screen() == opening and tab.is_focused("Fan")

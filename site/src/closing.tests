@@ -4,7 +4,7 @@ import ./rules/floors { at }
 import ./rules/game { Game, play_turn }
 import ./rules/rival { choose_sweep, habits_at, next_sweep }
 import ./rules/vector { Vector }
-import ./steps { crowd_in_address, finish_day, finish_turn, open_game, point_at }
+import ./steps { crowd_in_address, finish_day, finish_turn, open_game, play_solo_sweeps, point_at }
 
 with test_tabs
 
@@ -75,11 +75,7 @@ test "a loss earns nothing, keeps an earlier win, and offers another try" {
   earlier_win = `{"best_leads":{"balogun":3}}`
   tab.store(:local, "records", earlier_win)
   for _ in 0..6 { tab.press("down") }
-  for _ in 0..8 {
-    tab.press("f")
-    finish_turn()
-  }
-
+  play_solo_sweeps(tab, 8)
   wait(1s)
   expect tab.is_visible("Chef Tunde wins") and tab.is_visible(role(:img, "0 of 3 stars"))
   expect tab.texts(css(".choices button")) == ["Try this crowd again", "New crowd"]

@@ -1,7 +1,8 @@
 // Dismissing a closing card leaves the focus on the button that brings it back.
 import test_tabs { BrowserTab, css, role, wait }
 import ./steps {
-  finish_day, finish_turn, has_main_button, open_game, open_mirrored_half_time, play_sweeps,
+  finish_day, has_main_button, open_game, open_mirrored_half_time, play_match_sweeps,
+  play_solo_sweeps,
 }
 
 with test_tabs
@@ -69,11 +70,7 @@ test "however a result is dismissed, and wherever the focus was before, Enter br
     each((".pepper", Dismissal.escape), (".toolbar > :first-child", Dismissal.click_outside))
 
   tab.focus(css(focus))
-  for _ in 0..8 {
-    tab.press("f")
-    finish_turn()
-  }
-
+  play_solo_sweeps(tab, 8)
   wait(1s)
   expect_enter_to_undo_every_dismissal(tab, first, "Result")
 }
@@ -82,7 +79,7 @@ test "however either card of a match is dismissed, Enter brings it back" {
   set_time_limit(15m)
   tab = open_game("/?market=makola&crowd=2&players=2")
   for (first, button) in [(Dismissal.tap_outside, "Half time"), (Dismissal.escape, "Result")] {
-    play_sweeps(tab, 8)
+    play_match_sweeps(tab, 8)
     wait(1s)
     expect_enter_to_undo_every_dismissal(tab, first, button)
     tab.press("enter")

@@ -1,6 +1,8 @@
 // From one day of a match to the next.
 import test_tabs { BrowserTab, css, wait }
-import ./steps { arrow, controls, finish_turn, has_main_button, near_pot, open_game, play_sweeps }
+import ./steps {
+  arrow, controls, finish_turn, has_main_button, near_pot, open_game, play_match_sweeps,
+}
 
 with test_tabs
 
@@ -15,7 +17,7 @@ test "half time can be dismissed and brought back, and Markets warns of leaving 
   set_time_limit(10m)
   tab = open_game(address)
   expect tab.texts(css(".day")) == ["Day 1 of 2"]
-  play_sweeps(tab, 8)
+  play_match_sweeps(tab, 8)
   wait(1s)
   expect tab.texts(css(".tally")) == ["Orange 32 to Blue 28"] and has_main_button(tab, "Swap ends")
   expect tab.is_visible("Day 1 is over, with nobody hungry.")
@@ -48,7 +50,7 @@ test "half time can be dismissed and brought back, and Markets warns of leaving 
 test "no key that's held since day 1 swaps ends, and a reload at half time asks first" {
   set_time_limit(10m)
   tab = open_game(address)
-  play_sweeps(tab, 7)
+  play_match_sweeps(tab, 7)
   keys = ["enter", "space", "f"]
   tab.press("f")
   for key in keys { tab.key_down(key) }
@@ -69,7 +71,7 @@ test "no key that's held since day 1 swaps ends, and a reload at half time asks 
 test "a key that's held down swaps ends, and does nothing on day 2" {
   set_time_limit(10m)
   tab = open_game(address)
-  play_sweeps(tab, 8)
+  play_match_sweeps(tab, 8)
   wait(1s)
   keys = ["up", "f", "enter"]
   for key in keys { tab.key_down(key) }

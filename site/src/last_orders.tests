@@ -8,7 +8,7 @@ import ./rules/rival { next_sweep }
 import ./rules/vector { Vector }
 import ./steps {
   color_of, finish_day, finish_turn, has_main_button, open_game, open_mirrored_half_time,
-  play_sweeps,
+  play_match_sweeps, play_solo_sweeps,
 }
 
 with test_tabs
@@ -32,8 +32,7 @@ test "only the eighth sweep's commentary mentions last orders, and they count as
   tab = open_game("/?market=balogun&crowd=7")
   for _ in 0..7 {
     expect not tab.has_text(css(".commentary"), "Last orders")
-    tab.press("f")
-    finish_turn()
+    play_solo_sweeps(tab, 1)
   }
 
   expect tab.texts(css(".score b")) == ["17", "26"]
@@ -50,11 +49,7 @@ test "only the eighth sweep's commentary mentions last orders, and they count as
 
 // Plays seven plain sweeps, and then presses `keys` and fans. Returns as the market closes.
 fn play_to_closing(tab: BrowserTab, keys: [Text]) {
-  for _ in 0..7 {
-    tab.press("f")
-    finish_turn()
-  }
-
+  play_solo_sweeps(tab, 7)
   for key in keys { tab.press(key) }
   tab.press("f")
   expect becomes_true(6s, () => tab.is_visible("Closed"))
@@ -142,7 +137,7 @@ test "both players are told of last orders, and take them, on both days of a mat
   set_time_limit(15m)
   tab = open_game("/?market=sandaga&crowd=2&players=2")
   for (setter, fanner, score) in [("Blue", "Orange", "27 26"), ("Orange", "Blue", "26 27")] {
-    play_sweeps(tab, 7)
+    play_match_sweeps(tab, 7)
     expect tab.texts(css("#turn")) == ["{setter}'s turn"]
     expect tab.texts(css(".commentary"))[0].ends_with(". Last orders at closing.")
     tab.press("f")

@@ -1,6 +1,8 @@
 // All that the player needs is in the window without scrolling, whatever its shape.
 import test_tabs { BoundingBox, BrowserTab, css, wait }
-import ./steps { finish_day, finish_turn, open_game, open_on_a_phone, play_sweeps }
+import ./steps {
+  finish_day, finish_turn, open_game, open_on_a_phone, play_match_sweeps, play_solo_sweeps,
+}
 
 with test_tabs
 
@@ -49,11 +51,7 @@ fn shows_all(tab: BrowserTab, selector: Str) -> Bool {
 test "the result opens with the stars, the winner and the score in view, in every window" {
   set_time_limit(10m)
   tab = open_game()
-  for _ in 0..8 {
-    tab.press("f")
-    finish_turn()
-  }
-
+  play_solo_sweeps(tab, 8)
   wait(1s)
   tab.press("escape")
   var hidden_in = List<(Int, Int)>()
@@ -78,11 +76,7 @@ test "the last sweep's controls fit every window, and all of the result fits a p
   )
 
   tab = open_on_a_phone(address)
-  for _ in 0..7 {
-    tab.press("f")
-    finish_turn()
-  }
-
+  play_solo_sweeps(tab, 7)
   expect tab.has_text(css(".commentary"), "Last orders at closing.") and misfits(tab) == []
 
   tab.resize(320, 568)
@@ -154,14 +148,14 @@ test "a match's controls fit every window, and both of its cards fit a phone hel
   set_time_limit(15m)
   tab = open_on_a_phone("/?market=albert&crowd=7&players=2")
   expect misfits(tab) == []
-  play_sweeps(tab, 8)
+  play_match_sweeps(tab, 8)
   wait(1s)
   tab.press("escape")
   expect misfits(tab) == [] and cut_cards(tab, "Half time") == []
 
   tab.press_in("Half time", "enter")
   tab.press("enter")
-  play_sweeps(tab, 4)
+  play_match_sweeps(tab, 4)
   expect misfits(tab) == []
   for key in ["p", "f"] { tab.press(key) }
   expect tab.has_text(css(".commentary"), "Mind their pepper!") and misfits(tab) == []
@@ -169,7 +163,7 @@ test "a match's controls fit every window, and both of its cards fit a phone hel
   tab.resize(320, 568)
   tab.press("f")
   finish_turn()
-  play_sweeps(tab, 2)
+  play_match_sweeps(tab, 2)
   expect tab.has_text(css(".commentary"), "Last orders at closing.") and misfits(tab) == []
   for key in ["p", "f"] { tab.press(key) }
   expect tab.has_text(css(".commentary"), "pepper! Last orders") and misfits(tab) == []

@@ -3,7 +3,7 @@ import ./rules/fan { Sweep }
 import ./rules/game { Game, play_turn }
 import ./rules/rival { next_sweep }
 import ./steps {
-  arrow, crowd_in_address, finish_day, finish_turn, near_pot, open_game, play_sweeps,
+  arrow, crowd_in_address, finish_day, finish_turn, near_pot, open_game, play_match_sweeps,
 }
 
 with test_tabs
@@ -82,7 +82,7 @@ test "a new match forgets a sweep that was set, and both aims" {
 test "a solo game that's chosen during day 2 is just as its link would be" {
   set_time_limit(15m)
   tab = open_game("/?market=makola&crowd=2&players=2")
-  play_sweeps(tab, 8)
+  play_match_sweeps(tab, 8)
   wait(1s)
   for key in ["enter", "up", "p", "f", "left"] { tab.press(key) }
   tab.click("Markets")

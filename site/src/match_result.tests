@@ -6,7 +6,7 @@ import ./rules/game { Game, play_turn }
 import ./rules/vector { Vector }
 import ./steps {
   color_of, controls, crowd_in_address, far_pot, finish_turn, has_main_button, near_pot, open_game,
-  play_sweeps,
+  play_match_sweeps,
 }
 
 with test_tabs
@@ -62,7 +62,7 @@ test "whoever sells more over both days wins, and both choices lead to day 1 in 
   opening = tab.screen()
   for key in oranges_keys + blues_keys { tab.press(key) }
   finish_turn()
-  play_sweeps(tab, 7)
+  play_match_sweeps(tab, 7)
   wait(1s)
   expect tab.texts(css(".tally")) == ["Orange 25 to Blue 24"]
   expect tab.is_visible("Day 1 is over, with 11 hungry.") and tab.is_visible("Last orders: 0 to 1.")
@@ -74,7 +74,7 @@ test "whoever sells more over both days wins, and both choices lead to day 1 in 
   for key in oranges_keys { tab.press(key) }
   finish_turn()
   expect_blue_at_the_near_end(tab)
-  play_sweeps(tab, 7)
+  play_match_sweeps(tab, 7)
   wait(1s)
 
   // This is every word of the card, so there are no stars, remarks or challenge.
@@ -99,11 +99,11 @@ test "whoever sells more over both days wins, and both choices lead to day 1 in 
 test "a drawn match changes no best win, and a rematch has a new crowd in the same market" {
   set_time_limit(15m)
   tab = open_game("/?market=makola&crowd=2&players=2")
-  play_sweeps(tab, 8)
+  play_match_sweeps(tab, 8)
   wait(1s)
   tab.click("Swap ends")
   tab.hover("Markets")
-  play_sweeps(tab, 8)
+  play_match_sweeps(tab, 8)
   wait(1s)
   expect tab.texts(css("dialog h2, .tally, .days li")) == [
     "It's a draw",

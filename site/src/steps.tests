@@ -26,7 +26,7 @@ pub fn open_on_a_phone(address: Str) -> BrowserTab {
 
 pub fn finish_turn() { wait(5400ms) }
 
-// Fans all eight sweeps with the aim as it is, and waits for the result.
+// Clicks Fan for all eight sweeps, which takes the mouse off the market, and waits for the result.
 pub fn finish_day(tab: BrowserTab) {
   for _ in 0..8 {
     tab.click("Fan")
@@ -36,10 +36,15 @@ pub fn finish_day(tab: BrowserTab) {
   wait(1s)
 }
 
-// Both players of a match take their turns, with their aims as they are.
-pub fn play_sweeps(tab: BrowserTab, count: Int) {
+// Fans with F, and waits while the fans blow. The aim, the mouse and the focus stay as they are.
+pub fn play_solo_sweeps(tab: BrowserTab, count: Int) { play_sweeps(tab, count, players: 1) }
+
+// The same, for both players of a match.
+pub fn play_match_sweeps(tab: BrowserTab, count: Int) { play_sweeps(tab, count, players: 2) }
+
+fn play_sweeps(tab: BrowserTab, count: Int, players: Int) {
   for _ in 0..count {
-    for _ in 0..2 { tab.press("f") }
+    for _ in 0..players { tab.press("f") }
     finish_turn()
   }
 }
@@ -53,7 +58,7 @@ pub fn open_mirrored_half_time() -> BrowserTab {
   }
 
   finish_turn()
-  play_sweeps(tab, 6)
+  play_match_sweeps(tab, 6)
   for _ in 0..2 {
     for key in List<Text>.filled(16, "up") + ["p", "f"] { tab.press(key) }
   }

@@ -3,7 +3,7 @@ import test_tabs { BrowserTab, css, role, wait }
 import ./rules/floors { at }
 import ./rules/vector { Vector }
 import ./steps {
-  arrow, color_of, controls, far_pot, finish_turn, near_pot, open_game, play_sweeps, point_at,
+  arrow, color_of, controls, far_pot, finish_turn, near_pot, open_game, play_match_sweeps, point_at,
 }
 
 with test_tabs
@@ -73,7 +73,7 @@ test "each player is held to their own energy and peppers" {
   for key in ["p", "f"] { tab.press(key) }
   finish_turn()
   tab.press("p")
-  play_sweeps(tab, 1)
+  play_match_sweeps(tab, 1)
   expect controls(tab) == "Orange's turn, Strength 50 straight ahead, Energy 150, Pepper ×2, Set"
   for key in ["f", "p", "up"] { tab.press(key) }
   expect controls(tab) == "Blue's turn, Strength 60 straight ahead, Energy 60, Pepper ×0, Fan"
