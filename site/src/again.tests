@@ -1,6 +1,6 @@
 // Where the result leads: to the same crowd, a new one or the next market.
 import test_tabs { css, role, wait }
-import ./rules/floors { at }
+import ./rules/helpers { at }
 import ./steps {
   crowd_in_address, finish_day, has_main_button, open_game, play_solo_sweeps, point_at,
 }

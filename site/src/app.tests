@@ -1,8 +1,7 @@
 import test_tabs { BrowserTab, css }
 import ./rules/cook { Cook }
-import ./rules/fan { Sweep }
-import ./rules/game { Game, play_turn }
-import ./rules/rival { next_sweep }
+import ./rules/game { Game }
+import ./rules/helpers { play_plain_turns }
 import ./steps { finish_turn, open_game }
 
 with test_tabs
@@ -43,7 +42,7 @@ test "the scoreboard and the clock agree with the same game played by the rules 
   var game = Game(:makola, 1)
   for _ in 0..2 {
     before = Cook.all.map(cook => game.crowd.plates_sold(cook))
-    play_turn(edit game, Sweep { angle: 0.0, power: 50 }, next_sweep(game))
+    play_plain_turns(edit game, 1)
     tab.click("Fan")
     finish_turn()
 

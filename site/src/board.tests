@@ -1,8 +1,8 @@
 import test_tabs { css, wait }
 import ./rules/cook { Cook }
 import ./rules/fan { Sweep, reach }
-import ./rules/floors { at }
-import ./rules/game { Game, play_turn }
+import ./rules/game { Game }
+import ./rules/helpers { at, play_plain_turns }
 import ./rules/rival { next_sweep }
 import ./rules/vector { Vector }
 import ./steps { color_of, finish_turn, open_game, pixel_of, point_at }
@@ -123,7 +123,7 @@ test "a heart in the right cook's color is drawn over each shopper who's on a sc
   set_time_limit(3m)
   tab = open_game()
   var game = Game(:makola, 1)
-  play_turn(edit game, Sweep { angle: 0.0, power: 50 }, next_sweep(game))
+  play_plain_turns(edit game, 1)
   tab.press("f")
   finish_turn()
 

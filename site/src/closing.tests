@@ -1,7 +1,7 @@
 import test_tabs { css, role, wait }
 import ./rules/fan { Sweep }
-import ./rules/floors { at }
-import ./rules/game { Game, play_turn }
+import ./rules/game { Game }
+import ./rules/helpers { at, plain_sweeps, play_turn }
 import ./rules/rival { choose_sweep, habits_at, next_sweep }
 import ./rules/vector { Vector }
 import ./steps { crowd_in_address, finish_day, finish_turn, open_game, play_solo_sweeps, point_at }
@@ -32,7 +32,7 @@ fn aim_well(edit aim: Sweep, game: Game) -> List<Text> {
 test "a whole day ends with the result, which is saved, and leads on to the next market" {
   set_time_limit(10m)
   tab = open_game("/?crowd=18")
-  var game = Game(:makola, 18), aim = Sweep { angle: 0.0, power: 50 }, takings = List<Text>()
+  var game = Game(:makola, 18), aim = plain_sweeps.player, takings = List<Text>()
   for turn in 0..8 {
     expect not tab.is_visible(role(:dialog))
     for key in aim_well(edit aim, game) { tab.press(key) }

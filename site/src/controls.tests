@@ -1,5 +1,5 @@
 import test_tabs { css }
-import ./rules/floors { at }
+import ./rules/helpers { at }
 import ./steps { finish_turn, open_game, point_at }
 
 with test_tabs

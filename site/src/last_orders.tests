@@ -1,8 +1,8 @@
 // What the page says and shows of last orders.
 import test_tabs { BrowserTab, becomes_true, css, role, wait }
 import ./rules/fan { Sweep }
-import ./rules/floors { at }
-import ./rules/game { Game, play_turn }
+import ./rules/game { Game }
+import ./rules/helpers { at, plain_sweeps, play_plain_turns, play_turn }
 import ./rules/market { Market }
 import ./rules/rival { next_sweep }
 import ./rules/vector { Vector }
@@ -59,10 +59,7 @@ fn play_to_closing(tab: BrowserTab, keys: [Text]) {
 // Where the last orders are placed, in that game as the rules alone play it.
 fn last_buyers(market: Market, seed: Int, last_sweep: Sweep) -> List<Vector> {
   var game = Game(market, seed)
-  for _ in 0..7 {
-    play_turn(edit game, Sweep { angle: 0.0, power: 50 }, next_sweep(game))
-  }
-
+  play_plain_turns(edit game, 7)
   play_turn(edit game, last_sweep, next_sweep(game))
   buyers = game.crowd.visitors.filter(visitor => visitor.plate?.is_last_order == true)
   buyers.map(visitor => visitor.shopper.position)
@@ -111,7 +108,7 @@ test "last orders can lose a day, and a good last sweep can win it" {
 test "a last order's +1 doesn't rise out of the picture" {
   set_time_limit(10m)
   tab = open_game("/?market=balogun&crowd=22")
-  buyers = last_buyers(:balogun, 22, Sweep { angle: 0.0, power: 50 })
+  buyers = last_buyers(:balogun, 22, plain_sweeps.player)
   buyer = buyers.first_where(place => place.y < 5.5) else panic("one is by the top wall")
   play_to_closing(tab, [])
   wait(400ms)

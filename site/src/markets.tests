@@ -1,7 +1,6 @@
 import test_tabs { css, role, wait }
-import ./rules/fan { Sweep }
-import ./rules/game { Game, play_turn }
-import ./rules/rival { next_sweep }
+import ./rules/game { Game }
+import ./rules/helpers { play_plain_turns }
 import ./steps {
   arrow, crowd_in_address, finish_day, finish_turn, near_pot, open_game, play_match_sweeps,
 }
@@ -95,10 +94,7 @@ test "a solo game that's chosen during day 2 is just as its link would be" {
   expect arrow(tab, near_pot, 0.0, 50) == "orange" and not tab.is_visible(css(".day, #turn"))
 
   var game = Game(:balogun, crowd_in_address(tab, :balogun) else panic("it's a solo address"))
-  for _ in 0..8 {
-    play_turn(edit game, Sweep { angle: 0.0, power: 50 }, next_sweep(game))
-  }
-
+  play_plain_turns(edit game, 8)
   finish_day(tab)
   expect tab.texts(css(".tally"))
     == ["{game.crowd.plates_sold(:player)} to {game.crowd.plates_sold(:rival)}"]

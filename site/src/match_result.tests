@@ -1,8 +1,8 @@
 // Whole matches, and where their results lead.
 import test_tabs { BrowserTab, css, wait }
 import ./rules/fan { Sweep }
-import ./rules/floors { at }
-import ./rules/game { Game, play_turn }
+import ./rules/game { Game }
+import ./rules/helpers { at, play_turn }
 import ./rules/vector { Vector }
 import ./steps {
   color_of, controls, crowd_in_address, far_pot, finish_turn, has_main_button, near_pot, open_game,

@@ -2,7 +2,7 @@
 import test_tabs { BrowserTab, TestColor, css, open_blank_tab, open_tab, wait }
 import ./picture/camera { Camera }
 import ./rules/fan { reach }
-import ./rules/floors { at }
+import ./rules/helpers { at }
 import ./rules/market { Market }
 import ./rules/vector { Vector }
 

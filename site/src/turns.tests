@@ -1,6 +1,6 @@
 // Two players take turns at one set of controls.
 import test_tabs { BrowserTab, css, role, wait }
-import ./rules/floors { at }
+import ./rules/helpers { at }
 import ./rules/vector { Vector }
 import ./steps {
   arrow, color_of, controls, far_pot, finish_turn, near_pot, open_game, play_match_sweeps, point_at,

@@ -1,4 +1,4 @@
-import ../rules/floors { at }
+import ../rules/helpers { at }
 
 test "the west of the market is on the left of a wide canvas, and at the bottom of a tall one" {
   (camera, pixel) = each(

@@ -1,5 +1,6 @@
 import ../rules/fan { Sweep }
-import ../rules/game { Game, play_turn }
+import ../rules/game { Game }
+import ../rules/helpers { play_turn }
 
 // How many times the loops wind clockwise round a point. A canvas fills wherever that isn't 0.
 fn winding(loops: [List<Vector>], point: Vector) -> Int {

@@ -1,6 +1,6 @@
 import ./fan { reach, sweep_ticks }
 import ./floor { cell_count }
-import ./floors { at, divided_floor, empty_floor }
+import ./helpers { at, divided_floor, empty_floor }
 import ./shopper { faintest_scent }
 
 const pots = Both { player: at(10.5, 25.5), rival: at(76.5, 25.5) }

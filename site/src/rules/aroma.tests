@@ -1,6 +1,6 @@
 import random
 import ./floor { cell_at, cell_center }
-import ./floors { at, divided_floor, empty_floor, floor_with_doorway }
+import ./helpers { at, divided_floor, empty_floor, floor_with_doorway }
 
 // A million specks, in five cells.
 fn puff(floor: Floor) -> Aroma {

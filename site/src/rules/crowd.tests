@@ -1,5 +1,5 @@
 import ./floor { cell_at }
-import ./floors { at, empty_floor }
+import ./helpers { at, empty_floor }
 import ./shopper { faintest_scent }
 
 const pot = at(20.5, 20.5)

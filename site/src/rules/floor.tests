@@ -1,4 +1,4 @@
-import ./floors { at, divided_floor, empty_floor, floor_with_doorway }
+import ./helpers { at, divided_floor, empty_floor, floor_with_doorway }
 
 test "a solid tile covers three cells each way" {
   ground = Floor((column, row) => (column, row) != (2, 1))

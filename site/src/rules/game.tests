@@ -1,15 +1,9 @@
 import math { pi }
 import ./arrivals { crowd_size }
 import ./floor { columns, rows }
-import ./floors { at }
-import ./rival { next_sweep }
+import ./helpers { at, play_plain_turns, play_turn }
 import ./shopper { Shopper, faintest_scent }
 import ./vector { Vector }
-
-pub fn play_turn(edit game: Game, player: Sweep, rival: Sweep) {
-  game.start_turn(Both { player, rival })
-  for _ in 0..sweep_ticks { game.advance() }
-}
 
 const at_the_back_wall = Sweep { angle: 0.0, power: 20 }
 
@@ -158,7 +152,7 @@ fn plain_day(market: Market, seed: Int) -> Game {
   var game = Game(market, seed)
   for _ in 0..turns_in_a_day {
     expect Cook.all.all(cook => game.crowd.last_orders(cook) == 0)
-    play_turn(edit game, Sweep { angle: 0.0, power: 50 }, next_sweep(game))
+    play_plain_turns(edit game, 1)
   }
 
   game

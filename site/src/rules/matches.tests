@@ -1,7 +1,8 @@
 import math { pi }
 import random
 import ./fan { sweep_ticks }
-import ./game { play_turn, turns_in_a_day }
+import ./game { turns_in_a_day }
+import ./helpers { plain_sweeps, play_turn }
 import ./market { Market }
 
 // Each player in turn chooses the sweep for their end, and then it's played out.
@@ -11,11 +12,6 @@ fn play_sweep(edit contest: Match, edit game: Game, sweeps: Both<Sweep>) {
   }
 
   for _ in 0..sweep_ticks { game.advance() }
-}
-
-const plain = Both {
-  player: Sweep { angle: 0.0, power: 50 },
-  rival: Sweep { angle: pi, power: 50 },
 }
 
 test "plain sweeps at Makola favor the near end, on both days" {
@@ -28,7 +24,7 @@ test "plain sweeps at Makola favor the near end, on both days" {
       expect contest.day() == day and game.turns_taken() == turn
       expect contest.is_under_way(game) == ((day, turn) != (1, 0))
       setters.push(contest.player_at(contest.cook_to_aim(game)))
-      play_sweep(edit contest, edit game, plain)
+      play_sweep(edit contest, edit game, plain_sweeps)
     }
 
     expect contest.is_half_time(game) == (day == 1) and contest.is_under_way(game) == (day == 1)

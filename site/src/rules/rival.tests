@@ -1,4 +1,4 @@
-import ./game { play_turn }
+import ./helpers { play_turn }
 
 test "a rival fans into the market, as hard as their habits allow" (seed: Int, market: Market) {
   sweep = next_sweep(Game(market, seed))

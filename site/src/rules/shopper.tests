@@ -1,5 +1,5 @@
 import ./floor { cell_at, cell_count }
-import ./floors { at, divided_floor, empty_floor }
+import ./helpers { at, divided_floor, empty_floor }
 
 // A round cloud, about ten cells in radius, that has spread from one point in still air.
 fn cloud(center: Vector, specks: Int) -> Aroma {

@@ -1,4 +1,4 @@
-import ./floors { at, divided_floor, empty_floor, floor_with_doorway }
+import ./helpers { at, divided_floor, empty_floor, floor_with_doorway }
 
 data Jet { center: Vector, velocity: Vector }
 
