@@ -1,11 +1,14 @@
 import test_tabs { css, wait }
-import ./rules/cook { Cook }
-import ./rules/fan { Sweep, reach }
+import ./rules/cook { Both, Cook }
 import ./rules/game { Game }
 import ./rules/helpers { at, play_plain_turns }
+import ./rules/player { Player }
 import ./rules/rival { next_sweep }
 import ./rules/vector { Vector }
-import ./steps { color_of, finish_turn, open_game, pixel_of, point_at }
+import ./steps {
+  arrow, canvas_color, expect_hearts, far_pot, finish_turn, open_game, pixel_of, play_solo_sweeps,
+  point_at, whose_color,
+}
 
 with test_tabs
 
@@ -17,12 +20,12 @@ test "the market is drawn to fit a desktop or a phone" {
   expect not tab.overflows_horizontally(css("html"))
   fan = tab.bounding_box("Fan")
   expect fan.y == tab.bounding_box("Pepper ×2").y and fan.y + fan.height <= F64(height)
-  expect color_of(tab, at(20.0, 2.7)).r > 110 and color_of(tab, at(20.0, 3.6)).r < 90
+  expect canvas_color(tab, at(20.0, 2.7)).r > 110 and canvas_color(tab, at(20.0, 3.6)).r < 90
 }
 
 test "each pot has its cook's color" {
   tab = open_game()
-  (mine, theirs) = (color_of(tab, at(10.5, 27.27)), color_of(tab, at(76.5, 27.27)))
+  (mine, theirs) = (canvas_color(tab, at(10.5, 27.27)), canvas_color(tab, at(76.5, 27.27)))
   expect mine.r > 200 and mine.b < 100
   expect theirs.r < 100 and theirs.b > 200
 }
@@ -35,8 +38,7 @@ test "a mouse aims by pointing, and the arrow ends where it points" {
   point_at(tab, target)
   wait(200ms)
   expect tab.texts(css(".aim")) == ["Strength 45 37° left"]
-  tip = color_of(tab, target + at(-0.8, 0.6))
-  expect (tip.r, tip.g, tip.b) == (0xff, 0x9a, 0x2e)
+  expect whose_color(tab, target + at(-0.8, 0.6)) == :orange
 
   tab.hover("Fan")
   expect tab.texts(css(".aim")) == ["Strength 50 straight ahead"]
@@ -105,8 +107,8 @@ test "each cook's aroma is drawn in their color, where they fanned it" {
   set_time_limit(3m)
   tab = open_game()
   (north, south) = (at(10.5, 17.0), at(10.5, 44.0))
-  by_the_rival = at(76.5, 25.5) + Vector.at_angle(next_sweep(Game(:makola, 1)).angle + 0.12) * 8.0
-  before = [north, south, by_the_rival].map(place => color_of(tab, place))
+  by_the_rival = far_pot + Vector.at_angle(next_sweep(Game(:makola, 1)).angle + 0.12) * 8.0
+  before = [north, south, by_the_rival].map(place => canvas_color(tab, place))
   point_at(tab, at(10.5, 4.0))
   tab.press("f")
   finish_turn()
@@ -114,9 +116,10 @@ test "each cook's aroma is drawn in their color, where they fanned it" {
   // The arrow would cover the trail.
   point_at(tab, at(30.0, 25.5))
   wait(200ms)
-  expect color_of(tab, north).r > before[0].r + 80 and color_of(tab, north).b < before[0].b + 40
-  expect color_of(tab, south).r < before[1].r and color_of(tab, south).b <= before[1].b
-  expect color_of(tab, by_the_rival).b > before[2].b + 80
+  expect canvas_color(tab, north).r > before[0].r + 80
+    and canvas_color(tab, north).b < before[0].b + 40
+  expect canvas_color(tab, south).r < before[1].r and canvas_color(tab, south).b <= before[1].b
+  expect canvas_color(tab, by_the_rival).b > before[2].b + 80
 }
 
 test "a heart in the right cook's color is drawn over each shopper who's on a scent" {
@@ -124,26 +127,13 @@ test "a heart in the right cook's color is drawn over each shopper who's on a sc
   tab = open_game()
   var game = Game(:makola, 1)
   play_plain_turns(edit game, 1)
-  tab.press("f")
-  finish_turn()
-
-  // Someone in a huddle may be hidden behind a neighbor.
-  shoppers = game.crowd.visitors.map(visitor => visitor.shopper)
-  in_view = shoppers.filter(one => {
-    shoppers.count(other => other.position.distance_to(one.position) < 4.0) == 1
-  })
-
-  expect Cook.all.all(cook => in_view.any(shopper => shopper.craving == cook))
-  for shopper in in_view {
-    cook = shopper.craving else continue
-    heart = color_of(tab, shopper.position + at(0.0, -3.55))
-    expect (heart.r, heart.b) == (if cook == :player { (0xff, 0x2e) } else { (0x3f, 0xe0) })
-  }
+  play_solo_sweeps(tab, 1)
+  seen = expect_hearts(tab, game, Both { player: Player.orange, rival: Player.blue })
+  expect Cook.all.all(cook => seen.has(cook))
 }
 
 test "the rival's arrow shows the sweep that they're about to make" {
   tab = open_game()
   sweep = next_sweep(Game(:makola, 1))
-  head = color_of(tab, at(76.5, 25.5) + Vector.at_angle(sweep.angle) * (reach(sweep.power) - 1.2))
-  expect (head.r, head.g, head.b) == (0x3f, 0xd6, 0xe0)
+  expect arrow(tab, far_pot, sweep.angle.to_degrees(), sweep.power) == :blue
 }

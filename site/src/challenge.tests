@@ -1,12 +1,12 @@
 // The notice that a challenge's link was copied. test/challenge.py has a clipboard that refuses.
 import test_tabs { css, wait }
-import ./steps { finish_day, open_on_a_phone }
+import ./steps { finish_day, open_with_touch_screen }
 
 with test_tabs
 
 test "the notice of a copied link goes by itself, and doesn't block the next game" {
   set_time_limit(10m)
-  tab = open_on_a_phone("/?market=makola&crowd=7")
+  tab = open_with_touch_screen("/?market=makola&crowd=7")
   (width, height) = each((390, 664), (664, 390))
   tab.resize(width, height)
   finish_day(tab)

@@ -39,7 +39,7 @@ test "half time can be dismissed and brought back, and Markets warns of leaving 
 
   // A shopper is standing on the arrow's head.
   for _ in 0..4 { tab.press("down") }
-  expect arrow(tab, near_pot, 0.0, 30) == "blue"
+  expect arrow(tab, near_pot, 0.0, 30) == :blue
 
   // Nothing has been set or fanned on this day, but there's still a match to lose.
   tab.reload()

@@ -4,11 +4,12 @@ import ./rules/fan { Sweep }
 import ./rules/game { Game }
 import ./rules/helpers { at, plain_sweeps, play_plain_turns, play_turn }
 import ./rules/market { Market }
+import ./rules/player { Player }
 import ./rules/rival { next_sweep }
 import ./rules/vector { Vector }
 import ./steps {
-  color_of, finish_day, finish_turn, has_main_button, open_game, open_mirrored_half_time,
-  play_match_sweeps, play_solo_sweeps,
+  canvas_color, finish_day, finish_turn, has_main_button, open_game, open_mirrored_half_time,
+  play_match_sweeps, play_solo_sweeps, whose_color,
 }
 
 with test_tabs
@@ -66,19 +67,18 @@ fn last_buyers(market: Market, seed: Int, last_sweep: Sweep) -> List<Vector> {
 }
 
 fn has_plate(tab: BrowserTab, buyer: Vector) -> Bool {
-  rice = color_of(tab, buyer + at(-0.3, -0.76))
+  rice = canvas_color(tab, buyer + at(-0.3, -0.76))
   (rice.r, rice.g, rice.b) == (0xe2, 0x54, 0x1c)
 }
 
 // The color of the "+1" over a buyer, however far it has risen.
-fn plus_one(tab: BrowserTab, buyer: Vector) -> Text {
+fn plus_one(tab: BrowserTab, buyer: Vector) -> Player? {
   for step in 0..6 {
-    color = color_of(tab, buyer + at(0.0, -3.4 - 0.4 * F64(step)))
-    if (color.r, color.g, color.b) == (0xff, 0x9a, 0x2e) { return "orange" }
-    if (color.r, color.g, color.b) == (0x3f, 0xd6, 0xe0) { return "blue" }
+    color = whose_color(tab, buyer + at(0.0, -3.4 - 0.4 * F64(step)))
+    if color is not none { return color }
   }
 
-  "none"
+  none
 }
 
 test "last orders can lose a day, and a good last sweep can win it" {
@@ -97,8 +97,8 @@ test "last orders can lose a day, and a good last sweep can win it" {
   // The ninth plate is behind a neighbor's "+1".
   expect buyers.size == 9 and buyers.count(buyer => has_plate(tab, buyer)) == 8
   colors = buyers.map(buyer => plus_one(tab, buyer))
-  expect colors.count(color => color == "orange") == 6
-  expect colors.count(color => color == "blue") == 3
+  expect colors.count(color => color == :orange) == 6
+  expect colors.count(color => color == :blue) == 3
 
   wait(1s)
   expect outcome(tab) == "Your jollof wins!, 31 to 26, Last orders: 6 to 3., 3 hungry"
@@ -112,8 +112,8 @@ test "a last order's +1 doesn't rise out of the picture" {
   buyer = buyers.first_where(place => place.y < 5.5) else panic("one is by the top wall")
   play_to_closing(tab, [])
   wait(400ms)
-  foot_of_badge = color_of(tab, at(buyer.x, 2.0))
-  expect (foot_of_badge.r, foot_of_badge.g, foot_of_badge.b) == (0x3f, 0xd6, 0xe0)
+  foot_of_badge = at(buyer.x, 2.0)
+  expect whose_color(tab, foot_of_badge) == :blue
 }
 
 test "a best win from before there were last orders stays until it's beaten" {

@@ -1,7 +1,7 @@
 // All that the player needs is in the window without scrolling, whatever its shape.
 import test_tabs { BoundingBox, BrowserTab, css, wait }
 import ./steps {
-  finish_day, finish_turn, open_game, open_on_a_phone, play_match_sweeps, play_solo_sweeps,
+  finish_day, finish_turn, open_game, open_with_touch_screen, play_match_sweeps, play_solo_sweeps,
 }
 
 with test_tabs
@@ -75,7 +75,7 @@ test "the last sweep's controls fit every window, and all of the result fits a p
     ("/?market=balogun&crowd=7", "19 to 36", "Last orders: 1 to 3.", "5 of 60 went home hungry."),
   )
 
-  tab = open_on_a_phone(address)
+  tab = open_with_touch_screen(address)
   play_solo_sweeps(tab, 7)
   expect tab.has_text(css(".commentary"), "Last orders at closing.") and misfits(tab) == []
 
@@ -94,7 +94,7 @@ test "the last sweep's controls fit every window, and all of the result fits a p
 // spacing.
 test "on a phone held either way, the tallest result shows the winner and every choice" {
   set_time_limit(10m)
-  tab = open_on_a_phone("/?market=albert&crowd=7")
+  tab = open_with_touch_screen("/?market=albert&crowd=7")
   finish_day(tab)
   expect tab.count(css(".choices button")) == 3
   var hidden_in = List<(Int, Int)>()
@@ -146,7 +146,7 @@ fn cut_cards(tab: BrowserTab, opener: Str, narrowest: Int = 0) -> List<(Int, Int
 
 test "a match's controls fit every window, and both of its cards fit a phone held either way" {
   set_time_limit(15m)
-  tab = open_on_a_phone("/?market=albert&crowd=7&players=2")
+  tab = open_with_touch_screen("/?market=albert&crowd=7&players=2")
   expect misfits(tab) == []
   play_match_sweeps(tab, 8)
   wait(1s)

@@ -91,7 +91,7 @@ test "a solo game that's chosen during day 2 is just as its link would be" {
   tab.hover("Markets")
   expect tab.texts(css(".score.orange")) == ["0 You 0 on the scent"]
     and tab.is_visible("Chef Tunde")
-  expect arrow(tab, near_pot, 0.0, 50) == "orange" and not tab.is_visible(css(".day, #turn"))
+  expect arrow(tab, near_pot, 0.0, 50) == :orange and not tab.is_visible(css(".day, #turn"))
 
   var game = Game(:balogun, crowd_in_address(tab, :balogun) else panic("it's a solo address"))
   play_plain_turns(edit game, 8)

@@ -1,12 +1,14 @@
 // Whole matches, and where their results lead.
 import test_tabs { BrowserTab, css, wait }
+import ./rules/cook { Both }
 import ./rules/fan { Sweep }
 import ./rules/game { Game }
 import ./rules/helpers { at, play_turn }
+import ./rules/player { Player }
 import ./rules/vector { Vector }
 import ./steps {
-  color_of, controls, crowd_in_address, far_pot, finish_turn, has_main_button, near_pot, open_game,
-  play_match_sweeps,
+  canvas_color, controls, crowd_in_address, expect_hearts, far_pot, finish_turn, has_main_button,
+  near_pot, open_game, play_match_sweeps,
 }
 
 with test_tabs
@@ -16,7 +18,7 @@ const oranges_keys: List<Text> = ["up", "up", "up", "p", "f"]
 const blues_keys: List<Text> = ["left", "left", "left", "left", "left", "f"]
 
 fn is_blue(tab: BrowserTab, place: Vector) -> Bool {
-  color = color_of(tab, place)
+  color = canvas_color(tab, place)
   color.b > color.r
 }
 
@@ -36,17 +38,8 @@ fn expect_blue_at_the_near_end(tab: BrowserTab) {
     Sweep { angle: 180.0.to_radians(), power: 65, has_pepper: true },
   )
 
-  shoppers = game.crowd.visitors.map(visitor => visitor.shopper)
-  in_view = shoppers.filter(one => {
-    shoppers.count(other => other.position.distance_to(one.position) < 4.0) == 1
-  })
-
-  expect in_view.any(shopper => shopper.craving is not none)
-  for shopper in in_view {
-    cook = shopper.craving else continue
-    heart = color_of(tab, shopper.position + at(0.0, -3.55))
-    expect (heart.r, heart.b) == (if cook == :player { (0x3f, 0xe0) } else { (0xff, 0x2e) })
-  }
+  seen = expect_hearts(tab, game, Both { player: Player.blue, rival: Player.orange })
+  expect not seen.is_empty()
 
   sold = (game.crowd.plates_sold(:rival), game.crowd.plates_sold(:player))
   expect sold.0 != sold.1 and tab.texts(css(".score b")) == ["{sold.0}", "{sold.1}"]

@@ -1,9 +1,12 @@
 // What the page's tests have in common.
 import test_tabs { BrowserTab, TestColor, css, open_blank_tab, open_tab, wait }
 import ./picture/camera { Camera }
+import ./rules/cook { Both, Cook }
 import ./rules/fan { reach }
+import ./rules/game { Game }
 import ./rules/helpers { at }
 import ./rules/market { Market }
+import ./rules/player { Player }
 import ./rules/vector { Vector }
 
 // A small window is quicker to paint, and ten frames a second are the fewest at which the game
@@ -16,7 +19,8 @@ pub fn open_game(address: Str = "/?crowd=1") -> BrowserTab {
   tab
 }
 
-pub fn open_on_a_phone(address: Str) -> BrowserTab {
+// The window has the usual size, until the test gives it a phone's.
+pub fn open_with_touch_screen(address: Str) -> BrowserTab {
   tab = open_blank_tab()
   tab.add_touch_screen()
   tab.visit(address)
@@ -79,9 +83,20 @@ pub fn pixel_of(tab: BrowserTab, place: Vector) -> Vector {
   camera.on_screen(place) * camera.pixels_per_cell()
 }
 
-pub fn color_of(tab: BrowserTab, place: Vector) -> TestColor {
+pub fn canvas_color(tab: BrowserTab, place: Vector) -> TestColor {
   pixel = pixel_of(tab, place)
   tab.color_at(css("#market"), pixel.x, pixel.y)
+}
+
+// The player whose color the canvas has there, if it's exactly either's. These numbers are kept
+// apart from the picture's, so that a slip in those is noticed.
+pub fn whose_color(tab: BrowserTab, place: Vector) -> Player? {
+  color = canvas_color(tab, place)
+  match (color.r, color.g, color.b) {
+    (0xff, 0x9a, 0x2e) => :orange
+    (0x3f, 0xd6, 0xe0) => :blue
+    else => none
+  }
 }
 
 pub fn point_at(tab: BrowserTab, place: Vector) {
@@ -112,12 +127,24 @@ pub fn controls(tab: BrowserTab) -> Text {
 
 // The color of the arrowhead that this sweep would have, if it's there. Angles are clockwise from
 // east.
-pub fn arrow(tab: BrowserTab, pot: Vector, degrees: F64, power: Int) -> Text {
+pub fn arrow(tab: BrowserTab, pot: Vector, degrees: F64, power: Int) -> Player? {
   wait(200ms)
-  color = color_of(tab, pot + Vector.at_angle(degrees.to_radians()) * (reach(power) - 1.2))
-  match (color.r, color.g, color.b) {
-    (0xff, 0x9a, 0x2e) => "orange"
-    (0x3f, 0xd6, 0xe0) => "blue"
-    else => "none"
+  whose_color(tab, pot + Vector.at_angle(degrees.to_radians()) * (reach(power) - 1.2))
+}
+
+// Checks the heart over each shopper who's on a scent, and returns whose scents those are. `game`
+// is the one on the screen, as the rules alone play it.
+pub fn expect_hearts(tab: BrowserTab, game: Game, colors: Both<Player>) -> List<Cook> {
+  // Someone in a huddle may be hidden behind a neighbor.
+  shoppers = game.crowd.visitors.map(visitor => visitor.shopper)
+  in_view = shoppers.filter(one => {
+    shoppers.count(other => other.position.distance_to(one.position) < 4.0) == 1
+  })
+
+  for shopper in in_view {
+    cook = shopper.craving else continue
+    expect whose_color(tab, shopper.position + at(0.0, -3.55)) == colors.of(cook)
   }
+
+  in_view.filter_map(shopper => shopper.craving)
 }

@@ -3,13 +3,14 @@ import test_tabs { BrowserTab, css, role, wait }
 import ./rules/helpers { at }
 import ./rules/vector { Vector }
 import ./steps {
-  arrow, color_of, controls, far_pot, finish_turn, near_pot, open_game, play_match_sweeps, point_at,
+  arrow, canvas_color, controls, far_pot, finish_turn, near_pot, open_game, play_match_sweeps,
+  point_at,
 }
 
 with test_tabs
 
 fn has_pepper(tab: BrowserTab, pot: Vector) -> Bool {
-  color = color_of(tab, pot - at(0.0, 4.0))
+  color = canvas_color(tab, pot - at(0.0, 4.0))
   color.r > 230 and color.g < 70
 }
 
@@ -17,7 +18,7 @@ test "the first player sets a sweep, the second answers it, and each keeps what'
   set_time_limit(3m)
   tab = open_game("/?market=balogun&crowd=6&players=2")
   expect controls(tab) == "Orange's turn, Strength 50 straight ahead, Energy 150, Pepper ×2, Set"
-  expect arrow(tab, near_pot, 0.0, 50) == "orange" and arrow(tab, far_pot, 180.0, 50) == "none"
+  expect arrow(tab, near_pot, 0.0, 50) == :orange and arrow(tab, far_pot, 180.0, 50) is none
 
   for key in ["up", "up", "up", "p", "f"] { tab.press(key) }
   wait(2s)
@@ -26,12 +27,12 @@ test "the first player sets a sweep, the second answers it, and each keeps what'
   expect controls(tab) == "Blue's turn, Strength 50 straight ahead, Energy 150, Pepper ×2, Fan"
   expect tab.texts(role(:status)).has("Blue's turn Orange has set. Mind their pepper!")
   expect tab.attribute("Pepper ×2", "aria-pressed") == "false"
-  expect arrow(tab, far_pot, 180.0, 50) == "blue"
+  expect arrow(tab, far_pot, 180.0, 50) == :blue
 
   // Blue's left is down the screen.
   for _ in 0..5 { tab.press("left") }
-  expect tab.is_visible("15° left") and arrow(tab, far_pot, 165.0, 50) == "blue"
-  expect arrow(tab, near_pot, 0.0, 65) == "orange"
+  expect tab.is_visible("15° left") and arrow(tab, far_pot, 165.0, 50) == :blue
+  expect arrow(tab, near_pot, 0.0, 65) == :orange
   expect has_pepper(tab, near_pot) and not has_pepper(tab, far_pot)
 
   tab.press("f")
@@ -40,7 +41,7 @@ test "the first player sets a sweep, the second answers it, and each keeps what'
   expect tab.texts(css(".score b")) == ["5", "3"]
   expect tab.texts(css(".commentary")) == ["Blue's turn Orange just sold 5, to Blue's 3."]
   expect controls(tab) == "Blue's turn, Strength 50 15° left, Energy 150, Pepper ×2, Set"
-  expect arrow(tab, near_pot, 0.0, 65) == "none" and not has_pepper(tab, near_pot)
+  expect arrow(tab, near_pot, 0.0, 65) is none and not has_pepper(tab, near_pot)
 
   tab.click("Set")
   expect controls(tab) == "Orange's turn, Strength 65 straight ahead, Energy 140, Pepper ×1, Fan"
@@ -62,7 +63,7 @@ test "a pointer aims from the pot of whoever's turn it is, and can't move a swee
   expect tab.texts(css(".aim")) == ["Strength 51 straight ahead"]
   point_at(tab, at(52.5, 43.5))
   expect tab.texts(css(".aim")) == ["Strength 45 37° left"]
-  expect arrow(tab, near_pot, -36.87, 45) == "orange"
+  expect arrow(tab, near_pot, -36.87, 45) == :orange
 }
 
 test "each player is held to their own energy and peppers" {
