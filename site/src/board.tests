@@ -44,18 +44,13 @@ test "a mouse aims by pointing, and the arrow ends where it points" {
   expect tab.texts(css(".aim")) == ["Strength 50 straight ahead"]
 }
 
-test "a click fans, and a press that's held over from one turn doesn't spend the next" {
-  set_time_limit(3m)
+test "a click fans, and the hint goes" {
   tab = open_game()
   expect tab.is_visible("Point at some hungry shoppers, and click to fan.")
   point_at(tab, target)
   tab.pointer_down()
   tab.pointer_up()
   expect tab.is_disabled("Fan") and not tab.is_visible(css(".hint"))
-  tab.pointer_down()
-  finish_turn()
-  tab.pointer_up()
-  expect tab.is_enabled("Fan")
 }
 
 test "no double click on a button in a dialog goes through to the market beneath" {

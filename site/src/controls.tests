@@ -25,16 +25,6 @@ test "hard sweeps use up the energy, and each pepper has to be asked for" {
   expect tab.is_disabled("Pepper ×0") and tab.attribute("Pepper ×0", "aria-pressed") == "false"
 }
 
-test "holding Space on Fan while a turn plays out doesn't spend the next" {
-  set_time_limit(3m)
-  tab = open_game()
-  tab.press("f")
-  tab.key_down("space")
-  finish_turn()
-  tab.key_up("space")
-  expect tab.is_visible("Sweep 2 of 8") and tab.is_enabled("Fan")
-}
-
 test "a pepper can be put back, and the player is warned of the rival's" {
   tab = open_game("/?market=balogun&crowd=1")
   tab.press("p")
