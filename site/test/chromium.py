@@ -75,15 +75,6 @@ class Tab:
         x, y = box["x"] + across * box["width"], box["y"] + down * box["height"]
         return {"x": round(x), "y": round(y)}
 
-    def controls(self):
-        """The sweep's number, its aim, and whether it has begun, once the page has caught up."""
-        return self.evaluate("""(async () => {
-          for (const _ of [1, 2]) await new Promise(requestAnimationFrame)
-          const find = selector => document.querySelector(selector)
-          const texts = ['.clock b', '.aim b', '.aim small'].map(part => find(part).textContent)
-          return [...texts, find('.fan').ariaDisabled == 'true' ? 'fanning' : 'aiming'].join(', ')
-        })()""")
-
     def close(self):
         self.process.stdin.close()
         self.process.wait()

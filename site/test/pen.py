@@ -50,6 +50,16 @@ class Finger:
         self.send("touchEnd")
 
 
+def controls(tab):
+    """The sweep's number, its aim, and whether it has begun, once the page has caught up."""
+    return tab.evaluate("""(async () => {
+      for (const _ of [1, 2]) await new Promise(requestAnimationFrame)
+      const find = selector => document.querySelector(selector)
+      const texts = ['.clock b', '.aim b', '.aim small'].map(part => find(part).textContent)
+      return [...texts, find('.fan').ariaDisabled == 'true' ? 'fanning' : 'aiming'].join(', ')
+    })()""")
+
+
 def test_a_pen_aims_and_only_fan_spends_the_sweep(tab):
     tab.open_game()
     pen = Pen(tab)
@@ -58,10 +68,10 @@ def test_a_pen_aims_and_only_fan_spends_the_sweep(tab):
     pen.move(tab.place("#market", 34.5 / 87, 7.5 / 51))
     pen.up()
     pen.move(tab.place("#market", 0.8, 0.9))
-    expect(tab.controls(), "Sweep 1 of 8, Strength 45, 37° left, aiming")
+    expect(controls(tab), "Sweep 1 of 8, Strength 45, 37° left, aiming")
     pen.down(tab.place(".fan", 0.5, 0.5))
     pen.up()
-    expect(tab.controls(), "Sweep 1 of 8, Strength 45, 37° left, fanning")
+    expect(controls(tab), "Sweep 1 of 8, Strength 45, 37° left, fanning")
 
 
 def scribble(tab, pointer):
@@ -78,14 +88,14 @@ def scribble(tab, pointer):
 
     for _ in range(20):
         pointer.down(anywhere(), count=rng.choice([1, 2]))
-        seen.append(tab.controls())
+        seen.append(controls(tab))
         for _ in range(rng.randrange(3)):
             pointer.move(anywhere(overshoot=0.04))
-            seen.append(tab.controls())
+            seen.append(controls(tab))
         pointer.up()
-        seen.append(tab.controls())
+        seen.append(controls(tab))
         pointer.move(anywhere(overshoot=0.04))
-        seen.append(tab.controls())
+        seen.append(controls(tab))
     return seen
 
 
@@ -101,9 +111,9 @@ def test_a_hovering_pen_leaves_the_aim_while_a_hand_rests_on_the_market(tab):
     tab.open_game()
     hand = Finger(tab)
     hand.down(tab.place("#market", 0.5, 0.7))
-    before = tab.controls()
+    before = controls(tab)
     Pen(tab).move(tab.place("#market", 0.3, 0.2))
-    expect(tab.controls(), before)
+    expect(controls(tab), before)
     hand.up()
 
 
