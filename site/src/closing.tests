@@ -118,3 +118,24 @@ test "all that a closed market shows is how the day ended, wherever the player a
       == ["width: 65%;", "width: 30%;", "width: 46%;"]
   }
 }
+
+test "the help stays open at closing, and the win is saved though no card opens" {
+  set_time_limit(10m)
+  tab = open_game("/?market=makola&crowd=1")
+  play_solo_sweeps(tab, 7)
+  tab.press("f")
+  tab.click("How to play")
+  finish_turn()
+  wait(1s)
+  expect tab.texts(css(".score b, dialog h2")) == ["29", "26", "How to play"]
+  tab.click("Close")
+  wait(2s)
+  expect not tab.is_visible(role(:dialog))
+
+  tab.click("Result")
+  expect tab.is_visible("Your jollof wins!")
+  expect tab.has_text(css(".footnote"), "Win by 6 for another star.")
+  tab.press("escape")
+  tab.click("Markets")
+  expect tab.texts(css(".makola .best")) == ["Won by 3"]
+}

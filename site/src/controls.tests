@@ -1,6 +1,6 @@
 import test_tabs { css }
 import ./rules/helpers { at }
-import ./steps { finish_turn, open_game, point_at }
+import ./steps { finish_turn, open_game, play_solo_sweeps, point_at }
 
 with test_tabs
 
@@ -31,4 +31,23 @@ test "a pepper can be put back, and the player is warned of the rival's" {
   tab.click("Pepper ×2")
   expect tab.attribute("Pepper ×2", "aria-pressed") == "false"
   expect tab.has_text(css(".commentary"), "Mind their pepper!")
+}
+
+test "the keys work from the strength that's shown, and stop at the energy and at the softest" {
+  set_time_limit(3m)
+  tab = open_game("/?market=albert&crowd=3")
+  for _ in 0..10 { tab.press("up") }
+  play_solo_sweeps(tab, 2)
+  expect tab.texts(css(".aim b, .energy")) == ["Strength 60", "Energy 60"]
+  tab.press("up")
+  expect tab.is_visible("Strength 60")
+  tab.press("down")
+  expect tab.is_visible("Strength 55")
+
+  for _ in 0..10 { tab.press("down") }
+  for _ in 0..61 { tab.press("left") }
+  expect tab.texts(css(".aim")) == ["Strength 20 177° right"]
+  play_solo_sweeps(tab, 1)
+  expect tab.texts(css(".score b, .aim, .energy"))
+    == ["13", "17", "Strength 20 177° right", "Energy 95"]
 }

@@ -1,8 +1,9 @@
-import test_tabs { css, role, wait }
+import test_tabs { BrowserTab, css, role, wait }
 import ./rules/game { Game }
 import ./rules/helpers { play_plain_turns }
 import ./steps {
   arrow, crowd_in_address, finish_day, finish_turn, near_pot, open_game, play_match_sweeps,
+  play_solo_sweeps,
 }
 
 with test_tabs
@@ -103,4 +104,39 @@ test "a solo game that's chosen during day 2 is just as its link would be" {
   expect tab.address() == "/?market=balogun&crowd=7"
   finish_day(tab)
   expect tab.texts(css(".tally")) == ["19 to 36"]
+}
+
+// This day is won by 6, if it's left to finish.
+fn open_markets_during_the_last_sweep() -> BrowserTab {
+  tab = open_game("/?market=makola&crowd=2")
+  play_solo_sweeps(tab, 7)
+  tab.press("f")
+  tab.click("Markets")
+  tab
+}
+
+test "if Markets is open at closing, its warning goes and it shows the win" {
+  set_time_limit(10m)
+  tab = open_markets_during_the_last_sweep()
+  expect tab.texts(css(".caution, .makola .best"))
+    == ["Choosing one ends the game that you're playing.", "Not won yet"]
+  finish_turn()
+  wait(1s)
+  expect tab.texts(css(".caution, .makola .best")) == ["Won by 6"]
+  tab.click(css(".balogun"))
+  wait(2s)
+  expect tab.texts(css(".clock")) == ["Sweep 1 of 8 5:00 pm in Lagos"]
+  expect not tab.is_visible(role(:dialog))
+}
+
+test "a game that's left during its last sweep has no result, and wins nothing" {
+  set_time_limit(10m)
+  tab = open_markets_during_the_last_sweep()
+  wait(1s)
+  tab.click(css(".albert"))
+  wait(8s)
+  expect tab.texts(css(".score b, .clock")) == ["0", "0", "Sweep 1 of 8 5:00 pm in Banjul"]
+  expect not tab.is_visible(role(:dialog))
+  tab.click("Markets")
+  expect tab.texts(css(".best")) == List.filled(4, "Not won yet")
 }

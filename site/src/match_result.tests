@@ -117,3 +117,32 @@ test "a drawn match changes no best win, and a rematch has a new crowd in the sa
     == ["Day 1 of 2", "Sweep 1 of 8 5:00 pm in Accra", "Orange's turn"]
   expect crowd_in_address(tab, :makola, rest: "&players=2") is some(crowd) and crowd != 2
 }
+
+test "each player's last sweep and last orders are their own, from either end" {
+  set_time_limit(15m)
+  oranges_last = List<Text>.filled(5, "left") + List<Text>.filled(10, "up") + ["p", "f"]
+  blues_last = List<Text>.filled(5, "right") + List<Text>.filled(8, "up") + ["p", "f"]
+  tab = open_game("/?market=balogun&crowd=5&players=2")
+  play_match_sweeps(tab, 7)
+  expect tab.texts(css(".score b, #turn")) == ["13", "16", "Blue's turn"]
+  for key in blues_last + oranges_last { tab.press(key) }
+  finish_turn()
+  wait(1s)
+  expect tab.texts(css(".tally, .last-orders")) == ["Orange 31 to Blue 27", "Last orders: 9 to 10."]
+  expect tab.is_visible("Day 1 is over, with 2 hungry.")
+
+  tab.press_in("Swap ends", "enter")
+  play_match_sweeps(tab, 7)
+  expect tab.texts(css(".score b, .day, #turn"))
+    == ["16", "13", "Day 2 of 2 · Totals 47 to 40", "Orange's turn"]
+  for key in oranges_last + blues_last { tab.press(key) }
+  finish_turn()
+  expect tab.texts(css(".commentary")) == ["Orange just sold 13, to Blue's 16."]
+  wait(1s)
+  expect tab.texts(css("dialog h2, .tally, .days li")) == [
+    "Orange wins the match",
+    "Orange 60 to Blue 56",
+    "Day 1: 31 to 27, with 2 hungry",
+    "Day 2: 29 to 29, with 2 hungry",
+  ]
+}

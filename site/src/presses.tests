@@ -1,6 +1,7 @@
-// A sweep or a pepper is only spent by a press that began on the same turn.
+// A held press may go on aiming for the same player, but never spends a later turn.
 import test_tabs { BrowserTab, css, wait }
-import ./steps { double_tap, finish_turn, open_game }
+import ./rules/helpers { at }
+import ./steps { double_tap, finish_turn, open_game, pixel_of }
 
 with test_tabs
 
@@ -178,6 +179,52 @@ test "a key or a finger that one player is holding down doesn't touch the other'
   tab.key_down("up")
   tab.key_repeat("up")
   expect tab.is_visible("Strength 60")
+}
+
+test "a key that's held through a sweep goes on aiming on the next" {
+  set_time_limit(3m)
+  tab = open_game("/?market=makola&crowd=2")
+  tab.key_down("right")
+  expect tab.is_visible("3° right")
+  tab.press("f")
+  for _ in 0..3 { tab.key_repeat("right") }
+  finish_turn()
+  expect tab.is_visible("Sweep 2 of 8") and tab.is_visible("3° right")
+  tab.key_repeat("right")
+  expect tab.is_visible("6° right")
+}
+
+test "a finger that's held through a sweep goes on aiming on the next, and doesn't fan" {
+  set_time_limit(3m)
+  tab = open_game("/?market=makola&crowd=2")
+  start = pixel_of(tab, at(34.5, 7.5))
+  tab.finger_down(css("#market"), start.x, start.y)
+  expect tab.texts(css(".aim")) == ["Strength 45 37° left"]
+  tab.press("f")
+  tab.finger_move(css("#market"), 300.0, 400.0)
+  finish_turn()
+  expect tab.texts(css(".aim")) == ["Strength 45 37° left"]
+
+  middle = pixel_of(tab, at(43.5, 25.5))
+  tab.finger_move(css("#market"), middle.x, middle.y)
+  expect tab.texts(css(".aim")) == ["Strength 51 straight ahead"]
+  tab.finger_up()
+  expect tab.is_visible("Sweep 2 of 8") and tab.is_enabled("Fan")
+}
+
+test "a held key aims for a player who has two turns running, and then not for the other" {
+  set_time_limit(3m)
+  tab = open_game(a_match)
+  tab.press("f")
+  tab.key_down("up")
+  expect tab.is_visible("Strength 55")
+  tab.press("f")
+  finish_turn()
+  tab.key_repeat("up")
+  expect tab.texts(css("#turn, .aim b")) == ["Blue's turn", "Strength 60"]
+  tab.press("f")
+  for _ in 0..3 { tab.key_repeat("up") }
+  expect tab.texts(css("#turn, .aim b")) == ["Orange's turn", "Strength 50"]
 }
 
 test "Orange's press on Pepper doesn't switch on Blue's, and Blue's own does" {

@@ -1,7 +1,7 @@
 import math { pi }
 import ./arrivals { crowd_size }
 import ./floor { columns, rows }
-import ./helpers { at, play_plain_turns, play_turn }
+import ./helpers { at, plain_sweeps, play_plain_turns, play_turn }
 import ./shopper { Shopper, faintest_scent }
 import ./vector { Vector }
 
@@ -186,4 +186,26 @@ test "someone who stands in aroma that's too faint to notice goes home hungry" {
   scents = hungry.map(visitor => game.air.aromas.rival.at(cell_at(visitor.shopper.position)))
   expect scents.size == 5 and scents.any(scent => scent > 0)
   expect scents.all(scent => scent < faintest_scent)
+}
+
+test "shoppers who can smell both cooks place last orders too" {
+  set_time_limit(2m)
+  var game = Game(:balogun, 5)
+  for _ in 0..7 {
+    play_turn(edit game, plain_sweeps.player, plain_sweeps.rival)
+  }
+
+  play_turn(
+    edit game,
+    Sweep { angle: (-15.0).to_radians(), power: 100, has_pepper: true },
+    Sweep { angle: (-165.0).to_radians(), power: 90, has_pepper: true },
+  )
+
+  expect Cook.all.map(cook => game.crowd.last_orders(cook)) == [9, 10]
+  in_both = game.crowd.visitors.filter(visitor => {
+    cell = cell_at(visitor.shopper.position)
+    Cook.all.all(cook => game.air.aromas.of(cook).at(cell) >= faintest_scent)
+  })
+
+  expect Cook.all.map(cook => in_both.count(visitor => visitor.ordered_last_from(cook))) == [3, 3]
 }
