@@ -1,5 +1,5 @@
 import test_tabs { BrowserTab, css }
-import ./rules/cook { Cook }
+import ./rules/end { End }
 import ./rules/game { Game }
 import ./rules/helpers { play_plain_turns }
 import ./steps { finish_turn, open_game }
@@ -41,13 +41,13 @@ test "the scoreboard and the clock agree with the same game played by the rules 
 
   var game = Game(:makola, 1)
   for _ in 0..2 {
-    before = Cook.all.map(cook => game.crowd.plates_sold(cook))
+    before = End.all.map(end => game.crowd.plates_sold(end))
     play_plain_turns(edit game, 1)
     tab.click("Fan")
     finish_turn()
 
-    sold = Cook.all.map(cook => game.crowd.plates_sold(cook))
-    following = Cook.all.map(cook => game.crowd.followers(cook))
+    sold = End.all.map(end => game.crowd.plates_sold(end))
+    following = End.all.map(end => game.crowd.followers(end))
     expect tab.texts(css(".score")) == [
       "{sold[0]} You {following[0]} on the scent",
       "{sold[1]} Auntie Efua {following[1]} on the scent",

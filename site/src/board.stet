@@ -4,7 +4,7 @@ import ./picture/camera { Camera }
 import ./picture/pitch { Pitch }
 import ./picture/scene { Scene, scene_for }
 import ./play { Instant, Seat }
-import ./rules/cook { Both, Cook }
+import ./rules/end { Both, End }
 import ./rules/vector { Vector }
 
 // A mouse aims by pointing and fans with a click. A finger or a pen hides what it's aiming at, so
@@ -79,17 +79,17 @@ fn keep_drawing(canvas: HTMLCanvasElement) {
     }
 
     if scene is some(ready) {
-      pitches = Both { player: pitch_of(:player), rival: pitch_of(:rival) }
+      pitches = Both { near: pitch_of(:near), far: pitch_of(:far) }
       ready.draw(play.game, pitches, if is_calm { 0.0 } else { now }, now - paused_at)
     }
   }
 }
 
-fn pitch_of(cook: Cook) -> Pitch {
-  holder = play.player_at(cook)
-  is_waiting = play.is_setting and cook != play.aimer
+fn pitch_of(end: End) -> Pitch {
+  holder = play.player_at(end)
+  is_waiting = play.is_setting and end != play.end_to_aim
   has_arrow = play.game.phase is :aiming and not is_waiting
-  Pitch { holder, name: play.name_of(holder), sweep: play.sweeps.of(cook), has_arrow }
+  Pitch { holder, name: play.name_of(holder), sweep: play.sweeps.of(end), has_arrow }
 }
 
 // More than two pixels to a point would cost a phone more than it would show.

@@ -1,5 +1,5 @@
 import test_tabs { css, wait }
-import ./rules/cook { Both, Cook }
+import ./rules/end { Both, End }
 import ./rules/game { Game }
 import ./rules/helpers { at, play_plain_turns }
 import ./rules/player { Player }
@@ -30,7 +30,7 @@ test "each pot has its cook's color" {
   expect theirs.r < 100 and theirs.b > 200
 }
 
-// This is 24 cells east of the player's pot and 18 north, which makes 30 in all.
+// This is 24 cells east of the near pot and 18 north, which makes 30 in all.
 const target = at(34.5, 7.5)
 
 test "a mouse aims by pointing, and the arrow ends where it points" {
@@ -123,8 +123,8 @@ test "a heart in the right cook's color is drawn over each shopper who's on a sc
   var game = Game(:makola, 1)
   play_plain_turns(edit game, 1)
   play_solo_sweeps(tab, 1)
-  seen = expect_hearts(tab, game, Both { player: Player.orange, rival: Player.blue })
-  expect Cook.all.all(cook => seen.has(cook))
+  seen = expect_hearts(tab, game, Both { near: Player.orange, far: Player.blue })
+  expect End.all.all(end => seen.has(end))
 }
 
 test "the rival's arrow shows the sweep that they're about to make" {

@@ -3,7 +3,7 @@ import browser
 import widgets/dialog { Dialog }
 import ./play
 import ./rules/arrivals { crowd_size }
-import ./rules/cook { Cook }
+import ./rules/end { End }
 import ./rules/game { turns_in_a_day }
 import ./rules/market { Market }
 import ./rules/matches { Score }
@@ -29,8 +29,8 @@ pub view Closing(on.close) {
 }
 
 view SoloResult(on.close) {
-  live mine = play.game.crowd.plates_sold(:player)
-  live theirs = play.game.crowd.plates_sold(:rival)
+  live mine = play.game.crowd.plates_sold(:near)
+  live theirs = play.game.crowd.plates_sold(:far)
 
   <Dialog class="closing" aria-label="The market has closed" on.close={on.close()}>
     <div class="outcome">
@@ -53,7 +53,7 @@ view SoloResult(on.close) {
 // Each sweep's sales, as a pair of bars.
 view Takings() {
   live turns = List.filled_by(turns_in_a_day, turn => {
-    Cook.all.map(cook => play.game.plates_sold_on_turn(cook, turn))
+    End.all.map(end => play.game.plates_sold_on_turn(end, turn))
   })
 
   live tallest = max(@turns.flat_map(sales => sales).max() else 0, 1)
@@ -62,8 +62,8 @@ view Takings() {
     <ol class="takings">
       for turn, sales in @turns key turn {
         <li>
-          for i, cook in Cook.all key cook {
-            <div class="bar {usual_ends.of(cook).name}">
+          for i, end in End.all key end {
+            <div class="bar {usual_ends.of(end).name}">
               "{sales[i]}"
               <i style.height="{48 * sales[i] / @tallest}px"></i>
             </div>
@@ -83,7 +83,7 @@ view LastOrders() {
 
 view WhatNext() {
   live market = play.game.market
-  live has_won = play.game.leader() == :player
+  live has_won = play.game.leader() == :near
   live onward = if @has_won { Market.all.get(Int(@market) + 1) } else { none }
 
   <div class="choices">

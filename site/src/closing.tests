@@ -10,8 +10,8 @@ with test_tabs
 
 // Moves `aim` as near as the keys can to where the best rival would aim, and returns those keys.
 fn aim_well(edit aim: Sweep, game: Game) -> List<Text> {
-  best = choose_sweep(game, :player, habits_at(:sandaga))
-  aim = game.reserves.player.limit(Sweep { ..aim, has_pepper: best.has_pepper })
+  best = choose_sweep(game, :near, habits_at(:sandaga))
+  aim = game.reserves.near.limit(Sweep { ..aim, has_pepper: best.has_pepper })
   var keys: List<Text> = if best.has_pepper { ["p"] } else { [] }
   while (best.angle - aim.angle).abs() > 2.0.to_radians() {
     (key, degrees) = if best.angle > aim.angle { ("right", 3.0) } else { ("left", -3.0) }
@@ -32,18 +32,18 @@ fn aim_well(edit aim: Sweep, game: Game) -> List<Text> {
 test "a whole day ends with the result, which is saved, and leads on to the next market" {
   set_time_limit(10m)
   tab = open_game("/?crowd=18")
-  var game = Game(:makola, 18), aim = plain_sweeps.player, takings = List<Text>()
+  var game = Game(:makola, 18), aim = plain_sweeps.near, takings = List<Text>()
   for turn in 0..8 {
     expect not tab.is_visible(role(:dialog))
     for key in aim_well(edit aim, game) { tab.press(key) }
     tab.press("f")
     finish_turn()
     play_turn(edit game, aim, next_sweep(game))
-    takings.push(Cook.all.map(cook => "{game.plates_sold_on_turn(cook, turn)}").join(" "))
+    takings.push(End.all.map(end => "{game.plates_sold_on_turn(end, turn)}").join(" "))
   }
 
   wait(1s)
-  (mine, theirs) = (game.crowd.plates_sold(:player), game.crowd.plates_sold(:rival))
+  (mine, theirs) = (game.crowd.plates_sold(:near), game.crowd.plates_sold(:far))
   expect mine > theirs and tab.is_visible("Your jollof wins!")
   expect tab.texts(css(".tally")) == ["{mine} to {theirs}"]
   stars = [1, 6, 12].count(lead => mine - theirs >= lead)

@@ -2,13 +2,13 @@
 import icons { Icon }
 import ./play { Instant }
 import ./rules/air { pepper_boost }
-import ./rules/cook { Cook }
+import ./rules/end { End }
 import ./rules/reserves { energy_per_turn, full_energy }
 import ./words
 
 pub view Controls(on.show_result) {
-  live player = play.player_at(play.aimer)
-  live sweep = play.sweeps.of(play.aimer)
+  live player = play.player_at(play.end_to_aim)
+  live sweep = play.sweeps.of(play.end_to_aim)
 
   <footer class={if not play.is_closed { @player.name }}>
     <div class="clock">
@@ -17,13 +17,13 @@ pub view Controls(on.show_result) {
     </div>
     <p class="commentary" role="status">
       if play.is_match and play.is_aiming { <b id="turn">"{@player.title}'s turn"</b> " " }
-      {words.commentary(play.game, play.contest, play.sweeps.of(play.aimer.opponent()))}
+      {words.commentary(play.game, play.contest, play.sweeps.of(play.end_to_aim.opposite()))}
     </p>
     // This keeps its room after closing, so that the other controls stay where they are.
     <div class="aim">
       if not play.is_closed {
         <div><b>"Strength {@sweep.power}"</b></div>
-        <small>{words.bearing(play.aimer, @sweep.angle)}</small>
+        <small>{words.bearing(play.end_to_aim, @sweep.angle)}</small>
       }
     </div>
     // After closing it's nobody's turn, so in a match these would have no owner.
@@ -54,7 +54,7 @@ pub view Controls(on.show_result) {
 view FanButton() {
   <TurnButton
     // Each player gets a button of their own, so that the page drops a double tap's second half.
-    owner={play.aimer}
+    owner={play.end_to_aim}
     class="primary fan"
     autofocus
     aria-describedby={if play.is_match and play.is_aiming { "turn" }}
@@ -69,7 +69,7 @@ view FanButton() {
 // A button that ignores a press unless it begins and ends on the same turn. Each pointer is timed
 // apart from the others and the keys, so that a fresh press doesn't excuse one that's held over.
 // It's replaced by a new button when its `owner` changes.
-view TurnButton(owner: Cook? = none, children: view(), on.press: PointerEvent, ...button) {
+view TurnButton(owner: End? = none, children: view(), on.press: PointerEvent, ...button) {
   var pointers_down_at = Map<Int, Instant>()
 
   // A screen reader can click without pressing first, which leaves these none.
@@ -109,7 +109,7 @@ view TurnButton(owner: Cook? = none, children: view(), on.press: PointerEvent, .
 // The bright end of the bar is what this sweep will use up.
 view Energy() {
   live energy = play.reserves.energy
-  live cost = if play.is_closed { 0 } else { play.sweeps.of(play.aimer).power }
+  live cost = if play.is_closed { 0 } else { play.sweeps.of(play.end_to_aim).power }
   live tip = "A sweep costs its strength, and then you get {energy_per_turn} back"
 
   <div class="energy" data-tip={if not play.is_closed { @tip }}>

@@ -108,7 +108,7 @@ test "last orders can lose a day, and a good last sweep can win it" {
 test "a last order's +1 doesn't rise out of the picture" {
   set_time_limit(10m)
   tab = open_game("/?market=balogun&crowd=22")
-  buyers = last_buyers(:balogun, 22, plain_sweeps.player)
+  buyers = last_buyers(:balogun, 22, plain_sweeps.near)
   buyer = buyers.first_where(place => place.y < 5.5) else panic("one is by the top wall")
   play_to_closing(tab, [])
   wait(400ms)

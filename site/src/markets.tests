@@ -98,7 +98,7 @@ test "a solo game that's chosen during day 2 is just as its link would be" {
   play_plain_turns(edit game, 8)
   finish_day(tab)
   expect tab.texts(css(".tally"))
-    == ["{game.crowd.plates_sold(:player)} to {game.crowd.plates_sold(:rival)}"]
+    == ["{game.crowd.plates_sold(:near)} to {game.crowd.plates_sold(:far)}"]
 
   tab.visit("/?market=balogun&crowd=7&players=3")
   expect tab.address() == "/?market=balogun&crowd=7"

@@ -1,6 +1,6 @@
 // Whole matches, and where their results lead.
 import test_tabs { BrowserTab, css, wait }
-import ./rules/cook { Both }
+import ./rules/end { Both }
 import ./rules/fan { Sweep }
 import ./rules/game { Game }
 import ./rules/helpers { at, play_turn }
@@ -38,10 +38,10 @@ fn expect_blue_at_the_near_end(tab: BrowserTab) {
     Sweep { angle: 180.0.to_radians(), power: 65, has_pepper: true },
   )
 
-  seen = expect_hearts(tab, game, Both { player: Player.blue, rival: Player.orange })
+  seen = expect_hearts(tab, game, Both { near: Player.blue, far: Player.orange })
   expect not seen.is_empty()
 
-  sold = (game.crowd.plates_sold(:rival), game.crowd.plates_sold(:player))
+  sold = (game.crowd.plates_sold(:far), game.crowd.plates_sold(:near))
   expect sold.0 != sold.1 and tab.texts(css(".score b")) == ["{sold.0}", "{sold.1}"]
   expect tab.texts(css(".commentary"))
     == ["Orange's turn Orange just sold {sold.0}, to Blue's {sold.1}."]

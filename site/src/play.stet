@@ -1,7 +1,7 @@
 // The game that's being played, the match that it may be a day of, and each player's aim.
 import router
 import storage
-import ./rules/cook { Both, Cook }
+import ./rules/end { Both, End }
 import ./rules/fan { Sweep, least_power, power_to_reach }
 import ./rules/game { Game, turns_in_a_day }
 import ./rules/market { Market }
@@ -12,8 +12,8 @@ import ./rules/rival
 import ./rules/vector { Vector }
 
 const opening_aims = Both {
-  player: Sweep { angle: Cook.player.facing(), power: 50 },
-  rival: Sweep { angle: Cook.rival.facing(), power: 50 },
+  near: Sweep { angle: End.near.facing(), power: 50 },
+  far: Sweep { angle: End.far.facing(), power: 50 },
 }
 
 pub var game = game_in_address()
@@ -38,12 +38,12 @@ tested claim @is_demo or router.query("players") == (if @is_match { some("2") } 
 
 pub live records = storage.slot("records", Records())
 
-// The cook whom the controls belong to.
-pub live aimer = @contest?.cook_to_aim(@game) else :player
+// The end whose cook has the controls.
+pub live end_to_aim = @contest?.end_to_aim(@game) else :near
 
 // Whose turn it is, and on which day. A press only counts for the seat that it began in.
-pub data Seat { day: Int, cook: Cook }
-pub live seat = Seat { day: @contest?.day() else 1, cook: @aimer }
+pub data Seat { day: Int, end: End }
+pub live seat = Seat { day: @contest?.day() else 1, end: @end_to_aim }
 
 var games_begun = 0
 
@@ -56,8 +56,8 @@ var held_aims = opening_aims
 var mouse: Vector? = none
 var wants_pepper = false
 
-live pointed = if @mouse is some(place) { sweep_toward(place) } else { @held_aims.of(@aimer) }
-pub live reserves = @game.reserves.of(@aimer)
+live pointed = if @mouse is some(place) { sweep_toward(place) } else { @held_aims.of(@end_to_aim) }
+pub live reserves = @game.reserves.of(@end_to_aim)
 live aim = @reserves.limit(Sweep { ..@pointed, has_pepper: @wants_pepper })
 pub live is_aiming = @game.phase is :aiming and not @is_demo
 pub live is_fanning = @game.phase is :fanning(_) and not @is_demo
@@ -73,22 +73,22 @@ pub live is_under_way = match @contest {
 // What each cook is fanning, or is about to.
 pub live sweeps = match @game.phase {
   :fanning(both) => both
-  else => Both { player: next_sweep(:player), rival: next_sweep(:rival) }
+  else => Both { near: next_sweep(:near), far: next_sweep(:far) }
 }
 
-fn next_sweep(cook: Cook) -> Sweep {
-  if cook == @aimer {
+fn next_sweep(end: End) -> Sweep {
+  if end == @end_to_aim {
     return if @is_demo { demo_sweep() } else { @aim }
   }
 
   if not @is_match { return rival.next_sweep(@game) }
-  @contest?.set_sweep else Sweep { ..@held_aims.of(cook), has_pepper: false }
+  @contest?.set_sweep else Sweep { ..@held_aims.of(end), has_pepper: false }
 }
 
-pub fn player_at(cook: Cook) -> Player { @contest?.player_at(cook) else usual_ends.of(cook) }
+pub fn player_at(end: End) -> Player { @contest?.player_at(end) else usual_ends.of(end) }
 
-pub fn end_of(player: Player) -> Cook {
-  if player_at(:player) == player { :player } else { :rival }
+pub fn end_of(player: Player) -> End {
+  if player_at(:near) == player { :near } else { :far }
 }
 
 pub fn name_of(player: Player) -> Text {
@@ -144,13 +144,13 @@ fn reset_aims() {
 }
 
 fn sweep_toward(place: Vector) -> Sweep {
-  offset = place - @game.air.pot(@aimer)
+  offset = place - @game.air.pot(@end_to_aim)
   Sweep { angle: offset.angle(), power: power_to_reach(offset.length()) }
 }
 
 fn hold(take sweep: Sweep) {
-  cook = @aimer
-  @held_aims.of(cook) = sweep
+  end = @end_to_aim
+  @held_aims.of(end) = sweep
 }
 
 pub fn hover_at(place: Vector?) { @mouse = place }
@@ -223,7 +223,7 @@ task record_result {
 }
 
 fn demo_sweep() -> Sweep {
-  rival.choose_sweep(@game, :player, rival.Habits { softest: 70, hardest: 80, wobble: 0.1 })
+  rival.choose_sweep(@game, :near, rival.Habits { softest: 70, hardest: 80, wobble: 0.1 })
 }
 
 // The demo starts over before its last turn, so it never has a result to show or to save.

@@ -8,11 +8,11 @@ pub view Scoreboard() {
     <Score player={:orange}/>
     <div class="crowd-bar" aria-hidden="true">
       for player in Player.all {
-        cook = play.end_of(player)
+        end = play.end_of(player)
         <div class="share {player.name}">
-          <i class="sold" style.width="{percent(play.game.crowd.plates_sold(cook))}%"></i>
+          <i class="sold" style.width="{percent(play.game.crowd.plates_sold(end))}%"></i>
           if not play.is_closed {
-            <i class="following" style.width="{percent(play.game.crowd.followers(cook))}%"></i>
+            <i class="following" style.width="{percent(play.game.crowd.followers(end))}%"></i>
           }
         </div>
       }
@@ -34,15 +34,15 @@ pub view Scoreboard() {
 }
 
 view Score(player: Player) {
-  live cook = play.end_of(player)
-  live sold = play.game.crowd.plates_sold(@cook)
+  live end = play.end_of(player)
+  live sold = play.game.crowd.plates_sold(@end)
 
   <div class="score {player.name}">
     // A new key replays the number's bounce.
     <b key={@sold}>"{@sold}"</b>
     <div>{play.name_of(player)}</div>
     if not play.is_closed {
-      <small>"{play.game.crowd.followers(@cook)} on the scent"</small>
+      <small>"{play.game.crowd.followers(@end)} on the scent"</small>
     }
   </div>
 }

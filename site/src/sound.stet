@@ -21,7 +21,7 @@ fn speakers() -> AudioContext? {
 task hear_the_fan {
   run while play.is_fanning
 
-  whoosh(F64(play.sweeps.of(play.aimer).power))
+  whoosh(F64(play.sweeps.of(play.end_to_aim).power))
 }
 
 live oranges_sales = play.game.crowd.plates_sold(play.end_of(:orange))
@@ -43,7 +43,7 @@ task hear_blues_sales {
 task hear_closing_time {
   run while play.is_closed
 
-  is_cheerful = play.is_match or play.game.leader() == :player
+  is_cheerful = play.is_match or play.game.leader() == :near
   for i, ratio in pentatonic {
     beat = if is_cheerful { i } else { pentatonic.size - 1 - i }
     strike(392.0 * ratio, 0.16, delay: 0.6 + 0.13 * F64(beat))

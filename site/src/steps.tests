@@ -1,7 +1,7 @@
 // What the page's tests have in common.
 import test_tabs { BrowserTab, TestColor, css, open_blank_tab, open_tab, wait }
 import ./picture/camera { Camera }
-import ./rules/cook { Both, Cook }
+import ./rules/end { Both, End }
 import ./rules/fan { reach }
 import ./rules/game { Game }
 import ./rules/helpers { at }
@@ -134,7 +134,7 @@ pub fn arrow(tab: BrowserTab, pot: Vector, degrees: F64, power: Int) -> Player? 
 
 // Checks the heart over each shopper who's on a scent, and returns whose scents those are. `game`
 // is the one on the screen, as the rules alone play it.
-pub fn expect_hearts(tab: BrowserTab, game: Game, colors: Both<Player>) -> List<Cook> {
+pub fn expect_hearts(tab: BrowserTab, game: Game, colors: Both<Player>) -> List<End> {
   // Someone in a huddle may be hidden behind a neighbor.
   shoppers = game.crowd.visitors.map(visitor => visitor.shopper)
   in_view = shoppers.filter(one => {
@@ -142,8 +142,8 @@ pub fn expect_hearts(tab: BrowserTab, game: Game, colors: Both<Player>) -> List<
   })
 
   for shopper in in_view {
-    cook = shopper.craving else continue
-    expect whose_color(tab, shopper.position + at(0.0, -3.55)) == colors.of(cook)
+    end = shopper.craving else continue
+    expect whose_color(tab, shopper.position + at(0.0, -3.55)) == colors.of(end)
   }
 
   in_view.filter_map(shopper => shopper.craving)

@@ -1,5 +1,5 @@
 // What the page says about a game.
-import ./rules/cook { Cook }
+import ./rules/end { End }
 import ./rules/fan { Sweep, sweep_ticks }
 import ./rules/game { Game, turns_in_a_day }
 import ./rules/market { Market }
@@ -22,9 +22,9 @@ pub fn turn_title(turns_taken: Int) -> Text {
   }
 }
 
-// An angle as this cook sees it.
-pub fn bearing(cook: Cook, angle: F64) -> Text {
-  degrees = Vector.at_angle(angle - cook.facing()).angle().to_degrees().round().to_int_clamped()
+// An angle as it's seen from this end.
+pub fn bearing(end: End, angle: F64) -> Text {
+  degrees = Vector.at_angle(angle - end.facing()).angle().to_degrees().round().to_int_clamped()
   if degrees == 0 { return "straight ahead" }
   if degrees < 0 { "{-degrees}° left" } else { "{degrees}° right" }
 }
@@ -35,7 +35,7 @@ pub fn commentary(game: Game, contest: Match?, others_sweep: Sweep) -> Text {
   warning = if others_sweep.has_pepper { " Mind their pepper!" } else { "" }
   reminder = if game.turns_taken() == turns_in_a_day - 1 { " Last orders at closing." } else { "" }
   if contest is some(two_days) and two_days.set_sweep is not none {
-    setter = two_days.player_at(two_days.cook_to_aim(game).opponent())
+    setter = two_days.player_at(two_days.end_to_aim(game).opposite())
     return "{setter.title} has set.{warning}{reminder}"
   }
 
@@ -51,14 +51,14 @@ fn last_turn(game: Game, contest: Match?) -> Text {
     return "Orange just sold {sold[0]}, to Blue's {sold[1]}."
   }
 
-  (mine, theirs) = (game.plates_sold_on_turn(:player, turn), game.plates_sold_on_turn(:rival, turn))
+  (mine, theirs) = (game.plates_sold_on_turn(:near, turn), game.plates_sold_on_turn(:far, turn))
   "You just sold {mine}, to your rival's {theirs}."
 }
 
-pub fn verdict(winner: Cook?, market: Market) -> Text {
+pub fn verdict(winner: End?, market: Market) -> Text {
   match winner {
-    some(:player) => "Your jollof wins!"
-    some(:rival) => "{market.rival} wins"
+    some(:near) => "Your jollof wins!"
+    some(:far) => "{market.rival} wins"
     none => "It's a draw"
   }
 }
@@ -76,16 +76,16 @@ pub fn hungry(day: Score) -> Text {
 }
 
 // What the rival says at closing time.
-pub table parting_words(market: Market, winner: Cook?) -> Str {
-  _        | none          => "Level? Then we settle this tomorrow."
-  :makola  | some(:player) => "Ei! Who taught you to fan like that?"
-  :makola  | some(:rival)  => "Come and eat, my dear. You tried."
-  :balogun | some(:player) => "It was the breeze, abeg. My rice is still better."
-  :balogun | some(:rival)  => "Party jollof never loses. Tell Accra."
-  :albert  | some(:player) => "Well played. Now, is there a plate left for me?"
-  :albert  | some(:rival)  => "One pot, one doorway, and a little patience."
-  :sandaga | some(:player) => "We invented this dish, and you have done it proud."
-  :sandaga | some(:rival)  => "There is no shame in losing to the original."
+pub table parting_words(market: Market, winner: End?) -> Str {
+  _        | none        => "Level? Then we settle this tomorrow."
+  :makola  | some(:near) => "Ei! Who taught you to fan like that?"
+  :makola  | some(:far)  => "Come and eat, my dear. You tried."
+  :balogun | some(:near) => "It was the breeze, abeg. My rice is still better."
+  :balogun | some(:far)  => "Party jollof never loses. Tell Accra."
+  :albert  | some(:near) => "Well played. Now, is there a plate left for me?"
+  :albert  | some(:far)  => "One pot, one doorway, and a little patience."
+  :sandaga | some(:near) => "We invented this dish, and you have done it proud."
+  :sandaga | some(:far)  => "There is no shame in losing to the original."
 }
 
 pub fn next_star(lead: Int) -> Text {

@@ -64,7 +64,7 @@ def test_a_pen_aims_and_only_fan_spends_the_sweep(tab):
     tab.open_game()
     pen = Pen(tab)
     pen.down(tab.place("#market", 0.5, 0.7))
-    # This is 24 cells east of the player's pot and 18 north, as in board.tests.
+    # This is 24 cells east of the near pot and 18 north, as in board.tests.
     pen.move(tab.place("#market", 34.5 / 87, 7.5 / 51))
     pen.up()
     pen.move(tab.place("#market", 0.8, 0.9))

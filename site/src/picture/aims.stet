@@ -1,6 +1,6 @@
 // Where each cook is aiming, and the fan that they do it with.
 import browser
-import ../rules/cook { Cook }
+import ../rules/end { End }
 import ../rules/fan { Sweep, reach }
 import ../rules/floor { columns, rows }
 import ../rules/game { Game }
@@ -11,8 +11,8 @@ import ./pitch { Pitch }
 
 // An arrow as long as the sweep would reach in the open. Its dots are dim beyond the first thing in
 // its way, and have a dark track so that they show over the cook's own aroma.
-pub fn draw_aim(pen: Pen, game: Game, cook: Cook, pitch: Pitch, seconds: F64) {
-  (pot, sweep, color) = (game.air.pot(cook), pitch.sweep, color_of(pitch.holder))
+pub fn draw_aim(pen: Pen, game: Game, end: End, pitch: Pitch, seconds: F64) {
+  (pot, sweep, color) = (game.air.pot(end), pitch.sweep, color_of(pitch.holder))
   length = length_in_view(pot, sweep)
   clear = game.floor.clearance(pot, sweep.angle, length)
   pen.at(pot, sweep.angle, () => {
@@ -44,7 +44,7 @@ fn length_in_view(pot: Vector, sweep: Sweep) -> F64 {
 }
 
 // A woven fan, held at the side of the pot that it blows toward. It flaps while the turn plays out.
-pub fn draw_fan(pen: Pen, game: Game, cook: Cook, pitch: Pitch, seconds: F64) {
+pub fn draw_fan(pen: Pen, game: Game, end: End, pitch: Pitch, seconds: F64) {
   sweep = pitch.sweep
   flap = if game.phase is :fanning(_) {
     (seconds * (8.0 + F64(sweep.power) / 7.0)).sin()
@@ -52,7 +52,7 @@ pub fn draw_fan(pen: Pen, game: Game, cook: Cook, pitch: Pitch, seconds: F64) {
     0.0
   }
 
-  grip = game.air.pot(cook) + Vector.at_angle(sweep.angle) * 1.7
+  grip = game.air.pot(end) + Vector.at_angle(sweep.angle) * 1.7
   pen.at(grip, sweep.angle + 0.4 * flap, () => {
     for rib in 0..7 {
       pen.trace([(0.0, 0.0)])

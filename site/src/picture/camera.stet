@@ -1,5 +1,5 @@
 // How the market is fitted to the canvas. On a tall canvas it's turned a quarter of the way round,
-// which puts the player's stall at the bottom.
+// which puts the near end at the bottom.
 import math { pi }
 import ../rules/floor { columns }
 import ../rules/vector { Vector }

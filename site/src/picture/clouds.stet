@@ -1,7 +1,7 @@
 // The aromas, as rings that get brighter where the scent is stronger.
 import browser
 import ../rules/air { Air }
-import ../rules/cook { Both, Cook }
+import ../rules/end { Both, End }
 import ../rules/floor { cell_at, columns, rows }
 import ../rules/player { Player }
 import ../rules/shopper { faintest_scent }
@@ -27,10 +27,10 @@ const ring_colors: List<Shades> = [
 // cooks take turns at each ring, so where the aromas mix, the stronger one ends up on top.
 pub fn draw_clouds(pen: Pen, air: Air, players: Both<Player>, seconds: F64) {
   for ring, colors in ring_colors {
-    for cook in Cook.all {
+    for end in End.all {
       pen.context.begin_path()
-      for points in outlines(air.aromas.of(cook), faintest_scent << ring) { add_loop(pen, points) }
-      color = if players.of(cook) == :orange { colors.orange } else { colors.blue }
+      for points in outlines(air.aromas.of(end), faintest_scent << ring) { add_loop(pen, points) }
+      color = if players.of(end) == :orange { colors.orange } else { colors.blue }
       pen.faded(0.3, () => pen.fill(color))
     }
   }
@@ -73,7 +73,7 @@ fn scattered(n: F64) -> Vector {
 fn streamline(air: Air, start: Vector, ticks_per_step: F64) -> List<(F64, F64)> {
   var path = List<(F64, F64)>(), place = start
   while path.size < 9
-      and Cook.all.any(cook => air.aromas.of(cook).at(cell_at(place)) >= faintest_scent) {
+      and End.all.any(end => air.aromas.of(end).at(cell_at(place)) >= faintest_scent) {
     path.push((place.x, place.y))
     place += air.wind.at(place) * ticks_per_step
   }

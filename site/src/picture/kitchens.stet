@@ -1,7 +1,7 @@
 // Each cook, with their pot and their fan.
 import browser
 import math { tau }
-import ../rules/cook { Cook }
+import ../rules/end { End }
 import ../rules/game { Game }
 import ../rules/vector { Vector }
 import ./colors { color_of, cream, ink }
@@ -9,9 +9,9 @@ import ./pen { Pen }
 import ./people { Outfit, draw_figure }
 import ./pitch { Pitch }
 
-pub fn draw_kitchen(pen: Pen, game: Game, cook: Cook, pitch: Pitch, seconds: F64) {
-  (pot, color) = (game.air.pot(cook), color_of(pitch.holder))
-  behind = Vector { x: if cook == :player { -1.0 } else { 1.0 } }
+pub fn draw_kitchen(pen: Pen, game: Game, end: End, pitch: Pitch, seconds: F64) {
+  (pot, color) = (game.air.pot(end), color_of(pitch.holder))
+  behind = Vector { x: if end == :near { -1.0 } else { 1.0 } }
   pen.glow(pot, 4.6 + 0.25 * (seconds * 9.0).sin(), "255 140 50", 0.5)
   pen.upright_at(pot, () => draw_pot(pen, color, seconds))
   if pitch.sweep.has_pepper {

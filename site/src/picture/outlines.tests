@@ -22,7 +22,7 @@ fn winding(loops: [List<Vector>], point: Vector) -> Int {
 test "the outlines surround just the cells that have that much aroma" {
   var game = Game(:makola, 1)
   play_turn(edit game, Sweep { angle: 0.2, power: 100 }, Sweep { angle: 3.0, power: 40 })
-  aroma = game.air.aromas.player
+  aroma = game.air.aromas.near
   for level in [100, 20_000, 500_000] {
     loops = outlines(aroma, level)
     expect not loops.is_empty()

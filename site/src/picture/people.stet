@@ -1,8 +1,8 @@
 // The shoppers. A figure is drawn standing on its origin, and is about three cells tall.
 import browser
 import random
-import ../rules/cook { Both }
 import ../rules/crowd { Visitor }
+import ../rules/end { Both }
 import ../rules/game { Game }
 import ../rules/player { Player }
 import ../rules/vector { Vector }
@@ -46,7 +46,7 @@ pub fn draw_crowd(pen: Pen, game: Game, players: Both<Player>, seconds: F64, sec
         draw_visitor(pen, visitor, outfits[number % outfits.size], players, seconds + F64(number))
         if visitor.plate is some(plate) {
           headroom = pen.camera.on_screen(visitor.shopper.position).y
-          draw_plate(pen, players.of(plate.cook), leaving, headroom)
+          draw_plate(pen, players.of(plate.end), leaving, headroom)
         }
       })
     })
@@ -57,8 +57,8 @@ fn draw_visitor(pen: Pen, visitor: Visitor, outfit: Outfit, players: Both<Player
   shopper = visitor.shopper
   facing = Vector.at_angle(shopper.heading + pen.camera.rotation())
   draw_figure(pen, outfit, facing, (shopper.distance_walked * 3.0).sin(), seconds)
-  if shopper.craving is some(cook) {
-    draw_heart(pen, -3.55 + 0.14 * (seconds * 5.0).sin(), color_of(players.of(cook)))
+  if shopper.craving is some(end) {
+    draw_heart(pen, -3.55 + 0.14 * (seconds * 5.0).sin(), color_of(players.of(end)))
   }
 }
 

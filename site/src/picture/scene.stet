@@ -1,6 +1,6 @@
 // Puts the whole picture together.
 import browser
-import ../rules/cook { Both, Cook }
+import ../rules/end { Both, End }
 import ../rules/fan { sweep_ticks }
 import ../rules/floor { columns, rows }
 import ../rules/game { Game, turns_in_a_day }
@@ -37,18 +37,18 @@ pub fn Scene.suits(self, camera: Camera, market: Market) -> Bool {
 
 // `seconds` drives the decorations, and `seconds_paused` is the time since the last turn ended.
 pub fn Scene.draw(self, game: Game, pitches: Both<Pitch>, seconds: F64, seconds_paused: F64) {
-  players = Both { player: pitches.player.holder, rival: pitches.rival.holder }
+  players = Both { near: pitches.near.holder, far: pitches.far.holder }
   @pen.paste(@ground)
   draw_dusk(@pen, game)
   draw_clouds(@pen, game.air, players, seconds)
   @pen.paste(@obstacles)
-  for cook in Cook.all {
-    draw_kitchen(@pen, game, cook, pitches.of(cook), seconds)
-    if game.phase is not :closed { draw_fan(@pen, game, cook, pitches.of(cook), seconds) }
+  for end in End.all {
+    draw_kitchen(@pen, game, end, pitches.of(end), seconds)
+    if game.phase is not :closed { draw_fan(@pen, game, end, pitches.of(end), seconds) }
   }
 
-  for cook in Cook.all {
-    if pitches.of(cook).has_arrow { draw_aim(@pen, game, cook, pitches.of(cook), seconds) }
+  for end in End.all {
+    if pitches.of(end).has_arrow { draw_aim(@pen, game, end, pitches.of(end), seconds) }
   }
 
   draw_crowd(@pen, game, players, seconds, seconds_paused)
@@ -77,7 +77,7 @@ pub fn keep_thumbnail(canvas: HTMLCanvasElement, market: Market) {
 fn draw_thumbnail(pen: Pen, market: Market) {
   draw_ground(pen, market)
   draw_obstacles(pen, market)
-  for cook in Cook.all {
-    pen.disc(market.pot(cook).x, market.pot(cook).y, 2.4, color_of(usual_ends.of(cook)))
+  for end in End.all {
+    pen.disc(market.pot(end).x, market.pot(end).y, 2.4, color_of(usual_ends.of(end)))
   }
 }

@@ -1,6 +1,6 @@
 // The air in the market: one wind, which both fans stir, and the two aromas that it carries.
 import ./aroma { Aroma }
-import ./cook { Both, Cook }
+import ./end { Both, End }
 import ./fan { Sweep }
 import ./floor { Cell, Floor, cell_at, cell_center, cell_count, columns }
 import ./vector { Vector }
@@ -14,30 +14,30 @@ pub const pepper_boost = 5
 pub type Air { pub readonly wind: Wind, pub readonly aromas: Both<Aroma> }
 
 pub fn Air.new(floor: Floor, pots: Both<Vector>) -> Air {
-  player = Aroma(floor, cell_at(pots.player))
-  rival = Aroma(floor, cell_at(pots.rival))
-  Air { wind: Wind(floor), aromas: Both { player, rival } }
+  near = Aroma(floor, cell_at(pots.near))
+  far = Aroma(floor, cell_at(pots.far))
+  Air { wind: Wind(floor), aromas: Both { near, far } }
 }
 
-pub fn Air.pot(self, cook: Cook) -> Vector { cell_center(@aromas.of(cook).pot) }
+pub fn Air.pot(self, end: End) -> Vector { cell_center(@aromas.of(end).pot) }
 
-pub fn Air.fan(edit self, cook: Cook, sweep: Sweep) {
-  claim identical(@wind, fanned(old @wind, sweep, @pot(cook)))
-  claim identical(@aromas.of(cook), seasoned((old @aromas).of(cook), sweep))
-  claim identical(@aromas.of(cook.opponent()), (old @aromas).of(cook.opponent()))
+pub fn Air.fan(edit self, end: End, sweep: Sweep) {
+  claim identical(@wind, fanned(old @wind, sweep, @pot(end)))
+  claim identical(@aromas.of(end), seasoned((old @aromas).of(end), sweep))
+  claim identical(@aromas.of(end.opposite()), (old @aromas).of(end.opposite()))
 
-  sweep.blow(edit @wind, @pot(cook))
-  if sweep.has_pepper { @aromas.of(cook).simmer(pepper_boost * pot_strength) }
+  sweep.blow(edit @wind, @pot(end))
+  if sweep.has_pepper { @aromas.of(end).simmer(pepper_boost * pot_strength) }
 }
 
 pub fn Air.advance(edit self) {
   claim identical(@wind, advanced(old @wind))
-  claim every cook: Cook { is_carried((old @aromas).of(cook), @wind, @aromas.of(cook)) }
+  claim every end: End { is_carried((old @aromas).of(end), @wind, @aromas.of(end)) }
   claim @has_hopped_no_wall_since(old self)
 
   @wind.advance()
-  for done, cook in Cook.all {
-    invariant every other: Cook {
+  for done, end in End.all {
+    invariant every other: End {
       (was, now) = ((old @aromas).of(other), @aromas.of(other))
       if Int(other) < done {
         is_carried(was, @wind, now) and hops_no_wall(was, now)
@@ -46,7 +46,7 @@ pub fn Air.advance(edit self) {
       }
     }
 
-    edit aroma = @aromas.of(cook)
+    edit aroma = @aromas.of(end)
     spec before = aroma
     aroma.drift(:eastward, @wind.eastward)
     prove every cell in 0..cell_count { aroma.at(cell) <= along_the_row(before, cell) }
@@ -105,7 +105,7 @@ fn carried(aroma: Aroma, wind: Wind) -> Aroma? {
 pub spec fn Air.has_hopped_no_wall_since(self, earlier: Air) -> Bool {
   opaque
 
-  every cook: Cook { hops_no_wall(earlier.aromas.of(cook), @aromas.of(cook)) }
+  every end: End { hops_no_wall(earlier.aromas.of(end), @aromas.of(end)) }
 }
 
 spec fn hops_no_wall(before: Aroma, after: Aroma) -> Bool {
@@ -131,13 +131,13 @@ spec fn along_the_row(aroma: Aroma, cell: Cell) -> Int {
 
 // `within_a_tick` already allows for a pepper, so it doesn't matter that fanning adds one first.
 pub proof fn a_pepper_reaches_no_further(plain: Air, peppered: Air, later: Air) {
-  require has_at_most_a_pepper_more(peppered.aromas.player, plain.aromas.player)
-  require has_at_most_a_pepper_more(peppered.aromas.rival, plain.aromas.rival)
+  require has_at_most_a_pepper_more(peppered.aromas.near, plain.aromas.near)
+  require has_at_most_a_pepper_more(peppered.aromas.far, plain.aromas.far)
   require later.has_hopped_no_wall_since(peppered)
   claim later.has_hopped_no_wall_since(plain)
 
-  reaches_no_further(peppered.aromas.player, plain.aromas.player)
-  reaches_no_further(peppered.aromas.rival, plain.aromas.rival)
+  reaches_no_further(peppered.aromas.near, plain.aromas.near)
+  reaches_no_further(peppered.aromas.far, plain.aromas.far)
 }
 
 proof fn reaches_no_further(aroma: Aroma, plain: Aroma) {

@@ -1,7 +1,7 @@
 // Who comes to the market, where and when.
 import math { pi, tau }
 import random { Rng }
-import ./cook { Cook }
+import ./end { End }
 import ./floor { Floor, columns, rows, tile_size }
 import ./market { Market }
 import ./shopper { Shopper }
@@ -24,7 +24,7 @@ pub fn early_shoppers(market: Market, edit rng: Rng) -> List<Shopper> {
   claim result.size == arrived_before(0, 0)
 
   floor = market.floor()
-  pots = Cook.all.map(cook => market.pot(cook))
+  pots = End.all.map(end => market.pot(end))
   var shoppers = List<Shopper>()
   for _ in 0..early_groups {
     spots = List.filled_by(4, _ => free_spot(floor, pots, edit rng))

@@ -10,7 +10,7 @@ test "the early shoppers start on no scent, well away from the pots, and face as
   shoppers = early_shoppers(market, edit rng)
   for shopper in shoppers {
     expect shopper.craving is none and 0.8 <= shopper.haste <= 1.2
-    expect Cook.all.all(cook => market.pot(cook).distance_to(shopper.position) > 15.0)
+    expect End.all.all(end => market.pot(end).distance_to(shopper.position) > 15.0)
   }
 
   for pair in shoppers.chunks(2) { expect (pair[1].heading - pair[0].heading).is_near(pi, 1e-9) }
@@ -41,7 +41,7 @@ test "five shoppers walk in on each of the first six turns, by each gate in turn
 
 test "on average, shoppers set off toward neither end, and not toward the nearer pot" {
   market = each(Market.all)
-  pots = Cook.all.map(cook => market.pot(cook))
+  pots = End.all.map(end => market.pot(end))
   var rng = random.new(1)
   for turn in 0..2 {
     late =

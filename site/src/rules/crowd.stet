@@ -1,6 +1,6 @@
 // Everyone who has come to the market, and what they've bought.
 import ./aroma { Aroma }
-import ./cook { Both, Cook }
+import ./end { Both, End }
 import ./floor { Floor, cell_at }
 import ./shopper { Shopper, decided, faintest_scent, is_tempting, stepped }
 import ./vector { Vector }
@@ -8,15 +8,15 @@ import ./vector { Vector }
 // A cook can hand a plate to someone this many cells from the pot.
 pub const serving_reach = 4.0
 
-pub data Plate { cook: Cook, sold_at_tick: Int, is_last_order: Bool = false }
+pub data Plate { end: End, sold_at_tick: Int, is_last_order: Bool = false }
 
 // There's room here for just one plate, and a sale is recorded nowhere else.
 pub data Visitor { shopper: Shopper, arrived_at_tick: Int, plate: Plate? = none }
 
-pub fn Visitor.bought_from(self, cook: Cook) -> Bool { @plate?.cook == cook }
+pub fn Visitor.bought_from(self, end: End) -> Bool { @plate?.end == end }
 
-pub fn Visitor.ordered_last_from(self, cook: Cook) -> Bool {
-  @plate is some(plate) and plate.cook == cook and plate.is_last_order
+pub fn Visitor.ordered_last_from(self, end: End) -> Bool {
+  @plate is some(plate) and plate.end == end and plate.is_last_order
 }
 
 // Their own decision, if they're hungry, and then one step. Only the decision is given the air.
@@ -26,31 +26,29 @@ pub spec fn Visitor.walked(self, aromas: Both<Aroma>, floor: Floor) -> Visitor {
 }
 
 // They're hungry, they're on this cook's scent, and they've come within reach of the pot.
-pub spec fn Visitor.is_ready_to_buy(self, cook: Cook, pot: Vector) -> Bool {
-  @plate is none
-    and @shopper.craving == cook
-    and pot.distance_to(@shopper.position) <= serving_reach
+pub spec fn Visitor.is_ready_to_buy(self, end: End, pot: Vector) -> Bool {
+  @plate is none and @shopper.craving == end and pot.distance_to(@shopper.position) <= serving_reach
 }
 
 // Someone who has just bought a plate stops following the scent, and turns away from the pot.
-pub spec fn Visitor.served(self, cook: Cook, pot: Vector, tick: Int) -> Visitor {
+pub spec fn Visitor.served(self, end: End, pot: Vector, tick: Int) -> Visitor {
   shopper = Shopper { ..@shopper, craving: none, heading: (@shopper.position - pot).angle() }
-  Visitor { ..self, shopper, plate: Plate { cook, sold_at_tick: tick } }
+  Visitor { ..self, shopper, plate: Plate { end, sold_at_tick: tick } }
 }
 
 // Whether this cook's aroma is strong enough to notice, just where they stand.
-pub spec fn Visitor.can_smell(self, cook: Cook, aromas: Both<Aroma>) -> Bool {
-  aromas.of(cook).at(cell_at(@shopper.position)) >= faintest_scent
+pub spec fn Visitor.can_smell(self, end: End, aromas: Both<Aroma>) -> Bool {
+  aromas.of(end).at(cell_at(@shopper.position)) >= faintest_scent
 }
 
 // All that last orders do to someone. Only the one cell that they stand in comes into it.
 pub spec fn Visitor.after_last_orders(self, aromas: Both<Aroma>, tick: Int) -> Visitor {
   if @plate is not none { return self }
   cell = cell_at(@shopper.position)
-  plate: Plate? = if is_tempting(aromas.player, aromas.rival, cell) {
-    Plate { cook: :player, sold_at_tick: tick, is_last_order: true }
-  } else if is_tempting(aromas.rival, aromas.player, cell) {
-    Plate { cook: :rival, sold_at_tick: tick, is_last_order: true }
+  plate: Plate? = if is_tempting(aromas.near, aromas.far, cell) {
+    Plate { end: :near, sold_at_tick: tick, is_last_order: true }
+  } else if is_tempting(aromas.far, aromas.near, cell) {
+    Plate { end: :far, sold_at_tick: tick, is_last_order: true }
   } else {
     none
   }
@@ -65,18 +63,18 @@ pub type Crowd { pub readonly visitors: List<Visitor> }
 
 pub fn Crowd.new() -> Crowd { Crowd { visitors: [] } }
 
-pub fn Crowd.plates_sold(self, cook: Cook) -> Int {
-  @visitors.count(visitor => visitor.bought_from(cook))
+pub fn Crowd.plates_sold(self, end: End) -> Int {
+  @visitors.count(visitor => visitor.bought_from(end))
 }
 
 // How many of a cook's plates were sold as last orders.
-pub fn Crowd.last_orders(self, cook: Cook) -> Int {
-  @visitors.count(visitor => visitor.ordered_last_from(cook))
+pub fn Crowd.last_orders(self, end: End) -> Int {
+  @visitors.count(visitor => visitor.ordered_last_from(end))
 }
 
 // How many hungry people are on the trail of a cook's scent.
-pub fn Crowd.followers(self, cook: Cook) -> Int {
-  @visitors.count(visitor => visitor.shopper.craving == cook)
+pub fn Crowd.followers(self, end: End) -> Int {
+  @visitors.count(visitor => visitor.shopper.craving == end)
 }
 
 // Nobody has gone missing, and whoever had a plate still has that very one.
@@ -87,7 +85,7 @@ pub spec fn Crowd.keeps_the_plates_of(self, earlier: Crowd) -> Bool {
 }
 
 pub proof fn sales_never_exceed_the_crowd(crowd: Crowd) {
-  claim crowd.plates_sold(:player) + crowd.plates_sold(:rival) <= crowd.visitors.size
+  claim crowd.plates_sold(:near) + crowd.plates_sold(:far) <= crowd.visitors.size
 }
 
 pub fn Crowd.admit(edit self, shopper: Shopper, tick: Int) {
@@ -111,34 +109,34 @@ pub fn Crowd.walk(edit self, aromas: Both<Aroma>, floor: Floor) {
 }
 
 // Sells a plate to each hungry person whom this cook's scent has led to the pot.
-pub fn Crowd.serve(edit self, cook: Cook, pot: Vector, tick: Int) {
+pub fn Crowd.serve(edit self, end: End, pot: Vector, tick: Int) {
   claim @visitors.size == old @visitors.size
 
   // Nobody is sold a plate that they weren't following the scent of.
   claim every i, before in old @visitors {
     @visitors[i].plate == before.plate
-      or (before.shopper.craving == cook and @visitors[i].bought_from(cook))
+      or (before.shopper.craving == end and @visitors[i].bought_from(end))
   }
 
   // Everyone who's ready to buy is served, and nobody else is touched.
   claim every i, before in old @visitors {
-    if before.is_ready_to_buy(cook, pot) {
-      identical(@visitors[i], before.served(cook, pot, tick))
+    if before.is_ready_to_buy(end, pot) {
+      identical(@visitors[i], before.served(end, pot, tick))
     } else {
       identical(@visitors[i], before)
     }
   }
 
   // Each of those sales adds one to this cook's score, and nothing to the other's.
-  claim @plates_sold(cook)
-    == old @plates_sold(cook) + (old @visitors).count(before => before.is_ready_to_buy(cook, pot))
-  claim @plates_sold(cook.opponent()) == old @plates_sold(cook.opponent())
+  claim @plates_sold(end)
+    == old @plates_sold(end) + (old @visitors).count(before => before.is_ready_to_buy(end, pot))
+  claim @plates_sold(end.opposite()) == old @plates_sold(end.opposite())
 
   for edit visitor in @visitors {
-    if visitor.plate is not none or visitor.shopper.craving != cook { continue }
+    if visitor.plate is not none or visitor.shopper.craving != end { continue }
     from_pot = visitor.shopper.position - pot
     if not (from_pot.length() <= serving_reach) { continue }
-    visitor.plate = Plate { cook, sold_at_tick: tick }
+    visitor.plate = Plate { end, sold_at_tick: tick }
     visitor.shopper.craving = none
     visitor.shopper.heading = from_pot.angle()
   }
@@ -155,27 +153,27 @@ pub fn Crowd.take_last_orders(edit self, aromas: Both<Aroma>, tick: Int) {
   // Nobody buys from a cook whom they can't smell, so someone who can smell nothing buys nothing.
   claim every i, visitor in @visitors {
     visitor.plate == (old @visitors)[i].plate
-      or (visitor.plate is some(plate) and visitor.can_smell(plate.cook, aromas))
+      or (visitor.plate is some(plate) and visitor.can_smell(plate.end, aromas))
   }
 
   // The help promises a plate to everyone who can smell a cook, and makes only this exception.
-  claim every visitor in @visitors, cook: Cook {
-    if visitor.plate is none and visitor.can_smell(cook, aromas) {
-      aromas.player.at(cell_at(visitor.shopper.position))
-        == aromas.rival.at(cell_at(visitor.shopper.position))
+  claim every visitor in @visitors, end: End {
+    if visitor.plate is none and visitor.can_smell(end, aromas) {
+      aromas.near.at(cell_at(visitor.shopper.position))
+        == aromas.far.at(cell_at(visitor.shopper.position))
     }
   }
 
   // A score only grows, and by just the number of last orders that's reported.
-  claim every cook: Cook {
-    @plates_sold(cook) - old @plates_sold(cook) == @last_orders(cook) - old @last_orders(cook) >= 0
+  claim every end: End {
+    @plates_sold(end) - old @plates_sold(end) == @last_orders(end) - old @last_orders(end) >= 0
   }
 
   for edit visitor in @visitors {
     if visitor.plate is not none { continue }
     visitor.shopper.craving = none
-    if visitor.shopper.tempted_by(aromas) is some(cook) {
-      visitor.plate = Plate { cook, sold_at_tick: tick, is_last_order: true }
+    if visitor.shopper.tempted_by(aromas) is some(end) {
+      visitor.plate = Plate { end, sold_at_tick: tick, is_last_order: true }
     }
   }
 }

@@ -15,8 +15,8 @@ pub proof fn a_repeated_day_is_a_draw(market: Market, seed: Int, moves: [Move]) 
       and played(day_one, moves) is some(half_time)
       and half_time.game.phase is :closed
       and swapped(half_time) is some(day_two)
-      and played(day_two, moves) is some(end) {
-    end.contest.day() == 2 and end.game.phase is :closed and is_level(end)
+      and played(day_two, moves) is some(finish) {
+    finish.contest.day() == 2 and finish.game.phase is :closed and is_level(finish)
   }
 
   if opening(market, seed) is some(day_one) and played(day_one, moves) is some(half_time) {
@@ -58,10 +58,10 @@ spec fn played(stage: Stage, moves: [Move]) -> Stage? {
 }
 
 proof fn keeps_the_day(start: Stage, moves: [Move]) {
-  claim if played(start, moves) is some(end) {
-    end.contest.first_day == start.contest.first_day
-      and end.game.market == start.game.market
-      and end.game.seed == start.game.seed
+  claim if played(start, moves) is some(finish) {
+    finish.contest.first_day == start.contest.first_day
+      and finish.game.market == start.game.market
+      and finish.game.seed == start.game.seed
   }
 
   if not moves.is_empty() and moved(start, moves[0]) is some(next) {
@@ -73,8 +73,8 @@ proof fn keeps_the_day(start: Stage, moves: [Move]) {
 proof fn goes_alike(one: Stage, other: Stage, moves: [Move]) {
   require identical(one.game, other.game)
     and identical(one.contest.set_sweep, other.contest.set_sweep)
-  claim if played(one, moves) is some(end) and played(other, moves) is some(others_end) {
-    identical(end.game, others_end.game)
+  claim if played(one, moves) is some(finish) and played(other, moves) is some(others_finish) {
+    identical(finish.game, others_finish.game)
   }
 
   if moves.is_empty() { return }

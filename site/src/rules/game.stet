@@ -2,8 +2,8 @@
 import random { Rng }
 import ./air { Air, a_pepper_reaches_no_further, advanced, fanned, is_carried, seasoned }
 import ./arrivals { arrived_before, crowd_size, early_shoppers, late_shopper }
-import ./cook { Both, Cook }
 import ./crowd { Crowd, Visitor }
+import ./end { Both, End }
 import ./fan { Sweep, sweep_ticks }
 import ./floor { Floor, cell_at, cell_center, cell_count }
 import ./market { Market }
@@ -26,11 +26,11 @@ pub type Game {
 }
   // The walls that hold the aromas are this market's own, and the ones that shoppers walk round.
   claim identical(@floor, @market.floor())
-  claim identical(@air.aromas.player.floor, @floor) and identical(@air.aromas.rival.floor, @floor)
+  claim identical(@air.aromas.near.floor, @floor) and identical(@air.aromas.far.floor, @floor)
   // Each cook's aroma comes from, and their plates are sold at, their own pot in the market's plan.
-  claim every cook: Cook { @air.aromas.of(cook).pot == cell_at(@market.pot(cook)) }
-  claim every cook: Cook {
-    identical(@air.pot(cook), cell_center(cell_at(@market.pot(cook))))
+  claim every end: End { @air.aromas.of(end).pot == cell_at(@market.pot(end)) }
+  claim every end: End {
+    identical(@air.pot(end), cell_center(cell_at(@market.pot(end))))
   }
   claim 0 <= @ticks <= turns_in_a_day * sweep_ticks
   claim (@phase is :closed) == (@ticks == turns_in_a_day * sweep_ticks)
@@ -42,7 +42,7 @@ pub type Game {
     if visitor.plate is some(plate) and plate.is_last_order {
       @phase is :closed
         and plate.sold_at_tick / sweep_ticks == turns_in_a_day - 1
-        and visitor.can_smell(plate.cook, @air.aromas)
+        and visitor.can_smell(plate.end, @air.aromas)
     }
   }
   // Time passes a tick at a time. Between ticks, all that can happen is that a turn begins.
@@ -81,25 +81,24 @@ pub type Game {
     } else {
       old @phase is :fanning(sweeps)
         and @has_stirred_the_wind_of(old self, sweeps)
-        and every cook: Cook { @has_played_by_the_rules(cook, sweeps.of(cook), old self) }
+        and every end: End { @has_played_by_the_rules(end, sweeps.of(end), old self) }
     }
   }
 
 // Each fan has blown once, from its own cook's pot, as hard as that cook could manage.
 spec fn Game.has_stirred_the_wind_of(self, earlier: Game, wishes: Both<Sweep>) -> Bool {
   (air, reserves) = (earlier.air, earlier.reserves)
-  after_one = fanned(air.wind, reserves.player.limit(wishes.player), air.pot(:player))
-  after_both = fanned(after_one, reserves.rival.limit(wishes.rival), air.pot(:rival))
+  after_one = fanned(air.wind, reserves.near.limit(wishes.near), air.pot(:near))
+  after_both = fanned(after_one, reserves.far.limit(wishes.far), air.pot(:far))
   identical(@air.wind, advanced(after_both))
 }
 
-// This only uses `cook` to find what's theirs, so it can't favor either of them.
-spec fn Game.has_played_by_the_rules(self, cook: Cook, wish: Sweep, earlier: Game) -> Bool {
-  (aroma, reserves) = (earlier.air.aromas.of(cook), earlier.reserves.of(cook))
+// This only uses `end` to find what's theirs, so it can't favor either of them.
+spec fn Game.has_played_by_the_rules(self, end: End, wish: Sweep, earlier: Game) -> Bool {
+  (aroma, reserves) = (earlier.air.aromas.of(end), earlier.reserves.of(end))
   is_turn_over = @ticks % sweep_ticks == 0
-  is_carried(seasoned(aroma, reserves.limit(wish)), @air.wind, @air.aromas.of(cook))
-    and @reserves.of(cook)
-      == (if is_turn_over { reserves.after_paying_for(wish) } else { reserves })
+  is_carried(seasoned(aroma, reserves.limit(wish)), @air.wind, @air.aromas.of(end))
+    and @reserves.of(end) == (if is_turn_over { reserves.after_paying_for(wish) } else { reserves })
 }
 
 // Everyone who was here, and whoever came in by a gate, has had their tick. There's nobody else.
@@ -125,9 +124,9 @@ spec fn a_tick_later(visitor: Visitor, air: Air, floor: Floor, tick: Int) -> Vis
 // They've moved before a pot's position comes into it.
 spec fn after_an_ordinary_tick(visitor: Visitor, air: Air, floor: Floor, tick: Int) -> Visitor {
   walker = visitor.walked(air.aromas, floor)
-  cook = walker.shopper.craving else return walker
-  pot = air.pot(cook)
-  if walker.is_ready_to_buy(cook, pot) { walker.served(cook, pot, tick) } else { walker }
+  end = walker.shopper.craving else return walker
+  pot = air.pot(end)
+  if walker.is_ready_to_buy(end, pot) { walker.served(end, pot, tick) } else { walker }
 }
 
 spec fn Game.newcomer(self) -> Visitor? {
@@ -140,23 +139,23 @@ pub fn Game.new(market: Market, seed: Int) -> Game {
   claim result.market == market and result.ticks == 0 and result.phase is :aiming
 
   // Neither cook has a head start.
-  claim result.reserves.player == result.reserves.rival
+  claim result.reserves.near == result.reserves.far
   claim every visitor in result.crowd.visitors { visitor.plate is none }
-  claim every cook: Cook {
-    every cell in 0..cell_count { result.air.aromas.of(cook).at(cell) == 0 }
+  claim every end: End {
+    every cell in 0..cell_count { result.air.aromas.of(end).at(cell) == 0 }
   }
 
   var rng = random.new(seed), crowd = Crowd()
   for shopper in early_shoppers(market, edit rng) { crowd.admit(shopper, -sweep_ticks) }
   floor = market.floor()
-  air = Air(floor, Both { player: market.pot(:player), rival: market.pot(:rival) })
+  air = Air(floor, Both { near: market.pot(:near), far: market.pot(:far) })
   Game {
     market,
     seed,
     floor,
     air,
     crowd,
-    reserves: Both { player: Reserves(), rival: Reserves() },
+    reserves: Both { near: Reserves(), far: Reserves() },
     rng,
   }
 }
@@ -179,12 +178,12 @@ pub fn Game.advance(edit self) {
   claim if old @phase is :fanning(_) { @ticks == old @ticks + 1 } else { identical(self, old self) }
 
   :fanning(sweeps) = @phase else return
-  for cook in Cook.all { @air.fan(cook, @reserves.of(cook).limit(sweeps.of(cook))) }
+  for end in End.all { @air.fan(end, @reserves.of(end).limit(sweeps.of(end))) }
 
   // Each aroma has had its own cook's pepper, if any, and nothing from the other's fan.
-  prove every cook: Cook {
-    sweep = @reserves.of(cook).limit(sweeps.of(cook))
-    identical(@air.aromas.of(cook), seasoned((old @air).aromas.of(cook), sweep))
+  prove every end: End {
+    sweep = @reserves.of(end).limit(sweeps.of(end))
+    identical(@air.aromas.of(end), seasoned((old @air).aromas.of(end), sweep))
   }
 
   spec fanned_air = @air
@@ -194,8 +193,8 @@ pub fn Game.advance(edit self) {
   arrival = late_shopper(@market, @seed, @turns_taken(), @ticks % sweep_ticks, edit @rng)
   if arrival is some(shopper) { @crowd.admit(shopper, @ticks) }
   @crowd.walk(@air.aromas, @floor)
-  @crowd.serve(:player, @air.pot(:player), @ticks)
-  @crowd.serve(:rival, @air.pot(:rival), @ticks)
+  @crowd.serve(:near, @air.pot(:near), @ticks)
+  @crowd.serve(:far, @air.pot(:far), @ticks)
 
   // Those were ordinary sales, so any last order comes from the line below.
   prove every visitor in @crowd.visitors { visitor.plate?.is_last_order != true }
@@ -204,8 +203,8 @@ pub fn Game.advance(edit self) {
 
   @ticks += 1
   if @ticks % sweep_ticks == 0 {
-    @reserves.player.pay_for(sweeps.player)
-    @reserves.rival.pay_for(sweeps.rival)
+    @reserves.near.pay_for(sweeps.near)
+    @reserves.far.pay_for(sweeps.far)
     @phase = if is_last_tick { :closed } else { :aiming }
   }
 
@@ -213,25 +212,25 @@ pub fn Game.advance(edit self) {
 }
 
 // Whoever has sold more plates, or none if they're level. At closing, that's the winner.
-pub fn Game.leader(self) -> Cook? {
-  claim (result == :player) == (@crowd.plates_sold(:player) > @crowd.plates_sold(:rival))
-  claim (result == :rival) == (@crowd.plates_sold(:rival) > @crowd.plates_sold(:player))
+pub fn Game.leader(self) -> End? {
+  claim (result == :near) == (@crowd.plates_sold(:near) > @crowd.plates_sold(:far))
+  claim (result == :far) == (@crowd.plates_sold(:far) > @crowd.plates_sold(:near))
 
-  if @lead() > 0 { :player } else if @lead() < 0 { :rival } else { none }
+  if @lead() > 0 { :near } else if @lead() < 0 { :far } else { none }
 }
 
-// How many plates the player is ahead by.
-pub fn Game.lead(self) -> Int { @crowd.plates_sold(:player) - @crowd.plates_sold(:rival) }
+// How many plates the near end is ahead by.
+pub fn Game.lead(self) -> Int { @crowd.plates_sold(:near) - @crowd.plates_sold(:far) }
 
 // The scoreboard and the result measure sales against `crowd_size`, without counting who came.
 pub proof fn sales_never_exceed_the_days_crowd(game: Game) {
-  claim game.crowd.plates_sold(:player) + game.crowd.plates_sold(:rival) <= crowd_size
+  claim game.crowd.plates_sold(:near) + game.crowd.plates_sold(:far) <= crowd_size
   claim if game.phase is :closed { game.crowd.visitors.size == crowd_size }
 }
 
 // Turns count from 0.
-pub fn Game.plates_sold_on_turn(self, cook: Cook, turn: Int) -> Int {
+pub fn Game.plates_sold_on_turn(self, end: End, turn: Int) -> Int {
   @crowd.visitors.count(visitor => {
-    visitor.plate is some(plate) and plate.cook == cook and plate.sold_at_tick / sweep_ticks == turn
+    visitor.plate is some(plate) and plate.end == end and plate.sold_at_tick / sweep_ticks == turn
   })
 }

@@ -24,13 +24,13 @@ test "a cook who fans into the market all day beats one who fans at a wall" {
   var game = Game(:makola, 1)
   for turn in 0..turns_in_a_day {
     expect game.phase == :aiming and game.turns_taken() == turn
-    sold_before = game.crowd.plates_sold(:player)
+    sold_before = game.crowd.plates_sold(:near)
     angle = if turn < 4 { -0.3 } else { 0.3 }
     play_turn(edit game, Sweep { angle, power: 90 }, at_the_back_wall)
-    expect game.plates_sold_on_turn(:player, turn) == game.crowd.plates_sold(:player) - sold_before
+    expect game.plates_sold_on_turn(:near, turn) == game.crowd.plates_sold(:near) - sold_before
   }
 
-  expect game.phase == :closed and game.leader() == :player and game.lead() >= 10
+  expect game.phase == :closed and game.leader() == :near and game.lead() >= 10
   expect game.crowd.visitors.size == crowd_size == 60
   expect game.crowd.visitors.all(visitor => game.floor.is_open_at(visitor.shopper.position))
 }
@@ -62,8 +62,8 @@ test "the wind stays sane when both cooks fan flat out, at each other or at thei
   angle = each(0.0, 2.8)
   for _ in 0..2 {
     game.start_turn(Both {
-      player: Sweep { angle, power: 100 },
-      rival: Sweep { angle: angle + 3.14, power: 100 },
+      near: Sweep { angle, power: 100 },
+      far: Sweep { angle: angle + 3.14, power: 100 },
     })
 
     for _ in 0..sweep_ticks {
@@ -77,7 +77,7 @@ test "the wind stays sane when both cooks fan flat out, at each other or at thei
 // Where the early shoppers stand, and last of all, the first person to come in on this turn.
 fn places_as_turn_begins(opening: Game, turn: Int) -> List<Vector> {
   var game = Game { ..opening, ticks: turn * sweep_ticks }
-  game.start_turn(Both { player: at_the_back_wall, rival: at_the_back_wall })
+  game.start_turn(Both { near: at_the_back_wall, far: at_the_back_wall })
   game.advance()
   game.crowd.visitors.map(visitor => visitor.shopper.position)
 }
@@ -127,31 +127,31 @@ test "if the cooks swap ends, the same shoppers buy from the same cooks" {
   shoppers = Game(market, 1).crowd.visitors.map(visitor => visitor.shopper)
   var game = last_two_turns(market, shoppers)
   var swapped = last_two_turns(market, shoppers.map(turned_round))
-  for (mine, theirs) in [
+  for (near, far) in [
     (Sweep { angle: 0.4, power: 100, has_pepper: true }, Sweep { angle: 2.9, power: 70 }),
     (Sweep { angle: 0.3, power: 45 }, Sweep { angle: 2.8, power: 100, has_pepper: true }),
   ] {
-    play_turn(edit game, mine, theirs)
-    play_turn(edit swapped, from_the_other_end(theirs), from_the_other_end(mine))
+    play_turn(edit game, near, far)
+    play_turn(edit swapped, from_the_other_end(far), from_the_other_end(near))
   }
 
-  for cook in Cook.all {
+  for end in End.all {
     // Rounding can move a few specks, where a pot has millions.
-    (aroma, twin) = (game.air.aromas.of(cook), swapped.air.aromas.of(cook.opponent()))
+    (aroma, twin) = (game.air.aromas.of(end), swapped.air.aromas.of(end.opposite()))
     for cell in 0..cell_count {
       expect (aroma.at(cell) - twin.at(cell_count - 1 - cell)).abs() <= 100
     }
 
-    expect game.crowd.plates_sold(cook) > 0
-    expect game.crowd.visitors.map(visitor => visitor.bought_from(cook))
-      == swapped.crowd.visitors.map(visitor => visitor.bought_from(cook.opponent()))
+    expect game.crowd.plates_sold(end) > 0
+    expect game.crowd.visitors.map(visitor => visitor.bought_from(end))
+      == swapped.crowd.visitors.map(visitor => visitor.bought_from(end.opposite()))
   }
 }
 
 fn plain_day(market: Market, seed: Int) -> Game {
   var game = Game(market, seed)
   for _ in 0..turns_in_a_day {
-    expect Cook.all.all(cook => game.crowd.last_orders(cook) == 0)
+    expect End.all.all(end => game.crowd.last_orders(end) == 0)
     play_plain_turns(edit game, 1)
   }
 
@@ -169,21 +169,21 @@ test "last orders add to what was sold at the pots" {
   )
 
   game = plain_day(market, seed)
-  for i, cook in Cook.all {
-    expect game.crowd.last_orders(cook) == last_orders[i]
-    expect game.crowd.plates_sold(cook) == at_the_pots[i] + last_orders[i]
-    expect List.filled_by(turns_in_a_day, turn => game.plates_sold_on_turn(cook, turn)).sum()
-      == game.crowd.plates_sold(cook)
+  for i, end in End.all {
+    expect game.crowd.last_orders(end) == last_orders[i]
+    expect game.crowd.plates_sold(end) == at_the_pots[i] + last_orders[i]
+    expect List.filled_by(turns_in_a_day, turn => game.plates_sold_on_turn(end, turn)).sum()
+      == game.crowd.plates_sold(end)
   }
 }
 
 test "someone who stands in aroma that's too faint to notice goes home hungry" {
   set_time_limit(2m)
   game = plain_day(:makola, 1)
-  expect Cook.all.map(cook => game.crowd.plates_sold(cook)) == [29, 26]
-  expect Cook.all.map(cook => game.crowd.last_orders(cook)) == [0, 4]
+  expect End.all.map(end => game.crowd.plates_sold(end)) == [29, 26]
+  expect End.all.map(end => game.crowd.last_orders(end)) == [0, 4]
   hungry = game.crowd.visitors.filter(visitor => visitor.plate is none)
-  scents = hungry.map(visitor => game.air.aromas.rival.at(cell_at(visitor.shopper.position)))
+  scents = hungry.map(visitor => game.air.aromas.far.at(cell_at(visitor.shopper.position)))
   expect scents.size == 5 and scents.any(scent => scent > 0)
   expect scents.all(scent => scent < faintest_scent)
 }
@@ -191,9 +191,7 @@ test "someone who stands in aroma that's too faint to notice goes home hungry" {
 test "shoppers who can smell both cooks place last orders too" {
   set_time_limit(2m)
   var game = Game(:balogun, 5)
-  for _ in 0..7 {
-    play_turn(edit game, plain_sweeps.player, plain_sweeps.rival)
-  }
+  for _ in 0..7 { play_turn(edit game, plain_sweeps.near, plain_sweeps.far) }
 
   play_turn(
     edit game,
@@ -201,11 +199,11 @@ test "shoppers who can smell both cooks place last orders too" {
     Sweep { angle: (-165.0).to_radians(), power: 90, has_pepper: true },
   )
 
-  expect Cook.all.map(cook => game.crowd.last_orders(cook)) == [9, 10]
+  expect End.all.map(end => game.crowd.last_orders(end)) == [9, 10]
   in_both = game.crowd.visitors.filter(visitor => {
     cell = cell_at(visitor.shopper.position)
-    Cook.all.all(cook => game.air.aromas.of(cook).at(cell) >= faintest_scent)
+    End.all.all(end => game.air.aromas.of(end).at(cell) >= faintest_scent)
   })
 
-  expect Cook.all.map(cook => in_both.count(visitor => visitor.ordered_last_from(cook))) == [3, 3]
+  expect End.all.map(end => in_both.count(visitor => visitor.ordered_last_from(end))) == [3, 3]
 }

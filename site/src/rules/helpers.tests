@@ -1,6 +1,6 @@
 // Floors and turns for other tests to use. The page's own helpers are in ../steps.tests.
 import math { pi }
-import ./cook { Both }
+import ./end { Both }
 import ./fan { Sweep, sweep_ticks }
 import ./floor { Floor }
 import ./game { Game }
@@ -21,16 +21,16 @@ pub fn floor_with_doorway() -> Floor {
 
 // What Set or Fan does at each end, if the opening aim is left as it is.
 pub const plain_sweeps = Both {
-  player: Sweep { angle: 0.0, power: 50 },
-  rival: Sweep { angle: pi, power: 50 },
+  near: Sweep { angle: 0.0, power: 50 },
+  far: Sweep { angle: pi, power: 50 },
 }
 
-pub fn play_turn(edit game: Game, player: Sweep, rival: Sweep) {
-  game.start_turn(Both { player, rival })
+pub fn play_turn(edit game: Game, near: Sweep, far: Sweep) {
+  game.start_turn(Both { near, far })
   for _ in 0..sweep_ticks { game.advance() }
 }
 
 // Plain sweeps against the market's rival, as in a solo game.
 pub fn play_plain_turns(edit game: Game, count: Int) {
-  for _ in 0..count { play_turn(edit game, plain_sweeps.player, next_sweep(game)) }
+  for _ in 0..count { play_turn(edit game, plain_sweeps.near, next_sweep(game)) }
 }

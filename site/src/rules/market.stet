@@ -1,5 +1,5 @@
 // The markets that can be played, and what stands where in each.
-import ./cook { Cook }
+import ./end { End }
 import ./floor { Floor, tile_center, tiles_across, tiles_down }
 import ./plans
 import ./vector { Vector }
@@ -11,12 +11,12 @@ pub table Market | title: Str | city: Str | rival: Str    | plan: Str {
   sandaga        | "Sandaga"  | "Dakar"   | "Tata Coumba" | plans.sandaga
 }
 
-pub type Tile = ground | pot(Cook) | wall | gate | stall | tree | kitchen
+pub type Tile = ground | pot(End) | wall | gate | stall | tree | kitchen
 
 table tile_of(character: u8) -> Tile {
   '.'  => :ground
-  'P'  => :pot(:player)
-  'R'  => :pot(:rival)
+  'N'  => :pot(:near)
+  'F'  => :pot(:far)
   'G'  => :gate
   's'  => :stall
   'T'  => :tree
@@ -48,4 +48,4 @@ pub fn Market.places_of(self, tile: Tile) -> List<Vector> {
   places
 }
 
-pub fn Market.pot(self, cook: Cook) -> Vector { @places_of(:pot(cook))[0] }
+pub fn Market.pot(self, end: End) -> Vector { @places_of(:pot(end))[0] }

@@ -1,7 +1,7 @@
 // A match between two people: two days with the same crowd, and a change of ends in between. Each
 // day is an ordinary `Game`, which is never told who has which end.
 import ./arrivals { crowd_size }
-import ./cook { Both, Cook }
+import ./end { Both, End }
 import ./fan { Sweep }
 import ./game { Game }
 import ./player { Player }
@@ -37,29 +37,29 @@ pub fn Match.day(self) -> Int {
   if @first_day is none { 1 } else { 2 }
 }
 
-pub fn Match.end_of(self, player: Player) -> Cook {
-  claim (result == :player) == ((player, @day()) is (:orange, 1) | (:blue, 2))
+pub fn Match.end_of(self, player: Player) -> End {
+  claim (result == :near) == ((player, @day()) is (:orange, 1) | (:blue, 2))
 
-  first_end: Cook = if player == :orange { :player } else { :rival }
-  if @first_day is none { first_end } else { first_end.opponent() }
+  first_end: End = if player == :orange { :near } else { :far }
+  if @first_day is none { first_end } else { first_end.opposite() }
 }
 
-pub fn Match.player_at(self, cook: Cook) -> Player {
-  claim @end_of(result) == cook
+pub fn Match.player_at(self, end: End) -> Player {
+  claim @end_of(result) == end
 
-  if @end_of(:orange) == cook { :orange } else { :blue }
+  if @end_of(:orange) == end { :orange } else { :blue }
 }
 
-fn first_to_aim(game: Game) -> Cook {
+fn first_to_aim(game: Game) -> End {
   spec sweep_number = game.turns_taken() + 1
-  claim (result == :player) == (sweep_number % 2 == 1)
+  claim (result == :near) == (sweep_number % 2 == 1)
 
-  if game.turns_taken() % 2 == 0 { :player } else { :rival }
+  if game.turns_taken() % 2 == 0 { :near } else { :far }
 }
 
 // The end whose turn it is. While the fans blow, that's still the one that aimed second.
-pub fn Match.cook_to_aim(self, game: Game) -> Cook {
-  if @is_setting(game) { first_to_aim(game) } else { first_to_aim(game).opponent() }
+pub fn Match.end_to_aim(self, game: Game) -> End {
+  if @is_setting(game) { first_to_aim(game) } else { first_to_aim(game).opposite() }
 }
 
 // Whether the first player has yet to set their sweep.
@@ -67,7 +67,7 @@ pub fn Match.is_setting(self, game: Game) -> Bool { game.phase is :aiming and @s
 
 // Takes the sweep of whoever's turn it is. Does nothing unless the cooks are aiming.
 pub fn Match.choose(edit self, edit game: Game, sweep: Sweep) {
-  spec chooser = (old self).cook_to_aim(old game)
+  spec chooser = (old self).end_to_aim(old game)
   claim @first_day == old @first_day
   claim if old game.phase is not :aiming {
     identical(self, old self) and identical(game, old game)
@@ -75,7 +75,7 @@ pub fn Match.choose(edit self, edit game: Game, sweep: Sweep) {
     // Each fan blows what its own cook chose, and nothing is left set for the next sweep.
     game.phase is :fanning(sweeps)
       and identical(sweeps.of(chooser), sweep)
-      and identical(sweeps.of(chooser.opponent()), set)
+      and identical(sweeps.of(chooser.opposite()), set)
       and identical(game, started(old game, sweeps))
       and @set_sweep is none
   } else {
@@ -83,12 +83,12 @@ pub fn Match.choose(edit self, edit game: Game, sweep: Sweep) {
     identical(game, old game)
       and identical(@set_sweep, some(sweep))
       and chooser == first_to_aim(game)
-      and @cook_to_aim(game) == chooser.opponent()
+      and @end_to_aim(game) == chooser.opposite()
   }
 
   if game.phase is not :aiming { return }
   if @set_sweep.take() is some(set) {
-    var sweeps = Both { player: sweep, rival: sweep }
+    var sweeps = Both { near: sweep, far: sweep }
     sweeps.of(first_to_aim(game)) = set
     game.start_turn(sweeps)
   } else {
@@ -115,7 +115,7 @@ pub fn Match.swap_ends(edit self, edit game: Game) {
     identical(game, Game(old game.market, old game.seed))
       and @first_day == (old self).today(old game)
       and @set_sweep is none
-      and every player: Player { @end_of(player) == (old self).end_of(player).opponent() }
+      and every player: Player { @end_of(player) == (old self).end_of(player).opposite() }
   } else {
     identical(self, old self) and identical(game, old game)
   }
@@ -126,8 +126,8 @@ pub fn Match.swap_ends(edit self, edit game: Game) {
 }
 
 pub fn Match.today(self, game: Game) -> Score {
-  spec near = game.crowd.plates_sold(:player)
-  spec far = game.crowd.plates_sold(:rival)
+  spec near = game.crowd.plates_sold(:near)
+  spec far = game.crowd.plates_sold(:far)
   claim (result.orange, result.blue) == (if @day() == 1 { (near, far) } else { (far, near) })
   claim result.hungry() == crowd_size - near - far >= 0
 

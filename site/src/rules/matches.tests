@@ -8,7 +8,7 @@ import ./market { Market }
 // Each player in turn chooses the sweep for their end, and then it's played out.
 fn play_sweep(edit contest: Match, edit game: Game, sweeps: Both<Sweep>) {
   for _ in 0..2 {
-    contest.choose(edit game, sweeps.of(contest.cook_to_aim(game)))
+    contest.choose(edit game, sweeps.of(contest.end_to_aim(game)))
   }
 
   for _ in 0..sweep_ticks { game.advance() }
@@ -23,7 +23,7 @@ test "plain sweeps at Makola favor the near end, on both days" {
       contest.swap_ends(edit game)
       expect contest.day() == day and game.turns_taken() == turn
       expect contest.is_under_way(game) == ((day, turn) != (1, 0))
-      setters.push(contest.player_at(contest.cook_to_aim(game)))
+      setters.push(contest.player_at(contest.end_to_aim(game)))
       play_sweep(edit contest, edit game, plain_sweeps)
     }
 
@@ -46,10 +46,7 @@ fn wild_sweeps(seed: Int) -> List<Both<Sweep>> {
     has_pepper: rng.below(2) == 0,
   })
 
-  List.filled_by(turns_in_a_day, turn => Both {
-    player: sweeps[2 * turn],
-    rival: sweeps[2 * turn + 1],
-  })
+  List.filled_by(turns_in_a_day, turn => Both { near: sweeps[2 * turn], far: sweeps[2 * turn + 1] })
 }
 
 test "a match that repeats each end's sweeps is a draw, and each day is an ordinary game" {
@@ -57,7 +54,7 @@ test "a match that repeats each end's sweeps is a draw, and each day is an ordin
   market = each(Market.all)
   seed = 41 + Int(market)
   var contest = Match(), game = Game(market, seed), ordinary = Game(market, seed)
-  for sweeps in wild_sweeps(seed) { play_turn(edit ordinary, sweeps.player, sweeps.rival) }
+  for sweeps in wild_sweeps(seed) { play_turn(edit ordinary, sweeps.near, sweeps.far) }
   for _ in 1..=2 {
     contest.swap_ends(edit game)
     for sweeps in wild_sweeps(seed) { play_sweep(edit contest, edit game, sweeps) }

@@ -10,7 +10,7 @@ pub const makola = """
   #.................ss........#
   #...........................#
   #k.........................k#
-  #k.P.......T.....T.......R.k#
+  #k.N.......T.....T.......F.k#
   #k.........................k#
   #...........................#
   #........ss.................#
@@ -30,7 +30,7 @@ pub const balogun = """
   #...........................#
   #...........................#
   #k.........................k#
-  #k.P.....ssss...ssss.....R.k#
+  #k.N.....ssss...ssss.....F.k#
   #k.........................k#
   #...........................#
   #...........................#
@@ -47,13 +47,13 @@ pub const albert = """
   #.............#.............#
   #...........................#
   #k..........................#
-  #k.P...............T........#
+  #k.N...............T........#
   #k..........................#
   #.............#.............#
   #............s#s............#
   #.............#.............#
   #..........................k#
-  #........T...............R.k#
+  #........T...............F.k#
   #..........................k#
   #...........................#
   #.............#.............#
@@ -70,7 +70,7 @@ pub const sandaga = """
   #................s#.........#
   #................s#.........#
   #k................#........k#
-  #k.P......#.......#......R.k#
+  #k.N......#.......#......F.k#
   #k........#................k#
   #.........#s................#
   #.........#s................#

@@ -1,5 +1,5 @@
 // Who a cook is, whichever end they have. In a solo game, Orange is the player and Blue the rival.
-import ./cook { Both }
+import ./end { Both }
 
 pub table Player | title: Str {
   orange         | "Orange"
@@ -7,4 +7,4 @@ pub table Player | title: Str {
 }
 
 // Who has each end in a solo game, and on a match's first day.
-pub const usual_ends = Both { player: Player.orange, rival: Player.blue }
+pub const usual_ends = Both { near: Player.orange, far: Player.blue }

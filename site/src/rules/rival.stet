@@ -1,7 +1,7 @@
-// How a rival chooses a sweep. They see only what the player does, and choose before the player
-// aims.
+// The rival is the computer's cook in a solo game, and always has the far end. They choose a sweep
+// from what their opponent can see too, and before their opponent aims.
 import random
-import ./cook { Cook }
+import ./end { End }
 import ./fan { Power, Sweep, power_to_reach, reach }
 import ./game { Game }
 import ./market { Market }
@@ -18,21 +18,21 @@ pub table habits_at(market: Market) -> Habits {
   :sandaga => Habits { softest: 50, hardest: 100, wobble: 0.03, pepper_turns: [1, 4] }
 }
 
-pub fn next_sweep(game: Game) -> Sweep { choose_sweep(game, :rival, habits_at(game.market)) }
+pub fn next_sweep(game: Game) -> Sweep { choose_sweep(game, :far, habits_at(game.market)) }
 
 // Tries aiming at each hungry shopper in sight, and picks the sweep that would tempt the most.
-pub fn choose_sweep(game: Game, cook: Cook, habits: Habits) -> Sweep {
-  pot = game.air.pot(cook)
+pub fn choose_sweep(game: Game, end: End, habits: Habits) -> Sweep {
+  pot = game.air.pot(end)
   in_sight = hungry_in_sight(game, pot)
   best = in_sight
     .map(shopper => sweep_toward(shopper.position - pot, habits))
-    .max_by(sweep => in_sight.sum(shopper => appeal(sweep, cook, pot, shopper)))
-  sweep = best else sweep_toward(game.air.pot(cook.opponent()) - pot, habits)
+    .max_by(sweep => in_sight.sum(shopper => appeal(sweep, end, pot, shopper)))
+  sweep = best else sweep_toward(game.air.pot(end.opposite()) - pot, habits)
 
   var rng = random.stream(game.seed, game.turns_taken() + 1)
   angle = sweep.angle + habits.wobble * (2.0 * rng.float() - 1.0)
   has_pepper = habits.pepper_turns.has(game.turns_taken())
-  game.reserves.of(cook).limit(Sweep { ..sweep, angle, has_pepper })
+  game.reserves.of(end).limit(Sweep { ..sweep, angle, has_pepper })
 }
 
 fn hungry_in_sight(game: Game, pot: Vector) -> List<Shopper> {
@@ -57,10 +57,10 @@ const contested_from = 22.0
 
 // Someone near the pot can wait, unless they're already on the way and would lose the trail.
 // Someone further off has to be won before the other cook wins them.
-fn appeal(sweep: Sweep, cook: Cook, pot: Vector, shopper: Shopper) -> Int {
+fn appeal(sweep: Sweep, end: End, pot: Vector, shopper: Shopper) -> Int {
   offset = shopper.position - pot
   along = offset.length() * (offset.angle() - sweep.angle).cos()
   aside = offset.length() * (offset.angle() - sweep.angle).sin().abs()
   if not (0.0 < along < reach(sweep.power)) or aside > trail_half_width { return 0 }
-  if along > contested_from { 3 } else if shopper.craving == cook { 2 } else { 1 }
+  if along > contested_from { 3 } else if shopper.craving == end { 2 } else { 1 }
 }

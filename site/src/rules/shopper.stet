@@ -1,7 +1,7 @@
 // How one shopper decides where to go. Nothing here knows where the stalls are.
 import math { pi }
 import ./aroma { Aroma }
-import ./cook { Both, Cook }
+import ./end { Both, End }
 import ./floor { Cell, Floor, cell_at }
 import ./nose { Whiff, smell_alike_at, sniff, underfoot }
 import ./vector { Vector }
@@ -20,7 +20,7 @@ pub data Shopper {
   // Some hurry faster than others, which strings a group out along a trail.
   haste: F64 = 1.0,
   // Whose scent they're following.
-  craving: Cook? = none,
+  craving: End? = none,
   // Their way of wandering repeats as this grows, so it starts differently for each of them.
   distance_walked: F64 = 0.0,
 }
@@ -30,30 +30,29 @@ pub fn Shopper.decide(edit self, aromas: Both<Aroma>) {
   claim identical(self, Shopper { ..old self, heading: @heading, craving: @craving })
 
   // They follow a cook if, and only if, that cook's scent is noticeable here and the stronger.
-  claim every cook: Cook {
-    (@craving == cook)
-      == is_tempting(aromas.of(cook), aromas.of(cook.opponent()), cell_at(@position))
+  claim every end: End {
+    (@craving == end) == is_tempting(aromas.of(end), aromas.of(end.opposite()), cell_at(@position))
   }
 
   whiffs = @whiffs(aromas)
   @craving = more_tempting(whiffs)
   match @craving {
-    some(cook) => @turn_toward(whiffs.of(cook).rise)
+    some(end) => @turn_toward(whiffs.of(end).rise)
     none => @heading += 0.004 * (@distance_walked * 0.6).sin()
   }
 }
 
 // Whose scent tempts them just where they stand, which may be a step on from where they decided.
-pub fn Shopper.tempted_by(self, aromas: Both<Aroma>) -> Cook? {
-  claim every cook: Cook {
-    (result == cook) == is_tempting(aromas.of(cook), aromas.of(cook.opponent()), cell_at(@position))
+pub fn Shopper.tempted_by(self, aromas: Both<Aroma>) -> End? {
+  claim every end: End {
+    (result == end) == is_tempting(aromas.of(end), aromas.of(end.opposite()), cell_at(@position))
   }
 
   more_tempting(@whiffs(aromas))
 }
 
 fn Shopper.whiffs(self, aromas: Both<Aroma>) -> Both<Whiff> {
-  Both { player: sniff(aromas.player, @position), rival: sniff(aromas.rival, @position) }
+  Both { near: sniff(aromas.near, @position), far: sniff(aromas.far, @position) }
 }
 
 pub spec fn is_tempting(aroma: Aroma, other: Aroma, cell: Cell) -> Bool {
@@ -66,8 +65,8 @@ pub proof fn decides_only_by_the_scent_underfoot(
   one: Both<Aroma>,
   other: Both<Aroma>,
 ) {
-  require smell_alike_at(shopper.position, one.player, other.player)
-  require smell_alike_at(shopper.position, one.rival, other.rival)
+  require smell_alike_at(shopper.position, one.near, other.near)
+  require smell_alike_at(shopper.position, one.far, other.far)
   claim identical(decided(shopper, one), decided(shopper, other))
 }
 
@@ -79,8 +78,8 @@ pub proof fn decides_the_same_anywhere(
   elsewhere: Vector,
   other: Both<Aroma>,
 ) {
-  require underfoot(one.player, shopper.position) == underfoot(other.player, elsewhere)
-  require underfoot(one.rival, shopper.position) == underfoot(other.rival, elsewhere)
+  require underfoot(one.near, shopper.position) == underfoot(other.near, elsewhere)
+  require underfoot(one.far, shopper.position) == underfoot(other.far, elsewhere)
   claim identical(decided(Shopper { ..shopper, position: elsewhere }, other), Shopper {
     ..decided(shopper, one),
     position: elsewhere,
@@ -89,11 +88,11 @@ pub proof fn decides_the_same_anywhere(
 
 // Swap the two aromas, and a shopper goes just the same way, but after the other cook.
 pub proof fn favors_neither_cook(shopper: Shopper, aromas: Both<Aroma>, floor: Floor) {
-  spec swapped = Both { player: aromas.rival, rival: aromas.player }
+  spec swapped = Both { near: aromas.far, far: aromas.near }
   spec usual = stepped(decided(shopper, aromas), floor)
   claim identical(stepped(decided(shopper, swapped), floor), Shopper {
     ..usual,
-    craving: usual.craving?.opponent(),
+    craving: usual.craving?.opposite(),
   })
 }
 
@@ -104,15 +103,15 @@ pub spec fn decided(shopper: Shopper, aromas: Both<Aroma>) -> Shopper {
 }
 
 // An exact tie tempts nobody, so that it favors neither cook.
-fn more_tempting(whiffs: Both<Whiff>) -> Cook? {
-  spec mine = whiffs.player.strength
-  spec theirs = whiffs.rival.strength
-  claim (result == :player) == (mine >= faintest_scent and mine > theirs)
-  claim (result == :rival) == (theirs >= faintest_scent and theirs > mine)
+fn more_tempting(whiffs: Both<Whiff>) -> End? {
+  spec near_scent = whiffs.near.strength
+  spec far_scent = whiffs.far.strength
+  claim (result == :near) == (near_scent >= faintest_scent and near_scent > far_scent)
+  claim (result == :far) == (far_scent >= faintest_scent and far_scent > near_scent)
 
-  (player, rival) = (whiffs.player.strength, whiffs.rival.strength)
-  if max(player, rival) < faintest_scent or player == rival { return none }
-  if player > rival { :player } else { :rival }
+  (near, far) = (whiffs.near.strength, whiffs.far.strength)
+  if max(near, far) < faintest_scent or near == far { return none }
+  if near > far { :near } else { :far }
 }
 
 fn Shopper.turn_toward(edit self, direction: Vector) {

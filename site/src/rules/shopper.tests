@@ -22,26 +22,23 @@ fn after_walking(start: Vector, aromas: Both<Aroma>) -> Shopper {
   var shopper = Shopper { position: start, heading: (east - west).angle() + pi / 2.0 }
   for _ in 0..120 {
     shopper.decide(aromas)
-    shopper.walk(aromas.player.floor)
+    shopper.walk(aromas.near.floor)
   }
 
   shopper
 }
 
 test "a shopper between two clouds walks to the middle of the stronger" {
-  (mine, theirs, cook, end) = each((3, 2, Cook.player, west), (2, 3, Cook.rival, east))
-  aromas = Both {
-    player: cloud(west, mine * 100_000_000),
-    rival: cloud(east, theirs * 100_000_000),
-  }
+  (near, far, end, middle) = each((3, 2, End.near, west), (2, 3, End.far, east))
+  aromas = Both { near: cloud(west, near * 100_000_000), far: cloud(east, far * 100_000_000) }
 
   shopper = after_walking(at(40.5, 25.5), aromas)
-  expect shopper.craving == cook
-  expect shopper.position.distance_to(end) < 2.5
+  expect shopper.craving == end
+  expect shopper.position.distance_to(middle) < 2.5
 }
 
 test "whichever way a shopper faces, they turn the short way round to where the scent is stronger" {
-  aromas = Both { player: cloud(west, 100_000_000), rival: cloud(east, 0) }
+  aromas = Both { near: cloud(west, 100_000_000), far: cloud(east, 0) }
   for eighth in 0..8 {
     uphill = F64(eighth) * pi / 4.0
     for laps in [-2.0, 0.0, 1.0] {
@@ -60,10 +57,10 @@ test "whichever way a shopper faces, they turn the short way round to where the 
 }
 
 test "a shopper right beside a pot that they can't smell strolls as if it weren't there" {
-  aromas = Both { player: cloud(west, faintest_scent - 1), rival: cloud(east, 0) }
+  aromas = Both { near: cloud(west, faintest_scent - 1), far: cloud(east, 0) }
   shopper = after_walking(at(36.5, 23.5), aromas)
   expect shopper.craving is none
-  expect shopper == after_walking(at(36.5, 23.5), Both { ..aromas, player: cloud(east, 0) })
+  expect shopper == after_walking(at(36.5, 23.5), Both { ..aromas, near: cloud(east, 0) })
 }
 
 test "a stroller turns back from a wall" {
