@@ -86,7 +86,7 @@ fn keep_drawing(canvas: HTMLCanvasElement) {
 }
 
 fn pitch_of(end: End) -> Pitch {
-  holder = play.player_at(end)
+  holder = play.lineup.player_at(end)
   is_waiting = play.is_setting and end != play.end_to_aim
   has_arrow = play.game.phase is :aiming and not is_waiting
   Pitch { holder, name: play.name_of(holder), sweep: play.sweeps.of(end), has_arrow }

@@ -7,7 +7,7 @@ import ./rules/end { End }
 import ./rules/game { turns_in_a_day }
 import ./rules/market { Market }
 import ./rules/matches { Score }
-import ./rules/player { Player, usual_ends }
+import ./rules/player { Player }
 import ./stars { Stars }
 import ./words
 
@@ -63,7 +63,7 @@ view Takings() {
       for turn, sales in @turns key turn {
         <li>
           for i, end in End.all key end {
-            <div class="bar {usual_ends.of(end).name}">
+            <div class="bar {play.lineup.player_at(end).name}">
               "{sales[i]}"
               <i style.height="{48 * sales[i] / @tallest}px"></i>
             </div>
@@ -76,7 +76,7 @@ view Takings() {
 }
 
 view LastOrders() {
-  live orders = Player.all.map(player => play.game.crowd.last_orders(play.end_of(player)))
+  live orders = Player.all.map(player => play.game.crowd.last_orders(play.lineup.end_of(player)))
 
   <p class="last-orders">{words.last_orders(@orders[0], @orders[1])}</p>
 }

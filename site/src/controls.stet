@@ -7,7 +7,7 @@ import ./rules/reserves { energy_per_turn, full_energy }
 import ./words
 
 pub view Controls(on.show_result) {
-  live player = play.player_at(play.end_to_aim)
+  live player = play.lineup.player_at(play.end_to_aim)
   live sweep = play.sweeps.of(play.end_to_aim)
 
   <footer class={if not play.is_closed { @player.name }}>

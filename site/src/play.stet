@@ -6,7 +6,7 @@ import ./rules/fan { Sweep, least_power, power_to_reach }
 import ./rules/game { Game, turns_in_a_day }
 import ./rules/market { Market }
 import ./rules/matches { Match }
-import ./rules/player { Player, usual_ends }
+import ./rules/player { Lineup, Player }
 import ./rules/records { Records }
 import ./rules/rival
 import ./rules/vector { Vector }
@@ -29,6 +29,7 @@ pub var contest: Match? = if not @is_demo and router.query("players") == "2" {
 }
 
 pub live is_match = @contest is not none
+pub live lineup = @contest?.lineup() else Lineup.usual
 
 // Outside the demo, the address opens the game that's on the screen.
 tested claim @is_demo
@@ -83,12 +84,6 @@ fn next_sweep(end: End) -> Sweep {
 
   if not @is_match { return rival.next_sweep(@game) }
   @contest?.set_sweep else Sweep { ..@held_aims.of(end), has_pepper: false }
-}
-
-pub fn player_at(end: End) -> Player { @contest?.player_at(end) else usual_ends.of(end) }
-
-pub fn end_of(player: Player) -> End {
-  if player_at(:near) == player { :near } else { :far }
 }
 
 pub fn name_of(player: Player) -> Text {

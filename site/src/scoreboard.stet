@@ -8,7 +8,7 @@ pub view Scoreboard() {
     <Score player={:orange}/>
     <div class="crowd-bar" aria-hidden="true">
       for player in Player.all {
-        end = play.end_of(player)
+        end = play.lineup.end_of(player)
         <div class="share {player.name}">
           <i class="sold" style.width="{percent(play.game.crowd.plates_sold(end))}%"></i>
           if not play.is_closed {
@@ -34,7 +34,7 @@ pub view Scoreboard() {
 }
 
 view Score(player: Player) {
-  live end = play.end_of(player)
+  live end = play.lineup.end_of(player)
   live sold = play.game.crowd.plates_sold(@end)
 
   <div class="score {player.name}">

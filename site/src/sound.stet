@@ -24,8 +24,8 @@ task hear_the_fan {
   whoosh(F64(play.sweeps.of(play.end_to_aim).power))
 }
 
-live oranges_sales = play.game.crowd.plates_sold(play.end_of(:orange))
-live blues_sales = play.game.crowd.plates_sold(play.end_of(:blue))
+live oranges_sales = play.game.crowd.plates_sold(play.lineup.end_of(:orange))
+live blues_sales = play.game.crowd.plates_sold(play.lineup.end_of(:blue))
 
 task hear_oranges_sales {
   restart on @oranges_sales

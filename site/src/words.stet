@@ -35,7 +35,7 @@ pub fn commentary(game: Game, contest: Match?, others_sweep: Sweep) -> Text {
   warning = if others_sweep.has_pepper { " Mind their pepper!" } else { "" }
   reminder = if game.turns_taken() == turns_in_a_day - 1 { " Last orders at closing." } else { "" }
   if contest is some(two_days) and two_days.set_sweep is not none {
-    setter = two_days.player_at(two_days.end_to_aim(game).opposite())
+    setter = two_days.lineup().player_at(two_days.end_to_aim(game).opposite())
     return "{setter.title} has set.{warning}{reminder}"
   }
 
@@ -47,7 +47,8 @@ fn last_turn(game: Game, contest: Match?) -> Text {
 
   turn = game.turns_taken() - 1
   if contest is some(two_days) {
-    sold = Player.all.map(player => game.plates_sold_on_turn(two_days.end_of(player), turn))
+    sold =
+      Player.all.map(player => game.plates_sold_on_turn(two_days.lineup().end_of(player), turn))
     return "Orange just sold {sold[0]}, to Blue's {sold[1]}."
   }
 

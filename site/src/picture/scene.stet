@@ -5,7 +5,7 @@ import ../rules/fan { sweep_ticks }
 import ../rules/floor { columns, rows }
 import ../rules/game { Game, turns_in_a_day }
 import ../rules/market { Market }
-import ../rules/player { usual_ends }
+import ../rules/player { Lineup }
 import ./aims { draw_aim, draw_fan }
 import ./camera { Camera }
 import ./clouds { draw_clouds }
@@ -78,6 +78,6 @@ fn draw_thumbnail(pen: Pen, market: Market) {
   draw_ground(pen, market)
   draw_obstacles(pen, market)
   for end in End.all {
-    pen.disc(market.pot(end).x, market.pot(end).y, 2.4, color_of(usual_ends.of(end)))
+    pen.disc(market.pot(end).x, market.pot(end).y, 2.4, color_of(Lineup.usual.player_at(end)))
   }
 }

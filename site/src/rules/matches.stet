@@ -4,7 +4,7 @@ import ./arrivals { crowd_size }
 import ./end { Both, End }
 import ./fan { Sweep }
 import ./game { Game }
-import ./player { Player }
+import ./player { Lineup, Player }
 
 // The plates that each player has sold.
 pub data Score { orange: Int, blue: Int }
@@ -37,17 +37,12 @@ pub fn Match.day(self) -> Int {
   if @first_day is none { 1 } else { 2 }
 }
 
-pub fn Match.end_of(self, player: Player) -> End {
-  claim (result == :near) == ((player, @day()) is (:orange, 1) | (:blue, 2))
+pub fn Match.lineup(self) -> Lineup {
+  claim every player: Player {
+    (result.end_of(player) == :near) == ((player, @day()) is (:orange, 1) | (:blue, 2))
+  }
 
-  first_end: End = if player == :orange { :near } else { :far }
-  if @first_day is none { first_end } else { first_end.opposite() }
-}
-
-pub fn Match.player_at(self, end: End) -> Player {
-  claim @end_of(result) == end
-
-  if @end_of(:orange) == end { :orange } else { :blue }
+  if @first_day is none { :usual } else { :swapped }
 }
 
 fn first_to_aim(game: Game) -> End {
@@ -115,7 +110,9 @@ pub fn Match.swap_ends(edit self, edit game: Game) {
     identical(game, Game(old game.market, old game.seed))
       and @first_day == (old self).today(old game)
       and @set_sweep is none
-      and every player: Player { @end_of(player) == (old self).end_of(player).opposite() }
+      and every player: Player {
+        @lineup().end_of(player) == (old self).lineup().end_of(player).opposite()
+      }
   } else {
     identical(self, old self) and identical(game, old game)
   }
@@ -132,8 +129,8 @@ pub fn Match.today(self, game: Game) -> Score {
   claim result.hungry() == crowd_size - near - far >= 0
 
   Score {
-    orange: game.crowd.plates_sold(@end_of(:orange)),
-    blue: game.crowd.plates_sold(@end_of(:blue)),
+    orange: game.crowd.plates_sold(@lineup().end_of(:orange)),
+    blue: game.crowd.plates_sold(@lineup().end_of(:blue)),
   }
 }
 

@@ -23,7 +23,7 @@ test "plain sweeps at Makola favor the near end, on both days" {
       contest.swap_ends(edit game)
       expect contest.day() == day and game.turns_taken() == turn
       expect contest.is_under_way(game) == ((day, turn) != (1, 0))
-      setters.push(contest.player_at(contest.end_to_aim(game)))
+      setters.push(contest.lineup().player_at(contest.end_to_aim(game)))
       play_sweep(edit contest, edit game, plain_sweeps)
     }
 
