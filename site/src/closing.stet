@@ -3,47 +3,44 @@ import browser
 import widgets/dialog { Dialog }
 import ./play
 import ./rules/arrivals { crowd_size }
-import ./rules/end { End }
 import ./rules/game { turns_in_a_day }
 import ./rules/market { Market }
-import ./rules/matches { Score }
 import ./rules/player { Player }
+import ./rules/score { Score, last_orders_in, sales_on_turn }
 import ./stars { Stars }
 import ./words
 
 pub view Closing(on.close) {
   if play.contest is some(contest) {
-    today = contest.today(play.game)
     if contest.first_day is some(first_day) {
       <MatchResult
-        days={[first_day, today]}
+        days={[first_day, play.score]}
         totals={contest.totals(play.game)}
         on.close={on.close()}
       />
     } else {
-      <HalfTime score={today} on.close={on.close()}/>
+      <HalfTime score={play.score} on.close={on.close()}/>
     }
   } else {
-    <SoloResult on.close={on.close()}/>
+    <SoloResult score={play.score} on.close={on.close()}/>
   }
 }
 
-view SoloResult(on.close) {
-  live mine = play.game.crowd.plates_sold(:near)
-  live theirs = play.game.crowd.plates_sold(:far)
-
+view SoloResult(score: Score, on.close) {
   <Dialog class="closing" aria-label="The market has closed" on.close={on.close()}>
     <div class="outcome">
-      <div class="prize"><Stars lead={play.game.lead()}/></div>
-      <h2>{words.verdict(play.game.leader(), play.game.market)}</h2>
-      <p class="tally"><b class="orange">"{@mine}"</b> " to " <b class="blue">"{@theirs}"</b></p>
+      <div class="prize"><Stars lead={score.lead()}/></div>
+      <h2>{words.verdict(score.leader(), play.game.market)}</h2>
+      <p class="tally">
+        <b class="orange">"{score.orange}"</b> " to " <b class="blue">"{score.blue}"</b>
+      </p>
     </div>
-    <p class="remark">"“{words.parting_words(play.game.market, play.game.leader())}”"</p>
+    <p class="remark">"“{words.parting_words(play.game.market, score.leader())}”"</p>
     <Takings/>
     <LastOrders/>
     <p class="footnote">
-      "{crowd_size - @mine - @theirs} of {crowd_size} went home hungry. "
-      {words.next_star(play.game.lead())}
+      "{score.hungry()} of {crowd_size} went home hungry. "
+      {words.next_star(score.lead())}
     </p>
     <WhatNext/>
     <Challenge/>
@@ -52,20 +49,17 @@ view SoloResult(on.close) {
 
 // Each sweep's sales, as a pair of bars.
 view Takings() {
-  live turns = List.filled_by(turns_in_a_day, turn => {
-    End.all.map(end => play.game.plates_sold_on_turn(end, turn))
-  })
-
-  live tallest = max(@turns.flat_map(sales => sales).max() else 0, 1)
+  live turns = List.filled_by(turns_in_a_day, turn => sales_on_turn(play.game, play.lineup, turn))
+  live tallest = max(@turns.map(sales => max(sales.orange, sales.blue)).max() else 0, 1)
 
   <figure>
     <ol class="takings">
       for turn, sales in @turns key turn {
         <li>
-          for i, end in End.all key end {
-            <div class="bar {play.lineup.player_at(end).name}">
-              "{sales[i]}"
-              <i style.height="{48 * sales[i] / @tallest}px"></i>
+          for player in Player.all {
+            <div class="bar {player.name}">
+              "{sales.of(player)}"
+              <i style.height="{48 * sales.of(player) / @tallest}px"></i>
             </div>
           }
         </li>
@@ -76,14 +70,12 @@ view Takings() {
 }
 
 view LastOrders() {
-  live orders = Player.all.map(player => play.game.crowd.last_orders(play.lineup.end_of(player)))
-
-  <p class="last-orders">{words.last_orders(@orders[0], @orders[1])}</p>
+  <p class="last-orders">{words.last_orders(last_orders_in(play.game, play.lineup))}</p>
 }
 
 view WhatNext() {
   live market = play.game.market
-  live has_won = play.game.leader() == :near
+  live has_won = play.score.leader() == :orange
   live onward = if @has_won { Market.all.get(Int(@market) + 1) } else { none }
 
   <div class="choices">

@@ -5,6 +5,7 @@ import ./rules/helpers { at, plain_sweeps, play_turn }
 import ./rules/rival { choose_sweep, habits_at, next_sweep }
 import ./rules/vector { Vector }
 import ./steps { crowd_in_address, finish_day, finish_turn, open_game, play_solo_sweeps, point_at }
+import ./rules/end { End }
 
 with test_tabs
 

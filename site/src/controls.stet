@@ -9,6 +9,7 @@ import ./words
 pub view Controls(on.show_result) {
   live player = play.lineup.player_at(play.end_to_aim)
   live sweep = play.sweeps.of(play.end_to_aim)
+  live others_sweep = play.sweeps.of(play.end_to_aim.opposite())
 
   <footer class={if not play.is_closed { @player.name }}>
     <div class="clock">
@@ -17,7 +18,7 @@ pub view Controls(on.show_result) {
     </div>
     <p class="commentary" role="status">
       if play.is_match and play.is_aiming { <b id="turn">"{@player.title}'s turn"</b> " " }
-      {words.commentary(play.game, play.contest, play.sweeps.of(play.end_to_aim.opposite()))}
+      {words.commentary(play.game, play.contest, play.lineup, @others_sweep)}
     </p>
     // This keeps its room after closing, so that the other controls stay where they are.
     <div class="aim">

@@ -9,6 +9,7 @@ import ./rules/matches { Match }
 import ./rules/player { Lineup, Player }
 import ./rules/records { Records }
 import ./rules/rival
+import ./rules/score { sales_in }
 import ./rules/vector { Vector }
 
 const opening_aims = Both {
@@ -30,6 +31,7 @@ pub var contest: Match? = if not @is_demo and router.query("players") == "2" {
 
 pub live is_match = @contest is not none
 pub live lineup = @contest?.lineup() else Lineup.usual
+pub live score = sales_in(@game, @lineup)
 
 // Outside the demo, the address opens the game that's on the screen.
 tested claim @is_demo
@@ -213,7 +215,7 @@ task ask_before_leaving {
 task record_result {
   run while @is_closed and not @is_match
 
-  (market, lead) = (@game.market, @game.lead())
+  (market, lead) = (@game.market, @score.lead())
   @records.change(it => it.note(market, lead))
 }
 

@@ -5,19 +5,19 @@ import ./rules/player { Player }
 
 pub view Scoreboard() {
   <section class="scoreboard" aria-label="Plates sold">
-    <Score player={:orange}/>
+    <PlayerScore player={:orange}/>
     <div class="crowd-bar" aria-hidden="true">
       for player in Player.all {
         end = play.lineup.end_of(player)
         <div class="share {player.name}">
-          <i class="sold" style.width="{percent(play.game.crowd.plates_sold(end))}%"></i>
+          <i class="sold" style.width="{percent(play.score.of(player))}%"></i>
           if not play.is_closed {
             <i class="following" style.width="{percent(play.game.crowd.followers(end))}%"></i>
           }
         </div>
       }
     </div>
-    <Score player={:blue}/>
+    <PlayerScore player={:blue}/>
     if play.contest is some(contest) {
       totals = contest.totals(play.game)
       <p class="day">
@@ -33,9 +33,9 @@ pub view Scoreboard() {
   </section>
 }
 
-view Score(player: Player) {
+view PlayerScore(player: Player) {
   live end = play.lineup.end_of(player)
-  live sold = play.game.crowd.plates_sold(@end)
+  live sold = play.score.of(player)
 
   <div class="score {player.name}">
     // A new key replays the number's bounce.

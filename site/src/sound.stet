@@ -24,8 +24,8 @@ task hear_the_fan {
   whoosh(F64(play.sweeps.of(play.end_to_aim).power))
 }
 
-live oranges_sales = play.game.crowd.plates_sold(play.lineup.end_of(:orange))
-live blues_sales = play.game.crowd.plates_sold(play.lineup.end_of(:blue))
+live oranges_sales = play.score.orange
+live blues_sales = play.score.blue
 
 task hear_oranges_sales {
   restart on @oranges_sales
@@ -43,7 +43,7 @@ task hear_blues_sales {
 task hear_closing_time {
   run while play.is_closed
 
-  is_cheerful = play.is_match or play.game.leader() == :near
+  is_cheerful = play.is_match or play.score.leader() == :orange
   for i, ratio in pentatonic {
     beat = if is_cheerful { i } else { pentatonic.size - 1 - i }
     strike(392.0 * ratio, 0.16, delay: 0.6 + 0.13 * F64(beat))

@@ -3,9 +3,10 @@ import ./rules/end { End }
 import ./rules/fan { Sweep, sweep_ticks }
 import ./rules/game { Game, turns_in_a_day }
 import ./rules/market { Market }
-import ./rules/matches { Match, Score }
-import ./rules/player { Player }
+import ./rules/matches { Match }
+import ./rules/player { Lineup, Player }
 import ./rules/records { star_leads }
+import ./rules/score { Score, sales_on_turn }
 import ./rules/vector { Vector }
 
 // The market opens at five in the evening, and each turn takes half an hour.
@@ -30,36 +31,33 @@ pub fn bearing(end: End, angle: F64) -> Text {
 }
 
 // `others_sweep` belongs to the cook who isn't at the controls.
-pub fn commentary(game: Game, contest: Match?, others_sweep: Sweep) -> Text {
+pub fn commentary(game: Game, contest: Match?, lineup: Lineup, others_sweep: Sweep) -> Text {
   if game.phase is :fanning(_) { return "Noses up…" }
   warning = if others_sweep.has_pepper { " Mind their pepper!" } else { "" }
   reminder = if game.turns_taken() == turns_in_a_day - 1 { " Last orders at closing." } else { "" }
   if contest is some(two_days) and two_days.set_sweep is not none {
-    setter = two_days.lineup().player_at(two_days.end_to_aim(game).opposite())
+    setter = lineup.player_at(two_days.end_to_aim(game).opposite())
     return "{setter.title} has set.{warning}{reminder}"
   }
 
-  last_turn(game, contest) + warning + reminder
+  last_turn(game, lineup, contest is not none) + warning + reminder
 }
 
-fn last_turn(game: Game, contest: Match?) -> Text {
+fn last_turn(game: Game, lineup: Lineup, is_match: Bool) -> Text {
   if game.turns_taken() == 0 { return "The market closes at 9 pm." }
 
-  turn = game.turns_taken() - 1
-  if contest is some(two_days) {
-    sold =
-      Player.all.map(player => game.plates_sold_on_turn(two_days.lineup().end_of(player), turn))
-    return "Orange just sold {sold[0]}, to Blue's {sold[1]}."
+  sold = sales_on_turn(game, lineup, game.turns_taken() - 1)
+  if is_match {
+    return "Orange just sold {sold.orange}, to Blue's {sold.blue}."
   }
 
-  (mine, theirs) = (game.plates_sold_on_turn(:near, turn), game.plates_sold_on_turn(:far, turn))
-  "You just sold {mine}, to your rival's {theirs}."
+  "You just sold {sold.orange}, to your rival's {sold.blue}."
 }
 
-pub fn verdict(winner: End?, market: Market) -> Text {
+pub fn verdict(winner: Player?, market: Market) -> Text {
   match winner {
-    some(:near) => "Your jollof wins!"
-    some(:far) => "{market.rival} wins"
+    some(:orange) => "Your jollof wins!"
+    some(:blue) => "{market.rival} wins"
     none => "It's a draw"
   }
 }
@@ -68,8 +66,9 @@ pub fn match_verdict(winner: Player?) -> Text {
   if winner is some(player) { "{player.title} wins the match" } else { "It's a draw" }
 }
 
-pub fn last_orders(oranges: Int, blues: Int) -> Text {
-  if oranges + blues == 0 { "No last orders." } else { "Last orders: {oranges} to {blues}." }
+pub fn last_orders(orders: Score) -> Text {
+  if orders.orange + orders.blue == 0 { return "No last orders." }
+  "Last orders: {orders.orange} to {orders.blue}."
 }
 
 pub fn hungry(day: Score) -> Text {
@@ -77,16 +76,16 @@ pub fn hungry(day: Score) -> Text {
 }
 
 // What the rival says at closing time.
-pub table parting_words(market: Market, winner: End?) -> Str {
-  _        | none        => "Level? Then we settle this tomorrow."
-  :makola  | some(:near) => "Ei! Who taught you to fan like that?"
-  :makola  | some(:far)  => "Come and eat, my dear. You tried."
-  :balogun | some(:near) => "It was the breeze, abeg. My rice is still better."
-  :balogun | some(:far)  => "Party jollof never loses. Tell Accra."
-  :albert  | some(:near) => "Well played. Now, is there a plate left for me?"
-  :albert  | some(:far)  => "One pot, one doorway, and a little patience."
-  :sandaga | some(:near) => "We invented this dish, and you have done it proud."
-  :sandaga | some(:far)  => "There is no shame in losing to the original."
+pub table parting_words(market: Market, winner: Player?) -> Str {
+  _        | none          => "Level? Then we settle this tomorrow."
+  :makola  | some(:orange) => "Ei! Who taught you to fan like that?"
+  :makola  | some(:blue)   => "Come and eat, my dear. You tried."
+  :balogun | some(:orange) => "It was the breeze, abeg. My rice is still better."
+  :balogun | some(:blue)   => "Party jollof never loses. Tell Accra."
+  :albert  | some(:orange) => "Well played. Now, is there a plate left for me?"
+  :albert  | some(:blue)   => "One pot, one doorway, and a little patience."
+  :sandaga | some(:orange) => "We invented this dish, and you have done it proud."
+  :sandaga | some(:blue)   => "There is no shame in losing to the original."
 }
 
 pub fn next_star(lead: Int) -> Text {

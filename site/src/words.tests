@@ -7,8 +7,9 @@ expect [-0.001, -0.5, 3.0].map(angle => bearing(:near, angle))
 expect [3.141, -3.141, 2.5, -2.5].map(angle => bearing(:far, angle))
   == ["straight ahead", "straight ahead", "37° left", "37° right"]
 
-expect verdict(:far, :balogun) == "Chef Tunde wins" and verdict(none, :makola) == "It's a draw"
+expect verdict(:blue, :balogun) == "Chef Tunde wins" and verdict(none, :makola) == "It's a draw"
 expect next_star(0) == "A win earns a star." and next_star(6) == "Win by 12 for another star."
 expect match_verdict(:orange) == "Orange wins the match"
-expect last_orders(0, 5) == "Last orders: 0 to 5." and last_orders(2, 0) == "Last orders: 2 to 0."
-expect last_orders(0, 0) == "No last orders."
+expect last_orders(Score { orange: 0, blue: 5 }) == "Last orders: 0 to 5."
+expect last_orders(Score { orange: 2, blue: 0 }) == "Last orders: 2 to 0."
+expect last_orders(Score { orange: 0, blue: 0 }) == "No last orders."

@@ -211,17 +211,6 @@ pub fn Game.advance(edit self) {
   prove @has_moved_the_crowd_of(old self)
 }
 
-// Whoever has sold more plates, or none if they're level. At closing, that's the winner.
-pub fn Game.leader(self) -> End? {
-  claim (result == :near) == (@crowd.plates_sold(:near) > @crowd.plates_sold(:far))
-  claim (result == :far) == (@crowd.plates_sold(:far) > @crowd.plates_sold(:near))
-
-  if @lead() > 0 { :near } else if @lead() < 0 { :far } else { none }
-}
-
-// How many plates the near end is ahead by.
-pub fn Game.lead(self) -> Int { @crowd.plates_sold(:near) - @crowd.plates_sold(:far) }
-
 // The scoreboard and the result measure sales against `crowd_size`, without counting who came.
 pub proof fn sales_never_exceed_the_days_crowd(game: Game) {
   claim game.crowd.plates_sold(:near) + game.crowd.plates_sold(:far) <= crowd_size

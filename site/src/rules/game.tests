@@ -2,6 +2,7 @@ import math { pi }
 import ./arrivals { crowd_size }
 import ./floor { columns, rows }
 import ./helpers { at, plain_sweeps, play_plain_turns, play_turn }
+import ./score { sales_in }
 import ./shopper { Shopper, faintest_scent }
 import ./vector { Vector }
 
@@ -30,7 +31,8 @@ test "a cook who fans into the market all day beats one who fans at a wall" {
     expect game.plates_sold_on_turn(:near, turn) == game.crowd.plates_sold(:near) - sold_before
   }
 
-  expect game.phase == :closed and game.leader() == :near and game.lead() >= 10
+  score = sales_in(game, :usual)
+  expect game.phase == :closed and score.leader() == :orange and score.lead() >= 10
   expect game.crowd.visitors.size == crowd_size == 60
   expect game.crowd.visitors.all(visitor => game.floor.is_open_at(visitor.shopper.position))
 }

@@ -5,20 +5,7 @@ import ./end { Both, End }
 import ./fan { Sweep }
 import ./game { Game }
 import ./player { Lineup, Player }
-
-// The plates that each player has sold.
-pub data Score { orange: Int, blue: Int }
-
-// Whoever has sold more, or none if they're level.
-pub fn Score.leader(self) -> Player? {
-  claim (result == :orange) == (@orange > @blue)
-  claim (result == :blue) == (@blue > @orange)
-
-  if @orange > @blue { :orange } else if @blue > @orange { :blue } else { none }
-}
-
-// How many of one day's crowd bought nothing.
-pub fn Score.hungry(self) -> Int { crowd_size - @orange - @blue }
+import ./score { Score, sales_in }
 
 pub type Match {
   // This is none until the ends have been swapped.
@@ -128,10 +115,7 @@ pub fn Match.today(self, game: Game) -> Score {
   claim (result.orange, result.blue) == (if @day() == 1 { (near, far) } else { (far, near) })
   claim result.hungry() == crowd_size - near - far >= 0
 
-  Score {
-    orange: game.crowd.plates_sold(@lineup().end_of(:orange)),
-    blue: game.crowd.plates_sold(@lineup().end_of(:blue)),
-  }
+  sales_in(game, @lineup())
 }
 
 // Both days' sales so far.

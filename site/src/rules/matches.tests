@@ -61,5 +61,5 @@ test "a match that repeats each end's sweeps is a draw, and each day is an ordin
     expect game.crowd == ordinary.crowd and game.reserves == ordinary.reserves
   }
 
-  expect ordinary.leader() is not none and contest.totals(game).leader() is none
+  expect sales_in(ordinary, :usual).leader() is not none and contest.totals(game).leader() is none
 }

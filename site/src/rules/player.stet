@@ -1,5 +1,5 @@
-// Who the two cooks are, and which end each has. A player keeps their color at either end. In a
-// solo game the person at the screen is Orange, and the rival plays Blue.
+// Who the two cooks are, and which end each has. A player keeps their color at either end.
+// In a solo game the person at the screen is Orange, and the rival plays Blue.
 import ./end { End }
 
 pub table Player | title: Str {

@@ -1,4 +1,5 @@
 import ./helpers { play_turn }
+import ./score { sales_in }
 
 test "a rival fans into the market, as hard as their habits allow" (seed: Int, market: Market) {
   sweep = next_sweep(Game(market, seed))
@@ -29,5 +30,5 @@ test "every rival soon leads a player who fans at the back wall" {
     play_turn(edit game, Sweep { angle: 3.0, power: 20 }, next_sweep(game))
   }
 
-  expect game.leader() == :far and game.crowd.plates_sold(:far) >= 8
+  expect sales_in(game, :usual).leader() == :blue and game.crowd.plates_sold(:far) >= 8
 }
