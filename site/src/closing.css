@@ -3,9 +3,9 @@ h2 { margin: 0; font-size: 1.6rem }
 p, figure { margin: 0.6rem 0 0 }
 
 .prize { font-size: 2rem; line-height: 1.2 }
-.tally b { margin-inline: 0.3rem; color: var(--cook); font: 700 3rem / 1 var(--font-heading) }
-.tally span { display: inline-block; color: var(--cook) }
-.tally span b { display: block }
+.tally :global(b) { margin-inline: 0.3rem; font: 700 3rem / 1 var(--font-heading) }
+.tally :global(span) { display: inline-block }
+.tally :global(span b) { display: block }
 .remark { color: var(--teal); font-style: italic }
 .footnote, figcaption { color: var(--dim); font-size: 0.85rem }
 
@@ -23,7 +23,6 @@ p, figure { margin: 0.6rem 0 0 }
 .bar i { display: block; border-radius: 3px 3px 0 0; background: var(--cook) }
 
 .days { margin: 0.6rem 0 0; padding: 0; list-style: none }
-.days b { color: var(--cook) }
 
 .choices { display: flex; flex-wrap: wrap; gap: 0.5rem; justify-content: center; margin-top: 1rem }
 
@@ -45,8 +44,8 @@ p, figure { margin: 0.6rem 0 0 }
   .closing { width: min(36rem, 100vw - 1.5rem); padding-block: 0 0.5rem }
   .prize, h2 { font-size: 1.25rem }
   .tally { margin: 0 }
-  .tally b { font-size: 1.75rem }
-  .tally span b { display: inline }
+  .tally :global(b) { font-size: 1.75rem }
+  .tally :global(span b) { display: inline }
 
   .outcome {
     position: sticky;

@@ -8,6 +8,7 @@ import ./rules/market { Market }
 import ./rules/player { Player }
 import ./rules/score { Score, last_orders_in, sales_on_turn }
 import ./stars { Stars }
+import ./tally { Tally }
 import ./words
 
 pub view Closing(on.close) {
@@ -31,9 +32,7 @@ view SoloResult(score: Score, on.close) {
     <div class="outcome">
       <div class="prize"><Stars lead={score.lead()}/></div>
       <h2>{words.verdict(score.leader(), play.game.market)}</h2>
-      <p class="tally">
-        <b class="orange">"{score.orange}"</b> " to " <b class="blue">"{score.blue}"</b>
-      </p>
+      <p class="tally"><Tally score={score}/></p>
     </div>
     <p class="remark">"“{words.parting_words(play.game.market, score.leader())}”"</p>
     <Takings/>
@@ -95,7 +94,7 @@ view HalfTime(score: Score, on.close) {
   <Dialog class="closing" aria-label="Half time" on.close={on.close()}>
     <div class="outcome">
       <h2>"Half time"</h2>
-      <Tally score={score}/>
+      <p class="tally"><Tally score={score} has_names={true}/></p>
     </div>
     <LastOrders/>
     <p>"Day 1 is over, with {words.hungry(score)}."</p>
@@ -110,15 +109,11 @@ view MatchResult(days: [Score], totals: Score, on.close) {
   <Dialog class="closing" aria-label="The match is over" on.close={on.close()}>
     <div class="outcome">
       <h2>{words.match_verdict(totals.leader())}</h2>
-      <Tally score={totals}/>
+      <p class="tally"><Tally score={totals} has_names={true}/></p>
     </div>
     <ol class="days">
       for i, day in days key i {
-        <li>
-          "Day {i + 1}: "
-          <b class="orange">"{day.orange}"</b> " to " <b class="blue">"{day.blue}"</b>
-          ", with {words.hungry(day)}"
-        </li>
+        <li>"Day {i + 1}: " <Tally score={day}/> ", with {words.hungry(day)}"</li>
       }
     </ol>
     <div class="choices">
@@ -128,14 +123,6 @@ view MatchResult(days: [Score], totals: Score, on.close) {
       </Choice>
     </div>
   </Dialog>
-}
-
-view Tally(score: Score) {
-  <p class="tally">
-    <span class="orange">{Player.orange.title} " " <b>"{score.orange}"</b></span>
-    " to "
-    <span class="blue">{Player.blue.title} " " <b>"{score.blue}"</b></span>
-  </p>
 }
 
 view Choice(is_main: Bool, children: view(), on.choose) {

@@ -51,7 +51,6 @@
 .following { background: repeating-linear-gradient(120deg, var(--cook) 0 2px, transparent 2px 6px) }
 
 .day { grid-area: 3 / 1 / 4 / 3; margin: 0; font-size: 0.85rem; line-height: 1; text-align: center }
-.day b { color: var(--cook) }
 
 /* There has to be room for two digits in every figure. */
 @container (max-width: 21rem) {

@@ -2,6 +2,7 @@
 import ./play
 import ./rules/arrivals { crowd_size }
 import ./rules/player { Player }
+import ./tally { Tally }
 
 pub view Scoreboard() {
   <section class="scoreboard" aria-label="Plates sold">
@@ -19,15 +20,9 @@ pub view Scoreboard() {
     </div>
     <PlayerScore player={:blue}/>
     if play.contest is some(contest) {
-      totals = contest.totals(play.game)
       <p class="day">
         "Day {contest.day()} of 2"
-        if contest.day() == 2 {
-          " · Totals "
-          <b class="orange">"{totals.orange}"</b>
-          " to "
-          <b class="blue">"{totals.blue}"</b>
-        }
+        if contest.day() == 2 { " · Totals " <Tally score={contest.totals(play.game)}/> }
       </p>
     }
   </section>
