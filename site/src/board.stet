@@ -3,65 +3,25 @@ import browser
 import ./picture/camera { Camera }
 import ./picture/pitch { Pitch }
 import ./picture/scene { Scene, scene_for }
-import ./play { Instant, Seat }
+import ./play
+import ./presses { TurnCanvas }
 import ./rules/end { Both, End }
 import ./rules/vector { Vector }
 
 // A mouse aims by pointing and fans with a click. A finger or a pen hides what it's aiming at, so
 // it only aims, for as long as it touches the market, and the Fan button does the rest.
 pub view Board() {
-  var mouse_pressed_at: Instant? = none
-  var touching_pointers = Map<Int, Seat>()
-
-  fn press(event: PointerEvent) {
-    if is_mouse(event) {
-      @mouse_pressed_at = if event.button == 0 { play.instant } else { none }
-    } else if event.button == 0 {
-      @touching_pointers[event.id] = play.seat
-    }
-
-    point(event)
-  }
-
-  fn point(event: PointerEvent) {
-    if is_mouse(event) {
-      play.hover_at(place_of(event))
-    } else if @touching_pointers.get(event.id) == play.seat and play.is_aiming {
-      play.aim_at(place_of(event))
-    }
-  }
-
-  fn release(event: PointerEvent) {
-    is_inside = 0.0 <= event.x <= event.width and 0.0 <= event.y <= event.height
-    if is_mouse(event) and is_inside and @mouse_pressed_at == play.instant { play.fan() }
-    end_press(event)
-  }
-
-  fn end_press(event: PointerEvent) {
-    if is_mouse(event) {
-      @mouse_pressed_at = none
-    } else {
-      @touching_pointers.swap_remove(event.id)
-    }
-  }
-
-  <canvas
+  <TurnCanvas
     id="market"
     role="img"
     aria-label="{play.game.market.title} Market, from above"
-    on.pointerdown={press(event)}
-    // The first half of a double click may have closed a dialog, or set the other player's sweep.
-    // Only this event counts clicks.
-    on.mousedown={if event.click_count > 1 { @mouse_pressed_at = none }}
-    on.pointermove={point(event)}
-    on.pointerup={release(event)}
-    on.pointercancel={end_press(event)}
-    on.pointerleave={if is_mouse(event) { play.hover_at(none) }}
+    on.hover={play.hover_at(place_of(value))}
+    on.leave={play.hover_at(none)}
+    on.press={play.fan()}
+    on.aim={play.aim_at(place_of(value))}
     on.mount={await keep_drawing(element)}
-  ></canvas>
+  />
 }
-
-fn is_mouse(event: PointerEvent) -> Bool { not event.touch and not event.pen }
 
 fn place_of(event: PointerEvent) -> Vector {
   Camera { width: event.width, height: event.height }.place_at(Vector { x: event.x, y: event.y })

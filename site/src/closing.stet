@@ -2,6 +2,7 @@
 import browser
 import widgets/dialog { Dialog }
 import ./play
+import ./presses
 import ./rules/arrivals { crowd_size }
 import ./rules/game { turns_in_a_day }
 import ./rules/market { Market }
@@ -129,8 +130,7 @@ view Choice(is_main: Bool, children: view(), on.choose) {
   <button
     class.primary={is_main}
     autofocus={is_main}
-    // A key that has been held since before the card opened mustn't begin the next day.
-    on.keydown={if event.repeat and event.key is " " | "Enter" { event.prevent_default() }}
+    on.keydown={presses.ignore_held_key(event)}
     on.click={on.choose()}
   >
     children()

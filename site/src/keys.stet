@@ -1,6 +1,7 @@
 // The keyboard's shortcuts.
 import widgets/shortcuts { Command, Listener }
-import ./play { Seat }
+import ./play
+import ./presses
 
 pub type Shortcut = left | right | harder | softer | pepper | fan
 
@@ -14,22 +15,17 @@ pub const commands: List<Command<Shortcut>> = [
 ]
 
 var listener = Listener()
-var pressed_in = Map<Shortcut, Seat>()
 
 pub fn press(event: KeyEvent) {
   shortcut = @listener.press(event, commands) else return
-
-  // A key that one player is holding down mustn't go on to turn the other's aim.
-  if not event.repeat { @pressed_in[shortcut] = play.seat }
-  if play.is_match and @pressed_in.get(shortcut) != play.seat { return }
+  is_spending = shortcut is :pepper | :fan
+  counts = if is_spending { presses.key_may_spend(event) } else { presses.key_may_aim(event) }
+  if not counts { return }
   match shortcut {
     :left => play.nudge_aim(-3.0, 0)
     :right => play.nudge_aim(3.0, 0)
     :harder => play.nudge_aim(0.0, 5)
     :softer => play.nudge_aim(0.0, -5)
-
-    // A key that's held down mustn't spend one turn after another.
-    :pepper | :fan if event.repeat => return
     :pepper => play.toggle_pepper()
     :fan => play.fan()
   }

@@ -30,6 +30,7 @@ pub var contest: Match? = if not @is_demo and router.query("players") == "2" {
 }
 
 pub live is_match = @contest is not none
+pub live day = @contest?.day() else 1
 pub live lineup = @contest?.lineup() else Lineup.usual
 pub live score = sales_in(@game, @lineup)
 
@@ -43,16 +44,9 @@ pub live records = storage.slot("records", Records())
 
 // The end whose cook has the controls.
 pub live end_to_aim = @contest?.end_to_aim(@game) else :near
+pub live player_to_aim = @lineup.player_at(@end_to_aim)
 
-// Whose turn it is, and on which day. A press only counts for the seat that it began in.
-pub data Seat { day: Int, end: End }
-pub live seat = Seat { day: @contest?.day() else 1, end: @end_to_aim }
-
-var games_begun = 0
-
-// When a press began. The clock stands still while a cook aims, so each turn is a single instant.
-pub data Instant { game: Int, seat: Seat, ticks: Int }
-pub live instant = Instant { game: @games_begun, seat: @seat, ticks: @game.ticks }
+pub var games_begun = 0
 
 // A mouse over the market takes over the aim, and when it leaves, the aim goes back to what it was.
 var held_aims = opening_aims
@@ -153,6 +147,7 @@ fn hold(take sweep: Sweep) {
 pub fn hover_at(place: Vector?) { @mouse = place }
 
 pub fn aim_at(place: Vector) {
+  if not @is_aiming { return }
   hold(sweep_toward(place))
   @mouse = none
 }

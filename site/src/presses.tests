@@ -10,7 +10,7 @@ const a_match = "/?market=makola&crowd=2&players=2"
 type Device = mouse | finger | space
 
 // Every way of spending a sweep or a pepper that acts when it's let go.
-table Press        | device: Device | selector: Str {
+table Gesture      | device: Device | selector: Str {
   mouse_on_market  | :mouse         | "#market"
   mouse_on_fan     | :mouse         | ".fan"
   finger_on_fan    | :finger        | ".fan"
@@ -20,7 +20,7 @@ table Press        | device: Device | selector: Str {
   space_on_pepper  | :space         | ".pepper"
 }
 
-fn Press.begin(self, tab: BrowserTab) {
+fn Gesture.begin(self, tab: BrowserTab) {
   match @device {
     :mouse => {
       tab.hover(css(@selector))
@@ -34,7 +34,7 @@ fn Press.begin(self, tab: BrowserTab) {
   }
 }
 
-fn Press.end(self, tab: BrowserTab) {
+fn Gesture.end(self, tab: BrowserTab) {
   match @device {
     :mouse => tab.pointer_up()
     :finger => tab.finger_up()
@@ -46,7 +46,7 @@ fn Press.end(self, tab: BrowserTab) {
 }
 
 // Letting go changes nothing that the page shows, and then the same press, made afresh, counts.
-fn Press.expect_to_be_held_over(self, tab: BrowserTab) {
+fn Gesture.expect_to_be_held_over(self, tab: BrowserTab) {
   before = tab.screen()
   @end(tab)
   wait(1s)
@@ -64,48 +64,48 @@ fn Press.expect_to_be_held_over(self, tab: BrowserTab) {
 test "no press that outlasts a turn spends the next, and a fresh one does" {
   set_time_limit(10m)
   tab = open_game()
-  (press, begins_first) = (each(Press.all), each(true, false))
-  if begins_first { press.begin(tab) }
+  (gesture, begins_first) = (each(Gesture.all), each(true, false))
+  if begins_first { gesture.begin(tab) }
   tab.press("f")
-  if not begins_first { press.begin(tab) }
+  if not begins_first { gesture.begin(tab) }
   finish_turn()
   expect tab.is_visible("Sweep 2 of 8")
-  press.expect_to_be_held_over(tab)
+  gesture.expect_to_be_held_over(tab)
 }
 
 // Both turns are the first sweep of a game, so the clock can't tell them apart.
 test "no press that began in one game acts in the next, and a fresh one does" {
   set_time_limit(5m)
   tab = open_game()
-  press = each(Press.all.filter(one => one.device != :space))
-  press.begin(tab)
+  gesture = each(Gesture.all.filter(one => one.device != :space))
+  gesture.begin(tab)
   tab.press_in("Markets", "enter")
   tab.press_in(css(".albert"), "enter")
   wait(1s)
   expect tab.is_visible("Uncle Lamin")
-  press.expect_to_be_held_over(tab)
+  gesture.expect_to_be_held_over(tab)
 }
 
 test "a press that was held over isn't revived by another on the same button" {
   set_time_limit(5m)
   tab = open_game(a_match)
-  (press, other) = each(
-    (Press.mouse_on_pepper, Press.finger_on_pepper),
-    (Press.mouse_on_pepper, Press.space_on_pepper),
-    (Press.finger_on_pepper, Press.space_on_pepper),
+  (gesture, other) = each(
+    (Gesture.mouse_on_pepper, Gesture.finger_on_pepper),
+    (Gesture.mouse_on_pepper, Gesture.space_on_pepper),
+    (Gesture.finger_on_pepper, Gesture.space_on_pepper),
   )
 
-  press.begin(tab)
+  gesture.begin(tab)
   tab.press("f")
   other.begin(tab)
-  press.end(tab)
+  gesture.end(tab)
   expect is_waiting_for_blue(tab) and tab.attribute("Pepper ×2", "aria-pressed") == "false"
 }
 
 test "a press on Fan that was abandoned doesn't stop a later one" {
   set_time_limit(3m)
   tab = open_game()
-  Press.mouse_on_fan.begin(tab)
+  Gesture.mouse_on_fan.begin(tab)
   tab.point_at(css("h1"), 5.0, 5.0)
   tab.pointer_up()
   tab.press("f")
@@ -116,11 +116,11 @@ test "a press on Fan that was abandoned doesn't stop a later one" {
 
 test "a press on Pepper that was abandoned doesn't stop a screen reader's click on a later turn" {
   tab = open_game(a_match)
-  press = each(Press.mouse_on_pepper, Press.space_on_pepper)
-  press.begin(tab)
+  gesture = each(Gesture.mouse_on_pepper, Gesture.space_on_pepper)
+  gesture.begin(tab)
   tab.press("f")
   tab.point_at(css("h1"), 5.0, 5.0)
-  press.end(tab)
+  gesture.end(tab)
   tab.fire_event("Pepper ×2", "click")
   expect is_waiting_for_blue(tab) and tab.attribute("Pepper ×2", "aria-pressed") == "true"
 }
@@ -157,11 +157,11 @@ test "no double click, double tap or held key acts for both players" {
 test "no press that began on one player's turn acts for the other, and a fresh one does" {
   set_time_limit(5m)
   tab = open_game(a_match)
-  press = each(Press.all)
-  press.begin(tab)
+  gesture = each(Gesture.all)
+  gesture.begin(tab)
   tab.press("f")
   expect is_waiting_for_blue(tab)
-  press.expect_to_be_held_over(tab)
+  gesture.expect_to_be_held_over(tab)
 }
 
 test "a key or a finger that one player is holding down doesn't touch the other's aim" {
