@@ -1,10 +1,12 @@
 import icons { Icon }
 import widgets/tooltips { Tooltips }
 import ./board { Board }
+import ./clock  // Nothing calls this, but importing it starts its task.
 import ./closing { Closing }
 import ./controls { Controls }
 import ./help { Help }
 import ./keys
+import ./leaving
 import ./markets { Markets }
 import ./play
 import ./scoreboard { Scoreboard }
@@ -42,7 +44,7 @@ view Page() {
     </header>
     <div class="stage">
       <Board/>
-      if play.is_aiming and not play.is_under_way { <FirstHint/> }
+      if play.is_aiming and not leaving.is_under_way { <FirstHint/> }
     </div>
     if play.is_demo { <Welcome/> } else { <Controls on.show_result={@overlay = :result}/> }
     if @overlay is some(overlay) {

@@ -1,6 +1,7 @@
 // The card that's shown when the market closes: a result, or a match's half time.
 import browser
 import widgets/dialog { Dialog }
+import ./address
 import ./play
 import ./presses
 import ./rules/arrivals { crowd_size }
@@ -144,7 +145,7 @@ view Challenge() {
   action copy_link() {
     restart if running
 
-    link = "{window.location.origin}{window.location.pathname}{play.query}"
+    link = "{window.location.origin}{window.location.pathname}{address.query}"
     is_copied = await Clipboard.write(link)
     @notice = if is_copied { "Link copied." } else { "Send them this link: {link}" }
     Window.scroll_into_view("notice")

@@ -1,6 +1,8 @@
 // The list of markets to choose from.
 import browser
 import widgets/dialog { Dialog }
+import ./best_wins
+import ./leaving
 import ./picture/scene { keep_thumbnail }
 import ./play
 import ./rules/market { Market }
@@ -15,7 +17,7 @@ pub view Markets(on.close) {
       <h2>"Choose a market"</h2>
       <button class="ghost" on.click={on.close()}>"Close"</button>
     </header>
-    if play.is_under_way {
+    if leaving.is_under_way {
       <p class="caution">"Choosing one ends the game that you're playing."</p>
     }
     <fieldset aria-label="Players">
@@ -49,7 +51,7 @@ pub view Markets(on.close) {
 }
 
 view MarketCard(market: Market, has_rival: Bool, on.choose) {
-  live best_lead = play.records.value.best_lead(market)
+  live best_lead = best_wins.lead_at(market)
 
   <button class="plain {market.name}" on.click={on.choose()}>
     <canvas aria-hidden="true" on.mount={await keep_thumbnail(element, market)}></canvas>

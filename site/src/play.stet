@@ -1,13 +1,11 @@
 // The game that's being played, the match that it may be a day of, and each player's aim.
-import router
-import storage
+import ./address
 import ./rules/end { Both, End }
 import ./rules/fan { Sweep, least_power, power_to_reach }
 import ./rules/game { Game, turns_in_a_day }
 import ./rules/market { Market }
 import ./rules/matches { Match }
 import ./rules/player { Lineup, Player }
-import ./rules/records { Records }
 import ./rules/rival
 import ./rules/score { sales_in }
 import ./rules/vector { Vector }
@@ -17,30 +15,16 @@ const opening_aims = Both {
   far: Sweep { angle: End.far.facing(), power: 50 },
 }
 
-pub var game = game_in_address()
-
-// A new visitor first sees the game play itself. A link to a particular crowd skips that.
-pub var is_demo = router.query("crowd") is none
+pub var game = Game(address.market(), address.crowd() else random_seed())
+pub var is_demo = address.asks_for_demo()
 
 // This is none in a solo game, and in the demo.
-pub var contest: Match? = if not @is_demo and router.query("players") == "2" {
-  Match()
-} else {
-  none
-}
+pub var contest: Match? = if address.asks_for_match() { Match() } else { none }
 
 pub live is_match = @contest is not none
 pub live day = @contest?.day() else 1
 pub live lineup = @contest?.lineup() else Lineup.usual
 pub live score = sales_in(@game, @lineup)
-
-// Outside the demo, the address opens the game that's on the screen.
-tested claim @is_demo
-  or (router.query("market") == @game.market.name and router.query("crowd")?.to_int() == @game.seed)
-
-tested claim @is_demo or router.query("players") == (if @is_match { some("2") } else { none })
-
-pub live records = storage.slot("records", Records())
 
 // The end whose cook has the controls.
 pub live end_to_aim = @contest?.end_to_aim(@game) else :near
@@ -62,11 +46,6 @@ pub live is_closed = @game.phase is :closed
 pub live is_setting = @contest?.is_setting(@game) == true
 pub live is_half_time = @contest?.is_half_time(@game) == true
 
-pub live is_under_way = match @contest {
-  some(two_days) => two_days.is_under_way(@game)
-  none => @is_fanning or (@is_aiming and @game.ticks > 0)
-}
-
 // What each cook is fanning, or is about to.
 pub live sweeps = match @game.phase {
   :fanning(both) => both
@@ -84,26 +63,6 @@ fn next_sweep(end: End) -> Sweep {
 
 pub fn name_of(player: Player) -> Text {
   if @is_match { player.title } else if player == :orange { "You" } else { @game.market.rival }
-}
-
-// An address such as "?market=balogun&crowd=7" always opens the same game.
-fn game_in_address() -> Game {
-  market = Market.from_name(router.query("market") else "") else :makola
-  Game(market, router.query("crowd")?.to_int() else random_seed())
-}
-
-pub live query: Href = if @is_match {
-  "?market={@game.market.name}&crowd={@game.seed}&players=2"
-} else {
-  "?market={@game.market.name}&crowd={@game.seed}"
-}
-
-// This watches the address too, since Back can change it without loading the page.
-task keep_address_true {
-  run while not @is_demo
-  restart on @query, router.url
-
-  router.replace(@query)
 }
 
 fn random_seed() -> Int { Random.below(1_000_000) }
@@ -181,38 +140,7 @@ pub fn fan() {
   @wants_pepper = false
 }
 
-const ticks_per_second = 72.0
-
-task play_out_turn {
-  run while @game.phase is :fanning(_)
-
-  var last_frame = await Window.next_frame(), ticks_due = 0.0
-  loop {
-    now = await Window.next_frame()
-
-    // A hidden tab gets no frames, and a slow device gets few, so a long gap counts as a short one.
-    ticks_due += min(now - last_frame, 100.0) / 1000.0 * ticks_per_second
-    last_frame = now
-    while ticks_due >= 1.0 {
-      @game.advance()
-      ticks_due -= 1.0
-    }
-  }
-}
-
-// A game in progress isn't saved.
-task ask_before_leaving {
-  run while @is_under_way
-
-  await router.ask_before_leaving("Leaving ends the game that you're playing. Leave anyway?")
-}
-
-task record_result {
-  run while @is_closed and not @is_match
-
-  (market, lead) = (@game.market, @score.lead())
-  @records.change(it => it.note(market, lead))
-}
+pub fn advance() { @game.advance() }
 
 fn demo_sweep() -> Sweep {
   rival.choose_sweep(@game, :near, rival.Habits { softest: 70, hardest: 80, wobble: 0.1 })
