@@ -1,5 +1,6 @@
 // The canvas that shows the market.
 import browser
+import ./aiming
 import ./picture/camera { Camera }
 import ./picture/pitch { Pitch }
 import ./picture/scene { Scene, scene_for }
@@ -15,10 +16,10 @@ pub view Board() {
     id="market"
     role="img"
     aria-label="{play.game.market.title} Market, from above"
-    on.hover={play.hover_at(place_of(value))}
-    on.leave={play.hover_at(none)}
-    on.press={play.fan()}
-    on.aim={play.aim_at(place_of(value))}
+    on.hover={aiming.hover_at(place_of(value))}
+    on.leave={aiming.hover_at(none)}
+    on.press={aiming.fan()}
+    on.aim={aiming.aim_at(place_of(value))}
     on.mount={await keep_drawing(element)}
   />
 }
@@ -49,7 +50,7 @@ fn pitch_of(end: End) -> Pitch {
   holder = play.lineup.player_at(end)
   is_waiting = play.is_setting and end != play.end_to_aim
   has_arrow = play.game.phase is :aiming and not is_waiting
-  Pitch { holder, name: play.name_of(holder), sweep: play.sweeps.of(end), has_arrow }
+  Pitch { holder, name: play.name_of(holder), sweep: aiming.sweeps.of(end), has_arrow }
 }
 
 // More than two pixels to a point would cost a phone more than it would show.

@@ -1,5 +1,6 @@
 // The bar below the market, from which the player fans. In a match, it's for whoever's turn it is.
 import icons { Icon }
+import ./aiming
 import ./play
 import ./presses { TurnButton }
 import ./rules/air { pepper_boost }
@@ -7,8 +8,7 @@ import ./rules/reserves { energy_per_turn, full_energy }
 import ./words
 
 pub view Controls(on.show_result) {
-  live sweep = play.sweeps.of(play.end_to_aim)
-  live others_sweep = play.sweeps.of(play.end_to_aim.opposite())
+  live others_sweep = aiming.sweeps.of(play.end_to_aim.opposite())
 
   <footer class={if not play.is_closed { play.player_to_aim.name }}>
     <div class="clock">
@@ -24,8 +24,8 @@ pub view Controls(on.show_result) {
     // This keeps its room after closing, so that the other controls stay where they are.
     <div class="aim">
       if not play.is_closed {
-        <div><b>"Strength {@sweep.power}"</b></div>
-        <small>{words.bearing(play.end_to_aim, @sweep.angle)}</small>
+        <div><b>"Strength {aiming.own_sweep.power}"</b></div>
+        <small>{words.bearing(play.end_to_aim, aiming.own_sweep.angle)}</small>
       }
     </div>
     // After closing it's nobody's turn, so in a match these would have no owner.
@@ -35,12 +35,12 @@ pub view Controls(on.show_result) {
         class="pepper"
         data-tip="Makes this sweep smell {pepper_boost} times as strong"
         data-tip-keys="P"
-        aria-pressed={@sweep.has_pepper}
-        aria-disabled={not play.can_add_pepper}
-        on.press={play.toggle_pepper()}
+        aria-pressed={aiming.own_sweep.has_pepper}
+        aria-disabled={not aiming.can_add_pepper}
+        on.press={aiming.toggle_pepper()}
       >
         <Icon name={icons.flame}/>
-        "Pepper ×{play.reserves.peppers}"
+        "Pepper ×{aiming.reserves.peppers}"
       </TurnButton>
     }
     if play.is_closed {
@@ -60,7 +60,7 @@ view FanButton() {
     autofocus
     aria-describedby={if play.is_match and play.is_aiming { "turn" }}
     aria-disabled={not play.is_aiming}
-    on.press={play.fan()}
+    on.press={aiming.fan()}
   >
     <Icon name={icons.wind}/>
     if play.is_setting { "Set" } else { "Fan" }
@@ -69,8 +69,8 @@ view FanButton() {
 
 // The bright end of the bar is what this sweep will use up.
 view Energy() {
-  live energy = play.reserves.energy
-  live cost = if play.is_closed { 0 } else { play.sweeps.of(play.end_to_aim).power }
+  live energy = aiming.reserves.energy
+  live cost = if play.is_closed { 0 } else { aiming.own_sweep.power }
   live tip = "A sweep costs its strength, and then you get {energy_per_turn} back"
 
   <div class="energy" data-tip={if not play.is_closed { @tip }}>

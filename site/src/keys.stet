@@ -1,6 +1,6 @@
 // The keyboard's shortcuts.
 import widgets/shortcuts { Command, Listener }
-import ./play
+import ./aiming
 import ./presses
 
 pub type Shortcut = left | right | harder | softer | pepper | fan
@@ -22,11 +22,11 @@ pub fn press(event: KeyEvent) {
   counts = if is_spending { presses.key_may_spend(event) } else { presses.key_may_aim(event) }
   if not counts { return }
   match shortcut {
-    :left => play.nudge_aim(-3.0, 0)
-    :right => play.nudge_aim(3.0, 0)
-    :harder => play.nudge_aim(0.0, 5)
-    :softer => play.nudge_aim(0.0, -5)
-    :pepper => play.toggle_pepper()
-    :fan => play.fan()
+    :left => aiming.nudge(-3.0, 0)
+    :right => aiming.nudge(3.0, 0)
+    :harder => aiming.nudge(0.0, 5)
+    :softer => aiming.nudge(0.0, -5)
+    :pepper => aiming.toggle_pepper()
+    :fan => aiming.fan()
   }
 }

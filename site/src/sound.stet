@@ -2,6 +2,7 @@
 import browser
 import random
 import storage
+import ./aiming
 import ./play
 
 live muted = storage.slot("muted", false)
@@ -21,7 +22,7 @@ fn speakers() -> AudioContext? {
 task hear_the_fan {
   run while play.is_fanning
 
-  whoosh(F64(play.sweeps.of(play.end_to_aim).power))
+  whoosh(F64(aiming.own_sweep.power))
 }
 
 live oranges_sales = play.score.orange
