@@ -99,7 +99,6 @@ pub fn Crowd.admit(edit self, shopper: Shopper, tick: Int) {
 // Everyone takes a step. Those who have eaten pay no more attention to the air.
 pub fn Crowd.walk(edit self, aromas: Both<Aroma>, floor: Floor) {
   claim @visitors.size == old @visitors.size
-  claim every i in 0..@visitors.size { @visitors[i].plate == (old @visitors)[i].plate }
   claim every i, before in old @visitors { identical(@visitors[i], before.walked(aromas, floor)) }
 
   for edit visitor in @visitors {
@@ -111,12 +110,6 @@ pub fn Crowd.walk(edit self, aromas: Both<Aroma>, floor: Floor) {
 // Sells a plate to each hungry person whom this cook's scent has led to the pot.
 pub fn Crowd.serve(edit self, end: End, pot: Vector, tick: Int) {
   claim @visitors.size == old @visitors.size
-
-  // Nobody is sold a plate that they weren't following the scent of.
-  claim every i, before in old @visitors {
-    @visitors[i].plate == before.plate
-      or (before.shopper.craving == end and @visitors[i].bought_from(end))
-  }
 
   // Everyone who's ready to buy is served, and nobody else is touched.
   claim every i, before in old @visitors {

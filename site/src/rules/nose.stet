@@ -27,16 +27,6 @@ fn beside(aroma: Aroma, cell: Int, offset: Int) -> Int {
   aroma.at(if aroma.floor.is_open(cell + offset) { cell + offset } else { cell })
 }
 
-// Whether two aromas agree on the five cells under a shopper. They may differ in every other way,
-// and come from pots in different places.
-pub spec fn smell_alike_at(position: Vector, one: Aroma, other: Aroma) -> Bool {
-  every cell in 0..cell_count {
-    if (cell - cell_at(position)).abs() <= 1 or (cell - cell_at(position)).abs() == columns {
-      one.at(cell) == other.at(cell) and one.floor.is_open(cell) == other.floor.is_open(cell)
-    }
-  }
-}
-
 // The scent under someone at `position`, and to their west, east, north and south, with nothing to
 // say where that is. A solid cell's is none.
 pub spec fn underfoot(aroma: Aroma, position: Vector) -> [Int?] {

@@ -3,7 +3,7 @@ import math { pi }
 import ./aroma { Aroma }
 import ./end { Both, End }
 import ./floor { Cell, Floor, cell_at }
-import ./nose { Whiff, smell_alike_at, sniff, underfoot }
+import ./nose { Whiff, sniff, underfoot }
 import ./vector { Vector }
 
 // The fewest specks in a cell that anyone can smell.
@@ -59,19 +59,9 @@ pub spec fn is_tempting(aroma: Aroma, other: Aroma, cell: Cell) -> Bool {
   aroma.at(cell) >= faintest_scent and aroma.at(cell) > other.at(cell)
 }
 
-// Move the pots, and change the air everywhere but underfoot: a shopper decides just the same.
-pub proof fn decides_only_by_the_scent_underfoot(
-  shopper: Shopper,
-  one: Both<Aroma>,
-  other: Both<Aroma>,
-) {
-  require smell_alike_at(shopper.position, one.near, other.near)
-  require smell_alike_at(shopper.position, one.far, other.far)
-  claim identical(decided(shopper, one), decided(shopper, other))
-}
-
-// Nor can they have learned where the stalls are: put them down anywhere else that smells the same,
-// in any market, and they decide just the same.
+// A shopper goes only by the scent underfoot, and can't have learned where the stalls are. Move the
+// pots, change the air everywhere else, or put them down anywhere that smells the same, in any
+// market, and they decide just the same.
 pub proof fn decides_the_same_anywhere(
   shopper: Shopper,
   one: Both<Aroma>,
