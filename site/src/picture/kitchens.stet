@@ -1,4 +1,4 @@
-// Each cook, with their pot and their fan.
+// Each cook, with their pot, their sign and any pepper. The fans are in aims.stet.
 import browser
 import math { tau }
 import ../rules/end { End }

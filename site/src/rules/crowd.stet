@@ -5,7 +5,7 @@ import ./floor { Floor, cell_at }
 import ./shopper { Shopper, decided, faintest_scent, is_tempting, stepped }
 import ./vector { Vector }
 
-// A cook can hand a plate to someone this many cells from the pot.
+// Until last orders, a cook can only hand a plate to someone within this many cells of the pot.
 pub const serving_reach = 4.0
 
 pub data Plate { end: End, sold_at_tick: Int, is_last_order: Bool = false }
@@ -30,7 +30,7 @@ pub spec fn Visitor.is_ready_to_buy(self, end: End, pot: Vector) -> Bool {
   @plate is none and @shopper.craving == end and pot.distance_to(@shopper.position) <= serving_reach
 }
 
-// Someone who has just bought a plate stops following the scent, and turns away from the pot.
+// Someone who has just bought a plate at the pot stops following the scent, and turns away.
 pub spec fn Visitor.served(self, end: End, pot: Vector, tick: Int) -> Visitor {
   shopper = Shopper { ..@shopper, craving: none, heading: (@shopper.position - pot).angle() }
   Visitor { ..self, shopper, plate: Plate { end, sold_at_tick: tick } }

@@ -27,7 +27,7 @@ pub type Game {
   // The walls that hold the aromas are this market's own, and the ones that shoppers walk round.
   claim identical(@floor, @market.floor())
   claim identical(@air.aromas.near.floor, @floor) and identical(@air.aromas.far.floor, @floor)
-  // Each cook's aroma comes from, and their plates are sold at, their own pot in the market's plan.
+  // Each cook's aroma comes from, and their ordinary sales are made at, their own pot in the plan.
   claim every end: End { @air.aromas.of(end).pot == cell_at(@market.pot(end)) }
   claim every end: End {
     identical(@air.pot(end), cell_center(cell_at(@market.pot(end))))

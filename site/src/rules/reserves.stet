@@ -1,5 +1,5 @@
 // What a cook has left to fan with. Without these limits, the hardest sweep would always be best.
-import ./fan { Sweep, least_power }
+import ./fan { Sweep }
 
 pub const full_energy = 150
 pub const energy_per_turn = 55
